@@ -1,0 +1,26 @@
+// The thresholds that a fund's plan sets.
+import json { Json }
+
+pub type Hours = Decimal(2)
+
+// The limit of a century is only there to keep arithmetic on months in range.
+pub type MonthCount = Int where 0 <= it <= 1200
+
+pub data Plan {
+  hours_per_month: Hours,  // what a month of coverage costs
+  hours_to_qualify: Hours,  // what a new worker has to build up
+  waiting_months: MonthCount,  // how long a new worker then waits
+  savings_cap: Hours,  // the most that stays saved, once a month is paid for
+  hours_to_reinstate: Hours,  // what a worker whose coverage lapsed has to build up
+  reinstatement_months: MonthCount,  // how long they have for that
+  lag_months: MonthCount,  // how many months lie between work and the coverage that it pays for
+}
+  where hours_per_month > 0, "hours_per_month must be above 0",
+    hours_to_reinstate >= hours_per_month, "hours_to_reinstate can't be below hours_per_month",
+    hours_to_qualify >= hours_to_reinstate, "hours_to_qualify can't be below hours_to_reinstate",
+    savings_cap >= hours_per_month, "savings_cap can't be below hours_per_month"
+
+pub Plan is Json
+
+// This is strict, so that a rule that the program doesn't have can't be set and silently ignored.
+pub fn Plan.read(source: [u8]) -> Plan { json.decode_strict<Plan>(source) }
