@@ -21,6 +21,21 @@ pub spec fn is_sound(plan: Plan, account: Account) -> Bool {
     and (account.standing is not :waiting(_) or account.saved >= plan.hours_per_month)
 }
 
+// A new worker starts to wait on reaching the threshold, and the wait counts down to coverage.
+pub spec fn keeps_wait(plan: Plan, before: Account, entry: Entry) -> Bool {
+  match before.standing {
+    :qualifying if before.saved + entry.worked < plan.hours_to_qualify =>
+      entry.account.standing is :qualifying
+    :qualifying => is_covered_in(plan.waiting_months, entry.account.standing)
+    :waiting(months_left) => is_covered_in(months_left - 1, entry.account.standing)
+    :covered | :lapsed(_) => entry.account.standing is not :waiting(_)
+  }
+}
+
+pub spec fn is_covered_in(months: Int, standing: Standing) -> Bool {
+  if months <= 0 { standing is :covered } else { standing is :waiting(left) and left == months }
+}
+
 // The next month's standing, for a worker who has these hours, counting the saved ones.
 fn next_standing(plan: Plan, standing: Standing, hours: Hours) -> Standing {
   match standing {
@@ -47,6 +62,7 @@ pub fn close_month(plan: Plan, before: Account, worked: Hours) -> Entry {
   claim result.worked == worked and is_sound(plan, result.account)
   claim before.saved + worked == result.spent + result.account.saved + result.forfeited
   claim result.spent == if result.account.standing is :covered { plan.hours_per_month } else { 0 }
+  claim keeps_wait(plan, before, result)
 
   // Nobody loses coverage that they have the hours to pay for.
   claim if before.standing is :covered {
