@@ -1,4 +1,5 @@
 // Values that several modules' tests use.
+import time
 import ./plan { Plan }
 
 pub const sample_plan = Plan {
@@ -10,3 +11,5 @@ pub const sample_plan = Plan {
   reinstatement_months: 2,
   lag_months: 1,
 }
+
+pub fn date(text: Str) -> time.Date { time.Date.read(text) else panic("that's a date") }

@@ -1,0 +1,1 @@
+# The calendar needs only Python's standard library.
