@@ -1,6 +1,9 @@
 // Values that several modules' tests use.
 import time
-import ./plan { Plan }
+import ./pay_calendar { Dates }
+import ./periods
+import ./plan { Hours, Plan }
+import ./reports { Report }
 
 pub const sample_plan = Plan {
   hours_per_month: 130,
@@ -13,3 +16,9 @@ pub const sample_plan = Plan {
 }
 
 pub fn date(text: Str) -> time.Date { time.Date.read(text) else panic("that's a date") }
+
+pub fn report(employer: Str, start: Str, end: Str, hours: Hours, revision: Int = 0) -> Report {
+  dates = Dates { start, end }
+  some(:valid(period)) = periods.check_all([dates]).get(dates) else panic("the period is valid")
+  Report.new(employer, period, revision, hours)
+}
