@@ -37,3 +37,5 @@ pub spec fn Report.hours_in(self, month: Int) -> Hours {
 pub spec fn Report.is_within(self, first_month: Int, month_count: Int) -> Bool {
   first_month <= @first_month and @first_month + @shares.size <= first_month + month_count
 }
+
+pub spec fn Report.ends_by(self, month: Int) -> Bool { @first_month + @shares.size <= month + 1 }

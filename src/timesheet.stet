@@ -18,11 +18,90 @@ pub type Timesheet {
     report.subject == subject and report.is_within(@first_month, @hours.size)
   }
 
-pub fn Timesheet.new(first_month: Month, month_count: Size) -> Timesheet {
-  claim result.first_month == first_month and result.hours.size == month_count
-  claim result.in_force.is_empty()
+// Returns an empty timesheet with room for these reports, from the earliest one to `last_month`.
+pub fn Timesheet.blank(reports: [Report], last_month: Month) -> Timesheet {
+  proved require every report in reports { report.ends_by(last_month) }
 
-  Timesheet { first_month, hours: List.filled(month_count, Hours(0)), in_force: Map() }
+  claim result.in_force.is_empty()
+    and spans(result.first_month, result.hours.size, reports, last_month)
+
+  var first_month = last_month
+  for report in reports { first_month = min(first_month, report.first_month) }
+  hours = List.filled(last_month - first_month + 1, Hours(0))
+  Timesheet { first_month, hours, in_force: Map() }
+}
+
+pub spec fn spans(first_month: Int, month_count: Int, reports: [Report], last_month: Int) -> Bool {
+  first_month <= last_month
+    and first_month + month_count == last_month + 1
+    and (every report in reports { first_month <= report.first_month })
+    and (first_month == last_month or any report in reports { first_month == report.first_month })
+}
+
+// The reports in force are some of these, and each is the highest revision of its subject.
+pub spec fn Timesheet.has_latest_of(self, reports: [Report]) -> Bool {
+  (every report in reports {
+    @in_force.get(report.subject) is some(held) and held.revision >= report.revision
+  }) and every _, held in @in_force { reports.has(held) }
+}
+
+pub fn Timesheet.of(reports: [Report], last_month: Month) -> Timesheet {
+  proved require every report in reports { report.ends_by(last_month) }
+
+  claim result.has_latest_of(reports)
+  claim spans(result.first_month, result.hours.size, reports, last_month)
+
+  var sheet = Timesheet.blank(reports, last_month)
+  for done, report in reports {
+    invariant sheet.has_latest_of(reports[..done])
+
+    _ = sheet.receive(report)
+  }
+
+  sheet
+}
+
+// The same reports give the same hours, in whatever order and however often they arrive.
+pub proof fn order_is_ignored(a: [Report], b: [Report], last_month: Month) {
+  require are_same_reports(a, b), every report in a { report.ends_by(last_month) }
+
+  claim Timesheet.of(a, last_month).first_month == Timesheet.of(b, last_month).first_month
+  claim Timesheet.of(a, last_month).hours == Timesheet.of(b, last_month).hours
+
+  one = Timesheet.of(a, last_month)
+  other = Timesheet.of(b, last_month)
+  same_start(one, other, a, b, last_month)
+  same_hours(one, other, a, b)
+}
+
+proof fn same_start(one: Timesheet, other: Timesheet, a: [Report], b: [Report], last_month: Int) {
+  require are_same_reports(a, b)
+  require spans(one.first_month, one.hours.size, a, last_month)
+  require spans(other.first_month, other.hours.size, b, last_month)
+
+  claim one.first_month == other.first_month
+}
+
+proof fn same_hours(one: Timesheet, other: Timesheet, a: [Report], b: [Report]) {
+  require are_same_reports(a, b), one.has_latest_of(a), other.has_latest_of(b)
+  require one.first_month == other.first_month, one.hours.size == other.hours.size
+
+  claim one.hours == other.hours
+
+  prove one.in_force == other.in_force
+
+  permutation_of_equal_maps(one.in_force, other.in_force)
+}
+
+// Both lists have the same reports, and no revision of a subject comes in two versions.
+pub spec fn are_same_reports(a: [Report], b: [Report]) -> Bool {
+  (every report in a { b.has(report) })
+    and (every report in b { a.has(report) })
+    and every one in a {
+      every other in a {
+        if one.subject == other.subject and one.revision == other.revision { one == other }
+      }
+    }
 }
 
 // Puts the report in force, unless this or a later revision of it already is. Says whether it did.

@@ -1,7 +1,9 @@
 import ./months
 import ./samples { date, report }
 
-fn first_quarter() -> Timesheet { Timesheet.new(months.of(date("2026-01-01")), 3) }
+fn first_quarter() -> Timesheet {
+  Timesheet.blank([report("acme", "2026-01-05", "2026-01-11", 0)], months.of(date("2026-03-01")))
+}
 
 test "hours from several employers and periods add up by month" {
   var sheet = first_quarter()
@@ -26,4 +28,15 @@ test "a repeated report, or one that arrives after its correction, changes nothi
   expect not sheet.receive(report("acme", "2026-02-02", "2026-02-08", 30, revision: 1))
   expect not sheet.receive(report("acme", "2026-02-02", "2026-02-08", 40))
   expect sheet.hours == [0, 30, 0]
+}
+
+test "a timesheet runs from the earliest report, wherever that is in the list" {
+  reports = [
+    report("acme", "2026-03-02", "2026-03-08", 30, revision: 1),
+    report("bolt", "2025-12-29", "2026-01-04", 35),
+    report("acme", "2026-03-02", "2026-03-08", 40),
+  ]
+  sheet = Timesheet.of(each(copy reports[..], reports.reversed()), months.of(date("2026-04-01")))
+  expect months.name(sheet.first_month) == "2025-12"
+  expect sheet.hours == [15, 20, 0, 30, 0]
 }
