@@ -1,5 +1,6 @@
 // The thresholds that a fund's plan sets.
 import json { Json }
+import ./months { Month }
 
 pub type Hours = Decimal(2)
 
@@ -24,3 +25,6 @@ pub Plan is Json
 
 // This is strict, so that a rule that the program doesn't have can't be set and silently ignored.
 pub fn Plan.read(source: [u8]) -> Plan { json.decode_strict<Plan>(source) }
+
+// The month of coverage that a month of work pays for.
+pub fn Plan.month_paid_by(self, work_month: Month) -> Month { work_month + 1 + @lag_months }

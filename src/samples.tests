@@ -1,5 +1,6 @@
 // Values that several modules' tests use.
 import time
+import ./months { Month }
 import ./pay_calendar { Dates }
 import ./periods
 import ./plan { Hours, Plan }
@@ -21,4 +22,17 @@ pub fn report(employer: Str, start: Str, end: Str, hours: Hours, revision: Int =
   dates = Dates { start, end }
   some(:valid(period)) = periods.check_all([dates]).get(dates) else panic("the period is valid")
   Report.new(employer, period, revision, hours)
+}
+
+pub fn month(text: Str) -> Month { months.of(date("{text}-01")) }
+
+// Returns a report from acme for each month from January 2026.
+pub fn monthly_reports(hours: [Hours]) -> List<Report> {
+  var all = List<Report>()
+  for at, worked in hours {
+    name = months.name(month("2026-01") + at)
+    all.push(report("acme", "{name}-01", "{name}-28", worked))
+  }
+
+  all
 }
