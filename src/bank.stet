@@ -90,7 +90,15 @@ pub fn close_month(plan: Plan, before: Account, worked: Hours) -> Entry {
   Entry { worked, spent, forfeited: expired + (left - saved), account: Account { standing, saved } }
 }
 
-// The fewest hours of work in a month that leave a worker covered, or waiting to be.
+// Whether a month with these hours leaves a worker covered or, if they're new, waiting to be.
+pub fn is_enough(plan: Plan, before: Account, worked: Hours) -> Bool {
+  proved require is_sound(plan, before) and worked >= 0
+
+  standing = close_month(plan, before, worked).account.standing
+  standing is :covered or (standing is :waiting(_) and before.standing is :qualifying | :waiting(_))
+}
+
+// The fewest hours of work in a month that are enough.
 pub fn hours_needed(plan: Plan, account: Account) -> Hours {
   claim result >= 0
 
@@ -108,9 +116,5 @@ pub fn hours_needed(plan: Plan, account: Account) -> Hours {
 pub proof fn hours_needed_are_exact(plan: Plan, before: Account, worked: Hours) {
   require is_sound(plan, before), worked >= 0
 
-  claim (worked >= hours_needed(plan, before))
-    == (close_month(plan, before, worked).account.standing is :covered | :waiting(_))
-  claim if before.standing is :covered | :lapsed(_) and worked >= hours_needed(plan, before) {
-    close_month(plan, before, worked).account.standing is :covered
-  }
+  claim (worked >= hours_needed(plan, before)) == is_enough(plan, before, worked)
 }

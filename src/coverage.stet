@@ -14,6 +14,9 @@ pub type Coverage {
   pub readonly entries: List<Entry>,
 }
   claim @entries.size == @sheet.hours.size and @entries.size > 0
+  claim every at, entry in @entries {
+    entry.worked >= 0 and bank.is_sound(@plan, ledger.opening_account(@entries, at))
+  }
 
 pub fn Coverage.of(plan: Plan, reports: [Report], this_month: Month) -> Coverage {
   proved require every report in reports { report.ends_by(this_month) }
@@ -60,4 +63,33 @@ pub fn Coverage.covered_months(self) -> List<Month> {
   }
 
   covered
+}
+
+// How many more hours this entry's month of work needs for the worker to be covered, or waiting.
+pub fn Coverage.short_by(self, at: Int) -> Hours {
+  require 0 <= at < @entries.size
+
+  spec before = ledger.opening_account(@entries, at)
+  spec worked = @entries[at].worked
+  claim result >= 0 and bank.is_enough(@plan, before, worked + result)
+  claim result == 0 or not bank.is_enough(@plan, before, worked + result - 0.01)
+
+  needed = bank.hours_needed(@plan, ledger.opening_account(@entries, at))
+  max(needed - @entries[at].worked, 0)
+}
+
+fn Coverage.loses_coverage(self, at: Int) -> Bool {
+  ledger.opening_account(@entries, at).is_covered() and not @entries[at].account.is_covered()
+}
+
+// The position of the first entry that would end the worker's coverage, in a month still to come.
+pub fn Coverage.shortfall(self) -> Int? {
+  claim if result is some(at) { @first_open() <= at < @entries.size and @loses_coverage(at) }
+  claim every at in @first_open()..(result else @entries.size) { not @loses_coverage(at) }
+
+  for at in @first_open()..@entries.size {
+    if @loses_coverage(at) { return at }
+  }
+
+  none
 }

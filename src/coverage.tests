@@ -28,3 +28,31 @@ test "months with no report are charged like any other" {
   idle = coverage([400], "2026-03")
   expect (idle.reported(), idle.spent(), idle.saved(), idle.forfeited()) == (400, 260, 130, 10)
 }
+
+// Returns the month of work that falls short, by how much, and the month that would be lost.
+fn warning(hours: [Hours], this_month: Str) -> Text {
+  worker = coverage(hours, this_month)
+  at = worker.shortfall() else return "none"
+  "{months.name(worker.work_month(at))} {worker.short_by(at)} {months.name(worker.month_paid(at))}"
+}
+
+test "a worker is warned from the month of work until the month that it pays for" {
+  expect warning([300], "2026-03") == "none"
+  expect warning([300], "2026-04") == "2026-04 90.00 2026-06"
+  expect warning([300], "2026-05") == "2026-04 90.00 2026-06"
+  expect warning([300], "2026-06") == "none"
+}
+
+test "hours that are already reported count toward what's needed" {
+  expect warning([300, 0, 0, 89.99], "2026-04") == "2026-04 0.01 2026-06"
+  expect warning([300, 0, 0, 90], "2026-04") == "none"
+}
+
+test "a gap is warned of even if later work would reinstate the worker" {
+  expect warning([300, 0, 0, 0, 200], "2026-05") == "2026-04 90.00 2026-06"
+}
+
+test "a worker who isn't covered needs the hours to qualify or to be reinstated" {
+  expect coverage([100, 50], "2026-02").short_by(1) == 150
+  expect coverage([300, 0, 0, 0, 10], "2026-05").short_by(4) == 150
+}
