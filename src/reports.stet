@@ -20,6 +20,7 @@ pub fn Report.new(employer: Str, period: Period, revision: Int, hours: Hours) ->
   proved require hours >= 0
 
   claim result.hours == hours and result.revision == revision
+  claim result.ends_by(months.of(period.end))
 
   Report {
     subject: Subject { employer, start: period.start, end: period.end },

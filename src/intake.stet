@@ -1,0 +1,127 @@
+// Reads employers' reports from CSV, and refuses them if any row can't be trusted.
+import csv
+import time
+import unicode
+import ./months
+import ./pay_calendar { Dates }
+import ./periods { Checked }
+import ./plan { Hours }
+import ./reports { Report, Subject }
+
+pub data Source { name: Text, text: Text }
+
+// A report as it reached the fund. `place` is its file and line.
+pub type Arrival {
+  pub readonly report: Report,
+  pub readonly received: time.Date,
+  pub readonly place: Text,
+}
+  claim @report.ends_by(months.of(@received))
+
+pub data Refused { problems: List<Text> }
+
+type Revision = Int where it >= 0
+
+// The pay period is left as text, for Python to judge.
+data Row {
+  employer: Text,
+  worker: Text,
+  start: Text,
+  end: Text,
+  hours: Hours,
+  received: time.Date,
+  revision: Revision?,
+}
+
+Row is csv.Csv
+
+// Returns each worker's reports, or fails with every problem that was found.
+pub fn read(sources: [Source]) -> Map<Text, List<Arrival>> {
+  var rows = List<(Text, Row)>(), problems = List<Text>()
+  for source in sources {
+    read_rows(source, edit rows, edit problems) catch e { problems.push("{source.name}: {e}") }
+  }
+
+  var distinct_dates = Set<Dates>()
+  for (_, row) in rows { distinct_dates.add(row.dates()) }
+  checked = periods.check_all(distinct_dates.keys())
+
+  var by_worker = Map<Text, List<Arrival>>()
+  for (place, row) in take rows {
+    period = checked.get(row.dates()) else panic("every period was checked")
+    arrival = Arrival.of(row, period, place) catch e {
+      problems.push("{place}: {e.reason}")
+      continue
+    }
+
+    by_worker.get_or_insert(unicode.trim(row.worker), []).push(arrival)
+  }
+
+  for _, arrivals in by_worker { problems.append(conflicts(arrivals)) }
+  if not problems.is_empty() { fail Refused { problems } }
+  by_worker
+}
+
+fn Row.dates(self) -> Dates { Dates { start: @start, end: @end } }
+
+fn read_rows(source: Source, edit rows: List<(Text, Row)>, edit problems: List<Text>) {
+  var reader = csv.named_reader(source.text, ',')
+  reader.rename_columns(name => name.trim().lower_ascii())
+  for column in csv.column_names<Row>() {
+    if column != "revision" and not reader.names.has(column) {
+      return problems.push("{source.name}: there's no column named {column}")
+    }
+  }
+
+  while reader.next() {
+    if reader.row.all(cell => cell.is_blank()) { continue }
+    place = "{source.name}:{reader.line}"
+    options = csv.RecordOptions { allow_missing: ["revision"], trim_cells: true }
+    row = reader.decode<Row>(options) catch e {
+      problems.push("{place}: {e.column}: {e.message}")
+      continue
+    }
+
+    rows.push((place, row))
+  }
+}
+
+data BadRow { reason: Text }
+
+fn Arrival.of(row: Row, checked: Checked, place: Str) -> Arrival {
+  period = match checked {
+    :valid(valid) => valid
+    :invalid(reason) => fail BadRow { reason }
+  }
+
+  employer = unicode.trim(row.employer)
+  if employer.is_empty() { fail BadRow { reason: "the employer is blank" } }
+  if unicode.trim(row.worker).is_empty() { fail BadRow { reason: "the worker is blank" } }
+  if row.hours < 0 { fail BadRow { reason: "the hours are negative" } }
+  if row.hours > Hours(24 * period.days()) {
+    fail BadRow { reason: "there are more hours than the pay period has" }
+  }
+
+  if row.received < period.end {
+    fail BadRow { reason: "it was received before the pay period ended" }
+  }
+
+  report = Report.new(employer, period, row.revision else 0, row.hours)
+  Arrival { report, received: row.received, place }
+}
+
+// If one revision came in two versions, the order of arrival would decide a worker's coverage.
+fn conflicts(arrivals: [Arrival]) -> List<Text> {
+  var first_seen = Map<(Subject, Int), Int>(), problems = List<Text>()
+  for at, arrival in arrivals {
+    first =
+      arrivals[first_seen.get_or_insert((arrival.report.subject, arrival.report.revision), at)]
+    if first.report != arrival.report {
+      problems.push(
+        "{arrival.place}: the hours differ from {first.place}, but the revision is the same"
+      )
+    }
+  }
+
+  problems
+}

@@ -1,0 +1,66 @@
+import ./samples { date }
+
+const header = "employer,worker,start,end,hours,received,revision\n"
+
+fn problems_in(text: Str) -> List<Text> {
+  _ = read([Source { name: "in", text }]) catch Refused(refused) { return refused.problems }
+  []
+}
+
+fn problem(row: Str) -> Text { problems_in("{header}{row}\n").join("; ") }
+
+test "rows from several files are grouped by worker" {
+  by_worker = read([
+    Source { name: "a", text: "{header}acme,ann,2026-01-26,2026-02-01,42,2026-02-10,3\n,,,,,,\n" },
+    Source {
+      name: "b",
+      text: "\u{feff}Worker, Employer,Job,Start,End,Hours,Received\r\n"
+        + "bob,bolt,pier,2026-01-05,2026-01-11,8,2026-01-11\r\n"
+        + "ann\u{a0},bolt,pier, 2026-01-05 ,2026-01-11,7.5,2026-01-12\r\n",
+    },
+  ])
+  expect by_worker.keys() == ["ann", "bob"]
+  expect by_worker["ann"].map(it => (it.place, it.received, it.report.revision, it.report.shares))
+    == [("a:2", date("2026-02-10"), 3, [36, 6]), ("b:3", date("2026-01-12"), 0, [7.5])]
+}
+
+test "a row that can't be right is refused, with its place" {
+  expect problem("acme,ann,2026-02-23,2026-02-29,40,2026-03-05,")
+    == "in:2: the end isn't a real date in the form YYYY-MM-DD"
+  expect problem(",ann,2026-01-05,2026-01-11,40,2026-01-12,") == "in:2: the employer is blank"
+  expect problem("acme, ,2026-01-05,2026-01-11,40,2026-01-12,") == "in:2: the worker is blank"
+  expect problem("acme,ann,2026-01-05,2026-01-11,-0.01,2026-01-12,")
+    == "in:2: the hours are negative"
+  expect problem("acme,ann,2026-01-05,2026-01-11,168,2026-01-12,") == ""
+  expect problem("acme,ann,2026-01-05,2026-01-11,168.01,2026-01-12,")
+    == "in:2: there are more hours than the pay period has"
+  expect problem("acme,ann,2026-01-05,2026-01-11,40,2026-01-10,")
+    == "in:2: it was received before the pay period ended"
+}
+
+test "a cell that doesn't fit its column is refused" {
+  expect problem("acme,ann,2026-01-05,2026-01-11,7.125,2026-01-12,").starts_with("in:2: hours: ")
+  expect problem("acme,ann,2026-01-05,2026-01-11,,2026-01-12,").starts_with("in:2: hours: ")
+  expect problem("acme,ann,2026-01-05,2026-01-11,8,soon,").starts_with("in:2: received: ")
+  expect problem("acme,ann,2026-01-05,2026-01-11,8,2026-01-12,-1").starts_with("in:2: revision: ")
+}
+
+test "a file without the columns, or that isn't CSV, is refused" {
+  expect problems_in("") == ["in: there's no column named employer"]
+  expect problems_in(header.replace("hours", "hrs")) == ["in: there's no column named hours"]
+  expect problem("acme,ann")
+    == "in: a row has a different number of cells than the header, on line 2"
+}
+
+test "a revision may be sent again, but not with other hours" {
+  row = "acme,ann,2026-01-05,2026-01-11"
+  expect problem("{row},40,2026-01-12,\n{row},40,2026-02-12,0") == ""
+  expect problem("{row},40,2026-01-12,\n{row},32,2026-02-12,1") == ""
+  expect problem("{row},40,2026-01-12,\n{row},32,2026-02-12,")
+    == "in:3: the hours differ from in:2, but the revision is the same"
+}
+
+test "every bad row is listed" {
+  row = "acme,ann,2026-01-05,2026-01-11"
+  expect problems_in("{header}{row},x,2026-01-12,\n{row},-1,2026-01-12,\n").size == 2
+}
