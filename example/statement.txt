@@ -1,0 +1,10 @@
+Coverage on 2026-08-15, if no more hours are reported
+Worker  Now         Reported   Spent  Saved  Forfeited              Needs  Covered months
+ann     covered       762.00  650.00  32.00      80.00   98.00 in 2026-08  2026-05 to 2026-09
+bob     lapsed        450.00  390.00   0.00      60.00  140.00 in 2026-08  2026-05 to 2026-07
+cy      lapsed        378.00  260.00   0.00     118.00  300.00 in 2026-08  2026-05 to 2026-06
+dee     qualifying     84.00    0.00  84.00       0.00  216.00 in 2026-08  none
+
+About to fall short
+Worker  Short by  Worked in  Would lose
+ann        98.00  2026-08    2026-10

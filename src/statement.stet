@@ -1,0 +1,72 @@
+// The text that the command prints.
+import time
+import unicode { Align }
+import ./bank { Standing }
+import ./coverage { Coverage }
+import ./fund { Worker }
+import ./months
+
+pub fn of_fund(workers: [Worker], as_of: time.Date) -> Text {
+  [
+    "Coverage on {as_of}, if no more hours are reported\n{summary(workers)}",
+    "About to fall short\n{shortfalls(workers)}",
+  ].join("\n")
+}
+
+fn summary(workers: [Worker]) -> Text {
+  rows: List<List<Text>> = workers.map(worker => {
+    coverage = worker.coverage
+    covered = coverage.covered_months()
+    [
+      worker.name,
+      standing_name(coverage.standing_now()),
+      "{coverage.reported()}",
+      "{coverage.spent()}",
+      "{coverage.saved()}",
+      "{coverage.forfeited()}",
+      next_need(coverage),
+      if covered.is_empty() { "none" } else { months.list(covered) },
+    ]
+  })
+
+  tabulate(
+    ["Worker", "Now", "Reported", "Spent", "Saved", "Forfeited", "Needs", "Covered months"],
+    [:left, :left, :right, :right, :right, :right, :right],
+    rows,
+  )
+}
+
+// Keeping coverage comes first. Otherwise it's this month's work that can still make a difference.
+fn next_need(coverage: Coverage) -> Text {
+  at = coverage.shortfall() else (coverage.entries.size - 1)
+  "{coverage.short_by(at)} in {months.name(coverage.work_month(at))}"
+}
+
+fn shortfalls(workers: [Worker]) -> Text {
+  var rows = List<List<Text>>()
+  for worker in workers {
+    coverage = worker.coverage
+    at = coverage.shortfall() else continue
+    rows.push([
+      worker.name,
+      "{coverage.short_by(at)}",
+      months.name(coverage.work_month(at)),
+      months.name(coverage.month_paid(at)),
+    ])
+  }
+
+  tabulate(["Worker", "Short by", "Worked in", "Would lose"], [:left, :right], rows)
+}
+
+table standing_name(standing: Standing) -> Str {
+  :qualifying => "qualifying"
+  :waiting(_) => "waiting"
+  :covered    => "covered"
+  :lapsed(_)  => "lapsed"
+}
+
+fn tabulate(take header: List<Text>, alignments: [Align], take rows: List<List<Text>>) -> Text {
+  if rows.is_empty() { return "None\n" }
+  rows.insert(0, header)
+  unicode.format_table(rows, alignments)
+}
