@@ -63,7 +63,10 @@ fn run(options: Options) {
     }
   }
 
-  workers = fund.workers(plan, by_worker, as_of)
+  workers = fund.workers(plan, by_worker, as_of) catch refused {
+    fail Failure { cause: :bad_input, messages: refused.problems }
+  }
+
   io.with_stdout(add => add(statement.of_fund(workers, as_of))) catch e {
     fail Failure { cause: :cannot_finish, messages: ["the output is incomplete: {e}"] }
   }

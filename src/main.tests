@@ -66,6 +66,10 @@ test "bad input prints its problems, and no statement" with scenarios {
     expect run_command("plan reports bad")
       == refusal(1, "bad:2: the pay period ends before it starts")
 
+    write_file("again", "{header}bolt,dee,2026-06-28,2026-07-11,84,2026-07-21,\n")
+    expect run_command("plan reports again --as-of 2026-08-15")
+      == refusal(1, "reports:14: the pay period overlaps again:2")
+
     write_file("free", plan_file.replace("130", "0"))
     expect run_command("free reports") == refusal(1, "free: hours_per_month must be above 0")
   })
