@@ -8,3 +8,8 @@ dee     qualifying     84.00    0.00  84.00       0.00  216.00 in 2026-08  none
 About to fall short
 Worker  Short by  Worked in  Would lose
 ann        98.00  2026-08    2026-10
+
+Changed by late reports and corrections
+Worker  Received    From  Gained   Lost
+bob     2026-08-03  bolt  2026-07  none
+cy      2026-07-20  bolt  none     2026-07

@@ -4,9 +4,10 @@ import ./coverage { Coverage }
 import ./intake { Arrival, Refused }
 import ./months
 import ./plan { Plan }
+import ./replay { Change }
 import ./timesheet { Timesheet }
 
-pub data Worker { name: Text, coverage: Coverage }
+pub data Worker { name: Text, coverage: Coverage, changes: List<Change> }
 
 // Returns the workers in order of name, leaving out any who had no report yet.
 pub fn workers(plan: Plan, by_worker: Map<Text, List<Arrival>>, as_of: time.Date) -> List<Worker> {
@@ -17,7 +18,7 @@ pub fn workers(plan: Plan, by_worker: Map<Text, List<Arrival>>, as_of: time.Date
 
     coverage = Coverage.of(plan, known.map(arrival => arrival.report), months.of(as_of))
     problems.append(overlaps(known, coverage.sheet))
-    all.push(Worker { name, coverage })
+    all.push(Worker { name, coverage, changes: replay.changes(plan, known, months.of(as_of)) })
   }
 
   if not problems.is_empty() { fail Refused { problems } }

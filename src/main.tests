@@ -49,6 +49,9 @@ test "with no reports, each section says so" with scenarios {
       About to fall short
       None
 
+      Changed by late reports and corrections
+      None
+
       """
   })
 }

@@ -10,6 +10,8 @@ pub fn name(month: Month) -> Text { "{(month / 12).zero_pad(4)}-{(month % 12 + 1
 
 // Names months that are in order, joining each run, as in "2026-01 to 2026-03, 2026-07".
 pub fn list(months: [Month]) -> Text {
+  if months.is_empty() { return "none" }
+
   var runs = List<Text>(), run_start = 0
   for at, month in months {
     if months.get(at + 1) == month + 1 { continue }
@@ -22,5 +24,5 @@ pub fn list(months: [Month]) -> Text {
   runs.join(", ")
 }
 
-expect list([]) == ""
+expect list([]) == "none"
 expect list([24_311, 24_312, 24_313, 24_318]) == "2025-12 to 2026-02, 2026-07"

@@ -10,13 +10,13 @@ pub fn of_fund(workers: [Worker], as_of: time.Date) -> Text {
   [
     "Coverage on {as_of}, if no more hours are reported\n{summary(workers)}",
     "About to fall short\n{shortfalls(workers)}",
+    "Changed by late reports and corrections\n{changes(workers)}",
   ].join("\n")
 }
 
 fn summary(workers: [Worker]) -> Text {
   rows: List<List<Text>> = workers.map(worker => {
     coverage = worker.coverage
-    covered = coverage.covered_months()
     [
       worker.name,
       standing_name(coverage.standing_now()),
@@ -25,7 +25,7 @@ fn summary(workers: [Worker]) -> Text {
       "{coverage.saved()}",
       "{coverage.forfeited()}",
       next_need(coverage),
-      if covered.is_empty() { "none" } else { months.list(covered) },
+      months.list(coverage.covered_months()),
     ]
   })
 
@@ -56,6 +56,23 @@ fn shortfalls(workers: [Worker]) -> Text {
   }
 
   tabulate(["Worker", "Short by", "Worked in", "Would lose"], [:left, :right], rows)
+}
+
+fn changes(workers: [Worker]) -> Text {
+  var rows = List<List<Text>>()
+  for worker in workers {
+    for change in worker.changes {
+      rows.push([
+        worker.name,
+        "{change.received}",
+        change.employers.join(", "),
+        months.list(change.gained),
+        months.list(change.lost),
+      ])
+    }
+  }
+
+  tabulate(["Worker", "Received", "From", "Gained", "Lost"], [], rows)
 }
 
 table standing_name(standing: Standing) -> Str {

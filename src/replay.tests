@@ -1,0 +1,56 @@
+import ./intake
+import ./samples { month, sample_plan }
+
+// By themselves, January's hours cover April and May, and leave 40 saved.
+const january = "acme,2026-01-01,2026-01-31,300,2026-02-10,0"
+
+fn replayed(rows: [Str]) -> List<Text> {
+  text =
+    "worker,employer,start,end,hours,received,revision\n" + rows.map(row => "ann,{row}\n").join("")
+  arrivals = intake.read([intake.Source { name: "in", text }])["ann"]
+  changes(sample_plan, arrivals, month("2026-12")).map(change => {
+    employers = change.employers.join(" ")
+    "{change.received} {employers} +{months.list(change.gained)} -{months.list(change.lost)}"
+  })
+}
+
+test "a report is late once the month that it pays for has begun" {
+  expect replayed([january, "bolt,2026-04-01,2026-04-30,90,2026-05-31,0"]).is_empty()
+  expect replayed([january, "bolt,2026-04-01,2026-04-30,90,2026-06-01,0"])
+    == ["2026-06-01 bolt +2026-06 -none"]
+}
+
+test "a late report that changes no month isn't listed" {
+  expect replayed([january, "bolt,2026-04-01,2026-04-30,10,2026-09-01,0"]).is_empty()
+}
+
+test "corrections are replayed by the day received, whatever the order of the rows" {
+  expect replayed([
+    "acme,2026-01-01,2026-01-31,390,2026-10-01,2",
+    "acme,2026-01-01,2026-01-31,299,2026-09-01,1",
+    january,
+  ]) == ["2026-09-01 acme +none -2026-04 to 2026-05", "2026-10-01 acme +2026-04 to 2026-06 -none"]
+}
+
+test "a report that arrives after its correction changes nothing" {
+  expect replayed([
+    "acme,2026-01-01,2026-01-31,300,2026-02-10,1",
+    "acme,2026-01-01,2026-01-31,10,2026-09-01,0",
+  ]).is_empty()
+}
+
+test "moving hours to other dates on one day is a single change" {
+  expect replayed([
+    january,
+    "acme,2026-01-01,2026-01-31,0,2026-09-01,1",
+    "acme,2026-02-01,2026-02-28,300,2026-09-01,0",
+  ]) == ["2026-09-01 acme +2026-06 -2026-04"]
+}
+
+test "added hours can start coverage sooner, and so end it sooner" {
+  expect replayed([
+    "acme,2026-01-01,2026-01-31,299,2026-02-10,0",
+    "acme,2026-02-01,2026-02-28,1,2026-03-10,0",
+    "bolt,2026-01-05,2026-01-05,1,2026-09-01,0",
+  ]) == ["2026-09-01 bolt +2026-04 -2026-06"]
+}
