@@ -1,4 +1,4 @@
-// hourbank PLAN REPORTS... [--as-of DATE]
+// hourbank PLAN REPORTS... [--as-of DATE] [--worker NAME]
 //
 // Reads a plan and employers' reports, and prints each worker's coverage.
 import cli
@@ -17,12 +17,13 @@ data Options {
   plan: cli.File,     // the plan's thresholds, in JSON
   reports: Files,     // employers' reports, in CSV
   as_of: time.Date?,  // use the reports received by this day, instead of by today
+  worker: Text?,      // show this worker's account, month by month
 }
 
 type Files = List<cli.File> where it.size > 0
 
 Options is cli.Cli {
-  plan as "PLAN", reports as "REPORTS", as_of as "--as-of DATE"
+  plan as "PLAN", reports as "REPORTS", as_of as "--as-of DATE", worker as "--worker NAME"
 }
 
 table Cause     | exit_code: u8 {
@@ -67,7 +68,15 @@ fn run(options: Options) {
     fail Failure { cause: :bad_input, messages: refused.problems }
   }
 
-  io.with_stdout(add => add(statement.of_fund(workers, as_of))) catch e {
+  output = if options.worker is some(name) {
+    worker = workers.first_where(worker => worker.name == name)
+      else fail Failure { cause: :bad_input, messages: ["there's no report for {name} by {as_of}"] }
+    statement.of_worker(worker, as_of)
+  } else {
+    statement.of_fund(workers, as_of)
+  }
+
+  io.with_stdout(add => add(output)) catch e {
     fail Failure { cause: :cannot_finish, messages: ["the output is incomplete: {e}"] }
   }
 }

@@ -25,6 +25,33 @@ test "the example's statement" with scenarios {
   })
 }
 
+test "one worker's account, month by month" with scenarios {
+  with_tool(() => {
+    expect run_command("plan reports --as-of 2026-08-15 --worker bob").stdout == """
+      Coverage on 2026-08-15, if no more hours are reported
+      Worked in  Reported   Spent  Forfeited   Saved  Short by  Pays for  Standing
+      2026-01      160.00    0.00       0.00  160.00    140.00  2026-03   qualifying
+      2026-02      150.00    0.00       0.00  310.00      0.00  2026-04   waiting
+      2026-03        0.00  130.00       0.00  180.00      0.00  2026-05   covered
+      2026-04        0.00  130.00       0.00   50.00      0.00  2026-06   covered
+      2026-05      140.00  130.00       0.00   60.00      0.00  2026-07   covered
+      2026-06        0.00    0.00       0.00   60.00     70.00  2026-08   lapsed
+      2026-07        0.00    0.00       0.00   60.00    140.00  2026-09   lapsed
+      2026-08        0.00    0.00      60.00    0.00    140.00  2026-10   qualifying
+
+      About to fall short
+      None
+
+      Changed by late reports and corrections
+      Worker  Received    From  Gained   Lost
+      bob     2026-08-03  bolt  2026-07  none
+
+      """
+    expect run_command("plan reports --as-of 2026-07-19 --worker dee")
+      == refusal(1, "there's no report for dee by 2026-07-19")
+  })
+}
+
 test "a report counts from the day that it's received" with scenarios {
   with_tool(() => {
     expect not run_command("plan reports --as-of 2026-07-19").stdout.contains("dee")

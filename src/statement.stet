@@ -7,8 +7,16 @@ import ./fund { Worker }
 import ./months
 
 pub fn of_fund(workers: [Worker], as_of: time.Date) -> Text {
+  with_details(as_of, summary(workers), workers)
+}
+
+pub fn of_worker(worker: Worker, as_of: time.Date) -> Text {
+  with_details(as_of, month_by_month(worker.coverage), [worker])
+}
+
+fn with_details(as_of: time.Date, main_table: Str, workers: [Worker]) -> Text {
   [
-    "Coverage on {as_of}, if no more hours are reported\n{summary(workers)}",
+    "Coverage on {as_of}, if no more hours are reported\n{main_table}",
     "About to fall short\n{shortfalls(workers)}",
     "Changed by late reports and corrections\n{changes(workers)}",
   ].join("\n")
@@ -40,6 +48,28 @@ fn summary(workers: [Worker]) -> Text {
 fn next_need(coverage: Coverage) -> Text {
   at = coverage.shortfall() else (coverage.entries.size - 1)
   "{coverage.short_by(at)} in {months.name(coverage.work_month(at))}"
+}
+
+fn month_by_month(coverage: Coverage) -> Text {
+  var rows = List<List<Text>>()
+  for at, entry in coverage.entries {
+    rows.push([
+      months.name(coverage.work_month(at)),
+      "{entry.worked}",
+      "{entry.spent}",
+      "{entry.forfeited}",
+      "{entry.account.saved}",
+      "{coverage.short_by(at)}",
+      months.name(coverage.month_paid(at)),
+      standing_name(entry.account.standing),
+    ])
+  }
+
+  tabulate(
+    ["Worked in", "Reported", "Spent", "Forfeited", "Saved", "Short by", "Pays for", "Standing"],
+    [:left, :right, :right, :right, :right, :right],
+    rows,
+  )
 }
 
 fn shortfalls(workers: [Worker]) -> Text {
