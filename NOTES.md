@@ -16,3 +16,15 @@ The spec is a short brief, so these are decisions that the fund should compare w
 5. I forfeit hours only above the cap, or when my time to be reinstated runs out.
 6. If I work the hours that I'm told I need, I'm covered.
 7. When I qualify, I wait exactly the waiting period, and then I'm covered.
+
+## Other rules
+- A plan is refused unless `hours_to_qualify` ≥ `hours_to_reinstate` ≥ `hours_per_month` > 0, and `savings_cap` ≥ `hours_per_month`. Counts of months run from 0 to 1,200. An unknown field is refused.
+- A report is refused if its hours are negative or more than 24 for each day, or if it was received before its period's last day. That holds even if it was received after `--as-of`.
+- A revision that's sent again counts once. If its hours differ, it's refused.
+- One employer's periods for a worker can't share a day. That's judged on the reports in force on the `--as-of` day, leaving out those with 0 hours.
+- A period's shares are rounded to hundredths that add up to its hours. An odd hundredth goes to the month with the largest remainder, or in a tie to the earlier.
+- Names are compared exactly, apart from spaces around them, so "Ann" and "ann" are two workers. Column headings may be in any case and order, and other columns are ignored.
+- The cap also applies while a worker is qualifying, waiting or lapsed.
+- A worker is about to fall short if a month that hasn't begun would end their coverage, and the work that pays for it is this month's or earlier.
+- All of a worker's reports that arrive on one day make one change. A change lists only months that had begun by that day.
+- Today is the date in the machine's time zone.
