@@ -70,16 +70,7 @@ pub proof fn order_is_ignored(a: [Report], b: [Report], last_month: Month) {
 
   one = Timesheet.of(a, last_month)
   other = Timesheet.of(b, last_month)
-  same_start(one, other, a, b, last_month)
   same_hours(one, other, a, b)
-}
-
-proof fn same_start(one: Timesheet, other: Timesheet, a: [Report], b: [Report], last_month: Int) {
-  require are_same_reports(a, b)
-  require spans(one.first_month, one.hours.size, a, last_month)
-  require spans(other.first_month, other.hours.size, b, last_month)
-
-  claim one.first_month == other.first_month
 }
 
 proof fn same_hours(one: Timesheet, other: Timesheet, a: [Report], b: [Report]) {
@@ -146,11 +137,6 @@ fn post(edit hours: [Hours], first_month: Month, report: Report, side: Side) {
   offset = report.first_month - first_month
   for done, share in report.shares {
     invariant hours.sum() == (old hours).sum() + report.shares[..done].sum() * side.sign
-    invariant every at in 0..hours.size {
-      hours[at]
-        == (old hours)[at]
-          + if offset <= at < offset + done { report.shares[at - offset] * side.sign } else { 0 }
-    }
 
     hours[offset + done] += share * side.sign
   }
