@@ -21,6 +21,16 @@ pub spec fn is_sound(plan: Plan, account: Account) -> Bool {
     and (account.standing is not :waiting(_) or account.saved >= plan.hours_per_month)
 }
 
+// All that the plan says about one month of work.
+pub spec fn keeps_rules(plan: Plan, before: Account, entry: Entry) -> Bool {
+  is_sound(plan, entry.account)
+    and before.saved + entry.worked == entry.spent + entry.account.saved + entry.forfeited
+    and entry.spent == (if entry.account.standing is :covered { plan.hours_per_month } else { 0 })
+    and keeps_wait(plan, before, entry)
+    and keeps_reinstatement(plan, before, entry)
+    and keeps_savings(plan, before, entry)
+}
+
 // A new worker starts to wait on reaching the threshold, and the wait counts down to coverage.
 pub spec fn keeps_wait(plan: Plan, before: Account, entry: Entry) -> Bool {
   match before.standing {
@@ -34,6 +44,32 @@ pub spec fn keeps_wait(plan: Plan, before: Account, entry: Entry) -> Bool {
 
 pub spec fn is_covered_in(months: Int, standing: Standing) -> Bool {
   if months <= 0 { standing is :covered } else { standing is :waiting(left) and left == months }
+}
+
+// A worker who can't pay lapses for the plan's number of months. They're covered again on reaching
+// the threshold, and until then the months count down to starting over.
+pub spec fn keeps_reinstatement(plan: Plan, before: Account, entry: Entry) -> Bool {
+  hours = before.saved + entry.worked
+  after = entry.account.standing
+  match before.standing {
+    :covered if hours < plan.hours_per_month => starts_over_in(plan.reinstatement_months, after)
+    :lapsed(left) if hours < plan.hours_to_reinstate => starts_over_in(left - 1, after)
+    :covered | :lapsed(_) => after is :covered
+    :qualifying | :waiting(_) => after is not :lapsed(_)
+  }
+}
+
+pub spec fn starts_over_in(months: Int, standing: Standing) -> Bool {
+  if months <= 0 { standing is :qualifying } else { standing is :lapsed(left) and left == months }
+}
+
+// A worker who starts over has just that month's hours. Anyone else only forfeits from a full bank.
+pub spec fn keeps_savings(plan: Plan, before: Account, entry: Entry) -> Bool {
+  if entry.account.standing is :qualifying and before.standing is :covered | :lapsed(_) {
+    entry.account.saved == min(entry.worked, plan.savings_cap)
+  } else {
+    entry.forfeited == 0 or (entry.forfeited > 0 and entry.account.saved == plan.savings_cap)
+  }
 }
 
 // The next month's standing, for a worker who has these hours, counting the saved ones.
@@ -59,10 +95,7 @@ fn lapse_for(months: Int) -> Standing {
 pub fn close_month(plan: Plan, before: Account, worked: Hours) -> Entry {
   proved require is_sound(plan, before) and worked >= 0
 
-  claim result.worked == worked and is_sound(plan, result.account)
-  claim before.saved + worked == result.spent + result.account.saved + result.forfeited
-  claim result.spent == if result.account.standing is :covered { plan.hours_per_month } else { 0 }
-  claim keeps_wait(plan, before, result)
+  claim result.worked == worked and keeps_rules(plan, before, result)
 
   // Nobody loses coverage that they have the hours to pay for.
   claim if before.standing is :covered {

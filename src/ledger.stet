@@ -11,19 +11,26 @@ pub fn saved(entries: [Entry]) -> Hours { opening_account(entries, entries.size)
 pub fn spent(entries: [Entry]) -> Hours { entries.sum(entry => entry.spent) }
 pub fn forfeited(entries: [Entry]) -> Hours { entries.sum(entry => entry.forfeited) }
 
+// Each month keeps the plan's rules, starting from the account that the month before left.
+pub spec fn follows_plan(plan: Plan, entries: [Entry]) -> Bool {
+  every at, entry in entries {
+    entry.worked >= 0
+      and bank.is_sound(plan, opening_account(entries, at))
+      and bank.keeps_rules(plan, opening_account(entries, at), entry)
+  }
+}
+
 // Returns an entry for each of these consecutive months of work.
 pub fn entries_for(plan: Plan, hours: [Hours]) -> List<Entry> {
   proved require every worked in hours { worked >= 0 }
 
-  claim result.size == hours.size
+  claim result.size == hours.size and follows_plan(plan, result)
   claim hours.sum() == spent(result) + saved(result) + forfeited(result)
   claim every entry in result { 0 <= entry.account.saved <= plan.savings_cap }
   claim every at, entry in result {
     bank.is_sound(plan, opening_account(result, at))
       and entry == bank.close_month(plan, opening_account(result, at), hours[at])
   }
-
-  claim every at, entry in result { bank.keeps_wait(plan, opening_account(result, at), entry) }
 
   var entries = List<Entry>(), account = bank.new_account
   for done, worked in hours {
@@ -42,7 +49,7 @@ pub fn entries_for(plan: Plan, hours: [Hours]) -> List<Entry> {
 // A worker who reaches the threshold in month `start` waits just the waiting period, and is then
 // covered, whether or not they work meanwhile. It holds for all that `entries_for` returns.
 pub proof fn wait_is_exact(plan: Plan, entries: [Entry], start: Int, waited: Int) {
-  require every at, entry in entries { bank.keeps_wait(plan, opening_account(entries, at), entry) }
+  require follows_plan(plan, entries)
   require 0 <= start, 0 <= waited <= plan.waiting_months, start + waited < entries.size
   require opening_account(entries, start).standing is :qualifying
   require opening_account(entries, start).saved + entries[start].worked >= plan.hours_to_qualify
@@ -50,4 +57,50 @@ pub proof fn wait_is_exact(plan: Plan, entries: [Entry], start: Int, waited: Int
   claim bank.is_covered_in(plan.waiting_months - waited, entries[start + waited].account.standing)
 
   if waited > 0 { wait_is_exact(plan, entries, start, waited - 1) }
+}
+
+// The worker was covered by the work of month `paid`, and by none after it and before month `end`.
+pub spec fn is_uncovered_since(entries: [Entry], paid: Int, end: Int) -> Bool {
+  0 <= paid < end <= entries.size
+    and entries[paid].account.standing is :covered
+    and every at in paid + 1..end { entries[at].account.standing is not :covered }
+}
+
+// After the month that fell short, a worker has just the plan's number of months to be reinstated.
+// In each, they're covered exactly if they reach the threshold. After the last they start over.
+pub proof fn reinstatement_is_exact(plan: Plan, entries: [Entry], paid: Int, at: Int) {
+  require follows_plan(plan, entries), is_uncovered_since(entries, paid, at), at < entries.size
+  require at <= paid + 1 + plan.reinstatement_months
+
+  spec hours = entries[at - 1].account.saved + entries[at].worked
+  spec threshold = if at == paid + 1 { plan.hours_per_month } else { plan.hours_to_reinstate }
+  claim if hours >= threshold {
+    entries[at].account.standing is :covered
+  } else {
+    bank.starts_over_in(paid + 1 + plan.reinstatement_months - at, entries[at].account.standing)
+  }
+
+  if at > paid + 1 { reinstatement_is_exact(plan, entries, paid, at - 1) }
+}
+
+// Nobody's savings are taken early. A worker who forfeits hours that would fit under the cap fell
+// short exactly `reinstatement_months` ago, and hasn't been covered since.
+pub proof fn savings_last_until_time_is_up(plan: Plan, entries: [Entry], at: Int) {
+  require follows_plan(plan, entries), 0 <= at < entries.size
+  require entries[at].forfeited > 0, entries[at].account.saved < plan.savings_cap
+
+  claim is_uncovered_since(entries, at - 1 - plan.reinstatement_months, at + 1)
+
+  if at > 0 { countdown_is_true(plan, entries, at - 1) }
+}
+
+proof fn countdown_is_true(plan: Plan, entries: [Entry], at: Int) {
+  require follows_plan(plan, entries), 0 <= at < entries.size
+
+  claim if entries[at].account.standing is :lapsed(left) {
+    1 <= left <= plan.reinstatement_months
+      and is_uncovered_since(entries, at - 1 - (plan.reinstatement_months - left), at + 1)
+  }
+
+  if at > 0 { countdown_is_true(plan, entries, at - 1) }
 }
