@@ -12,6 +12,42 @@ pub type Period {
 }
   claim @days_by_month.size > 0 and every days in @days_by_month { days > 0 }
   claim @days_by_month.size == months.of(@end) - months.of(@start) + 1
+  claim @days_by_month.sum() == length(@start, @end)
+  claim every at, days in @days_by_month {
+    days == days_within(@start, @end, months.of(@start) + at)
+  }
+
+pub spec fn length(start: time.Date, end: time.Date) -> Int {
+  time.epoch_day(end) - time.epoch_day(start) + 1
+}
+
+// How many of the days from `start` to `end` lie in this month.
+pub spec fn days_within(start: time.Date, end: time.Date, month: Int) -> Int {
+  if month < months.of(start) or month > months.of(end) { return 0 }
+  first = if month == months.of(start) { start.day } else { 1 }
+  last = if month == months.of(end) {
+    end.day
+  } else {
+    time.month_length(month / 12, month % 12 + 1)
+  }
+
+  last - first + 1
+}
+
+// Each month's share is less than a hundredth of an hour from its days' part of the hours.
+pub spec fn is_shared_by_days(
+  start: time.Date,
+  end: time.Date,
+  hours: Hours,
+  shares: [Hours],
+) -> Bool {
+  days = length(start, end)
+  shares.size == months.of(end) - months.of(start) + 1 and every at, share in shares {
+    (share - 0.01) * days
+      < hours * days_within(start, end, months.of(start) + at)
+      < (share + 0.01) * days
+  }
+}
 
 pub type Checked = valid(Period) | invalid(reason: Text)
 
@@ -35,13 +71,21 @@ pub fn check_all(all: [Dates]) -> Map<Dates, Checked> {
   checked
 }
 
-// Returns none unless the division is of these dates, has a count for each month, and adds up.
+// Returns none unless the division is of these dates, and has each month's days right.
 fn Period.checked(dates: Dates, division: Division) -> Period? {
   Division { start, end, days_by_month } = division
   if "{start}" != dates.start or "{end}" != dates.end or end < start { return none }
   if days_by_month.size != months.of(end) - months.of(start) + 1 { return none }
   if days_by_month.is_empty() or not days_by_month.all(days => 1 <= days <= 31) { return none }
   if days_by_month.sum() != time.days_between(start, end) + 1 { return none }
+
+  for at, days in days_by_month {
+    month = months.of(start) + at
+    days_before = if at == 0 { start.day - 1 } else { 0 }
+    is_last = at == days_by_month.size - 1
+    last_day = if is_last { end.day } else { time.days_in_month(month / 12, month % 12 + 1) }
+    if days != last_day - days_before { return none }
+  }
 
   Period { start, end, days_by_month }
 }
@@ -54,7 +98,7 @@ pub fn Period.shares(self, hours: Hours) -> List<Hours> {
   proved require hours >= 0
 
   claim result.sum() == hours and every share in result { share >= 0 }
-  claim result.size == months.of(@end) - months.of(@start) + 1
+  claim is_shared_by_days(@start, @end, hours, result)
 
   hours.split_by_weights(@days_by_month) else panic("every month of a period has a day")
 }

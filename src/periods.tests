@@ -58,10 +58,20 @@ test "a wrong answer from Python is refused" {
     Division { start, end, days_by_month: [7] },
     Division { start, end, days_by_month: [6, 2] },
     Division { start, end, days_by_month: [7, 0] },
+    Division { start, end, days_by_month: [5, 2] },
+    Division { start, end, days_by_month: [1, 6] },
     Division { start: date("2026-01-27"), end, days_by_month: [5, 1] },
   )
   PayCalendar.divide.answer_next([:valid(wrong)])
   expect check("2026-01-26", "2026-02-01") fails WrongAnswer {}
+}
+
+test "an answer that moves a leap day to another month is refused" {
+  start = date("2028-01-30")
+  end = date("2028-03-02")
+  wrong: List<Int> = each([3, 28, 2], [2, 28, 3])
+  PayCalendar.divide.answer_next([:valid(Division { start, end, days_by_month: wrong })])
+  expect check("2028-01-30", "2028-03-02") fails WrongAnswer {}
 }
 
 test "a missing answer from Python is refused" {
