@@ -14,14 +14,26 @@ pub type Coverage {
   pub readonly entries: List<Entry>,
 }
   claim @entries.size == @sheet.hours.size and @entries.size > 0
-  claim every at, entry in @entries {
-    entry.worked >= 0 and bank.is_sound(@plan, ledger.opening_account(@entries, at))
-  }
+  claim every at, entry in @entries { entry.worked == @sheet.hours[at] }
+  claim ledger.follows_plan(@plan, @entries)
+
+pub spec fn Coverage.this_month(self) -> Int { @sheet.first_month + @entries.size - 1 }
+
+// The position of the entry that pays for this month of coverage. There may be no such entry.
+pub spec fn Coverage.payer_of(self, month: Int) -> Int {
+  month - 1 - @plan.lag_months - @sheet.first_month
+}
+
+// Whether hours were taken from the worker for this month of coverage.
+pub spec fn Coverage.has_paid_for(self, month: Int) -> Bool {
+  0 <= @payer_of(month) < @entries.size and @entries[@payer_of(month)].spent > 0
+}
 
 pub fn Coverage.of(plan: Plan, reports: [Report], this_month: Month) -> Coverage {
   proved require every report in reports { report.ends_by(this_month) }
 
   claim result.plan == plan and result.sheet.has_latest_of(reports)
+  claim result.this_month() == this_month
   claim result.entries == ledger.entries_for(plan, result.sheet.hours)
   claim result.sheet.in_force.values().sum(report => report.hours)
     == result.spent() + result.saved() + result.forfeited()
@@ -41,24 +53,56 @@ pub proof fn lateness_is_ignored(plan: Plan, a: [Report], b: [Report], this_mont
   timesheet.order_is_ignored(a, b, this_month)
 }
 
-pub fn Coverage.reported(self) -> Hours { @sheet.hours.sum() }
+pub fn Coverage.reported(self) -> Hours {
+  claim result == @sheet.in_force.values().sum(report => report.hours)
+
+  @sheet.hours.sum()
+}
+
 pub fn Coverage.spent(self) -> Hours { ledger.spent(@entries) }
 pub fn Coverage.saved(self) -> Hours { ledger.saved(@entries) }
 pub fn Coverage.forfeited(self) -> Hours { ledger.forfeited(@entries) }
 
 pub fn Coverage.work_month(self, at: Int) -> Month { @sheet.first_month + at }
-pub fn Coverage.month_paid(self, at: Int) -> Month { @plan.month_paid_by(@work_month(at)) }
+
+pub fn Coverage.month_paid(self, at: Int) -> Month {
+  claim @payer_of(result) == at
+
+  @plan.month_paid_by(@work_month(at))
+}
 
 // The position of the first entry that pays for a month that hasn't begun.
-fn Coverage.first_open(self) -> Int { max(@entries.size - 1 - @plan.lag_months, 0) }
+fn Coverage.first_open(self) -> Int {
+  claim result == max(@payer_of(@this_month() + 1), 0)
+
+  max(@entries.size - 1 - @plan.lag_months, 0)
+}
 
 pub fn Coverage.standing_now(self) -> Standing {
+  spec payer = @payer_of(@this_month())
+  claim result == if payer < 0 { :qualifying } else { @entries[payer].account.standing }
+  claim (result is :covered) == @has_paid_for(@this_month())
+
   ledger.opening_account(@entries, @first_open()).standing
 }
 
+// The months that the worker paid for, in order.
 pub fn Coverage.covered_months(self) -> List<Month> {
+  claim every month: Month { result.has(month) == @has_paid_for(month) }
+  claim every at in 1..result.size { result[at - 1] < result[at] }
+
+  // Nobody pays for more months than they get, or gets more than they pay for.
+  claim @entries.sum(entry => entry.spent) == @plan.hours_per_month * result.size
+
   var covered = List<Month>()
   for at, entry in @entries {
+    invariant every month: Month {
+      covered.has(month) == (@has_paid_for(month) and @payer_of(month) < at)
+    }
+
+    invariant every month in covered { @payer_of(month) < at }
+    invariant @entries[..at].sum(done => done.spent) == @plan.hours_per_month * covered.size
+
     if entry.account.is_covered() { covered.push(@month_paid(at)) }
   }
 
@@ -79,6 +123,10 @@ pub fn Coverage.short_by(self, at: Int) -> Hours {
 }
 
 fn Coverage.loses_coverage(self, at: Int) -> Bool {
+  proved require 0 <= at < @entries.size
+
+  claim result == (@has_paid_for(@month_paid(at) - 1) and not @has_paid_for(@month_paid(at)))
+
   ledger.opening_account(@entries, at).is_covered() and not @entries[at].account.is_covered()
 }
 

@@ -26,6 +26,7 @@ pub fn entries_for(plan: Plan, hours: [Hours]) -> List<Entry> {
 
   claim result.size == hours.size and follows_plan(plan, result)
   claim hours.sum() == spent(result) + saved(result) + forfeited(result)
+  claim every at, entry in result { entry.worked == hours[at] }
   claim every entry in result { 0 <= entry.account.saved <= plan.savings_cap }
   claim every at, entry in result {
     bank.is_sound(plan, opening_account(result, at))
