@@ -18,6 +18,18 @@ pub type Arrival {
 }
   claim @report.ends_by(months.of(@received))
 
+// No revision of a report comes in two versions.
+pub spec fn has_one_version(arrivals: [Arrival]) -> Bool {
+  every one in arrivals {
+    every other in arrivals {
+      if one.report.subject == other.report.subject
+          and one.report.revision == other.report.revision {
+        one.report == other.report
+      }
+    }
+  }
+}
+
 pub data Refused { problems: List<Text> }
 
 type Revision = Int where it >= 0
@@ -37,6 +49,10 @@ Row is csv.Csv
 
 // Returns each worker's reports, or fails with every problem that was found.
 pub fn read(sources: [Source]) -> Map<Text, List<Arrival>> {
+  claim if succeeds {
+    every _, arrivals in result { has_one_version(arrivals) }
+  }
+
   var rows = List<(Text, Row)>(), problems = List<Text>()
   for source in sources {
     read_rows(source, edit rows, edit problems) catch e { problems.push("{source.name}: {e}") }
@@ -112,8 +128,21 @@ fn Arrival.of(row: Row, checked: Checked, place: Str) -> Arrival {
 
 // If one revision came in two versions, the order of arrival would decide a worker's coverage.
 fn conflicts(arrivals: [Arrival]) -> List<Text> {
+  claim result.is_empty() == has_one_version(arrivals)
+
   var first_seen = Map<(Subject, Int), Int>(), problems = List<Text>()
   for at, arrival in arrivals {
+    invariant every key, seen in first_seen {
+      0 <= seen < at and key == (arrivals[seen].report.subject, arrivals[seen].report.revision)
+    }
+
+    invariant every done in arrivals[..at] {
+      first_seen.get((done.report.subject, done.report.revision)) is some(seen)
+        and (not problems.is_empty() or arrivals[seen].report == done.report)
+    }
+
+    invariant problems.is_empty() or not has_one_version(arrivals)
+
     first =
       arrivals[first_seen.get_or_insert((arrival.report.subject, arrival.report.revision), at)]
     if first.report != arrival.report {
