@@ -33,7 +33,7 @@ pub fn Coverage.of(plan: Plan, reports: [Report], this_month: Month) -> Coverage
   proved require every report in reports { report.ends_by(this_month) }
 
   claim result.plan == plan and result.sheet.has_latest_of(reports)
-  claim result.this_month() == this_month
+  claim timesheet.spans(result.sheet.first_month, result.entries.size, reports, this_month)
   claim result.entries == ledger.entries_for(plan, result.sheet.hours)
   claim result.sheet.in_force.values().sum(report => report.hours)
     == result.spent() + result.saved() + result.forfeited()
