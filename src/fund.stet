@@ -2,6 +2,7 @@
 import time
 import ./coverage { Coverage }
 import ./intake { Arrival, Refused }
+import ./ledger
 import ./months
 import ./plan { Plan }
 import ./replay { Change }
@@ -9,6 +10,10 @@ import ./reports { Report }
 import ./timesheet { Timesheet }
 
 pub data Worker { name: Text, coverage: Coverage, changes: List<Change> }
+
+pub spec fn is_unambiguous(by_worker: Map<Text, List<Arrival>>) -> Bool {
+  every _, arrivals in by_worker { intake.has_one_version(arrivals) }
+}
 
 pub spec fn reports_by(arrivals: [Arrival], as_of: time.Date) -> List<Report> {
   arrivals.filter(arrival => arrival.received <= as_of).map(arrival => arrival.report)
@@ -30,6 +35,8 @@ pub spec fn is_built_from(
 
 // Returns the workers in order of name, leaving out any who had no report yet.
 pub fn workers(plan: Plan, by_worker: Map<Text, List<Arrival>>, as_of: time.Date) -> List<Worker> {
+  proved require is_unambiguous(by_worker)
+
   claim if succeeds {
     every worker in result {
       by_worker.get(worker.name) is some(arrivals)
@@ -77,6 +84,57 @@ pub fn workers(plan: Plan, by_worker: Map<Text, List<Arrival>>, as_of: time.Date
 
   if not problems.is_empty() { fail Refused { problems } }
   all
+}
+
+// If the same reports for a worker have come by the day, it doesn't matter when, in what order or
+// how often they came, or what came later or for anyone else. Every month's account is the same.
+pub proof fn lateness_is_ignored(
+  plan: Plan,
+  late: Map<Text, List<Arrival>>,
+  on_time: Map<Text, List<Arrival>>,
+  as_of: time.Date,
+  name: Text,
+) {
+  require is_unambiguous(late), is_unambiguous(on_time), late.has(name), on_time.has(name)
+  require every report in reports_by(late[name], as_of) {
+    reports_by(on_time[name], as_of).has(report)
+  }
+
+  require every report in reports_by(on_time[name], as_of) {
+    reports_by(late[name], as_of).has(report)
+  }
+
+  claim if workers(plan, late, as_of) returns ones
+      and workers(plan, on_time, as_of) returns others {
+    every one in ones {
+      every other in others {
+        if one.name == name and other.name == name { is_same_account(one.coverage, other.coverage) }
+      }
+    }
+  }
+
+  prove every one: Coverage {
+    every other: Coverage {
+      if is_built_from(one, plan, late[name], as_of)
+          and is_built_from(other, plan, on_time[name], as_of) {
+        is_same_account(one, other)
+      }
+    }
+  } by {
+    timesheet.same_hours(
+      one.sheet,
+      other.sheet,
+      reports_by(late[name], as_of),
+      reports_by(on_time[name], as_of),
+    )
+    ledger.hours_decide_entries(plan, one.entries, other.entries, one.entries.size)
+  }
+}
+
+pub spec fn is_same_account(one: Coverage, other: Coverage) -> Bool {
+  one.plan == other.plan
+    and one.sheet.first_month == other.sheet.first_month
+    and one.entries == other.entries
 }
 
 // A report sent again with other dates would count its hours twice. So an employer's periods for a

@@ -47,6 +47,21 @@ pub fn entries_for(plan: Plan, hours: [Hours]) -> List<Entry> {
   entries
 }
 
+// The rules leave no choice: the same hours give the same entries, whatever is worked later.
+pub proof fn hours_decide_entries(plan: Plan, one: [Entry], other: [Entry], count: Int) {
+  require follows_plan(plan, one), follows_plan(plan, other)
+  require 0 <= count <= min(one.size, other.size)
+  require every at in 0..count { one[at].worked == other[at].worked }
+
+  claim every at in 0..count { one[at] == other[at] }
+
+  if count > 0 {
+    hours_decide_entries(plan, one, other, count - 1)
+    prove opening_account(one, count - 1) == opening_account(other, count - 1)
+    prove one[count - 1] == other[count - 1]
+  }
+}
+
 // A worker who reaches the threshold in month `start` waits just the waiting period, and is then
 // covered, whether or not they work meanwhile. It holds for all that `entries_for` returns.
 pub proof fn wait_is_exact(plan: Plan, entries: [Entry], start: Int, waited: Int) {

@@ -73,7 +73,7 @@ pub proof fn order_is_ignored(a: [Report], b: [Report], last_month: Month) {
   same_hours(one, other, a, b)
 }
 
-proof fn same_hours(one: Timesheet, other: Timesheet, a: [Report], b: [Report]) {
+pub proof fn same_hours(one: Timesheet, other: Timesheet, a: [Report], b: [Report]) {
   require are_same_reports(a, b), one.has_latest_of(a), other.has_latest_of(b)
   require one.first_month == other.first_month, one.hours.size == other.hours.size
 
