@@ -4,6 +4,7 @@ import ./coverage { Coverage }
 import ./intake { Arrival, Refused }
 import ./ledger
 import ./months
+import ./overlaps
 import ./plan { Plan }
 import ./replay { Change }
 import ./reports { Report }
@@ -44,6 +45,19 @@ pub fn workers(plan: Plan, by_worker: Map<Text, List<Arrival>>, as_of: time.Date
     }
   }
 
+  claim if succeeds {
+    every worker in result { not overlaps.has_overlap(worker.coverage.sheet) }
+  }
+
+  // The reports are only refused if some worker's periods overlap.
+  claim if fails {
+    any _, arrivals in by_worker {
+      any sheet: Timesheet {
+        sheet.has_latest_of(reports_by(arrivals, as_of)) and overlaps.has_overlap(sheet)
+      }
+    }
+  }
+
   // A worker is listed once if they had a report by the day, and otherwise not at all.
   claim if succeeds {
     every name, arrivals in by_worker {
@@ -65,6 +79,12 @@ pub fn workers(plan: Plan, by_worker: Map<Text, List<Arrival>>, as_of: time.Date
         and any arrival in arrivals { arrival.received <= as_of }
     }
 
+    invariant if problems.is_empty() {
+      every worker in all { not overlaps.has_overlap(worker.coverage.sheet) }
+    } else {
+      any worker in all { overlaps.has_overlap(worker.coverage.sheet) }
+    }
+
     invariant every worker in all { names[..done].has(worker.name) }
     invariant every earlier in names[..done] {
       if any arrival in by_worker[earlier] { arrival.received <= as_of } {
@@ -78,7 +98,7 @@ pub fn workers(plan: Plan, by_worker: Map<Text, List<Arrival>>, as_of: time.Date
     if known.is_empty() { continue }
 
     coverage = Coverage.of(plan, known.map(arrival => arrival.report), months.of(as_of))
-    problems.append(overlaps(known, coverage.sheet))
+    problems.append(overlaps.find(known, coverage.sheet))
     all.push(Worker { name, coverage, changes: replay.changes(plan, known, months.of(as_of)) })
   }
 
@@ -135,33 +155,4 @@ pub spec fn is_same_account(one: Coverage, other: Coverage) -> Bool {
   one.plan == other.plan
     and one.sheet.first_month == other.sheet.first_month
     and one.entries == other.entries
-}
-
-// A report sent again with other dates would count its hours twice. So an employer's periods for a
-// worker can't share a day, unless one has been withdrawn by correcting it to 0 hours.
-fn overlaps(arrivals: [Arrival], sheet: Timesheet) -> List<Text> {
-  var counted = arrivals.filter(
-    arrival => arrival.report.hours > 0
-      and sheet.in_force.get(arrival.report.subject) == arrival.report
-  )
-  counted.sort_by(arrival => {
-    subject = arrival.report.subject
-    (subject.employer[..], subject.start, subject.end)
-  })
-
-  counted.dedup_by(arrival => arrival.report.subject)
-
-  var problems = List<Text>(), ends_last = 0
-  for at in 1..counted.size {
-    earlier = counted[ends_last].report.subject
-    later = counted[at].report.subject
-    is_same_employer = earlier.employer == later.employer
-    if is_same_employer and later.start <= earlier.end {
-      problems.push("{counted[at].place}: the pay period overlaps {counted[ends_last].place}")
-    }
-
-    if not is_same_employer or later.end > earlier.end { ends_last = at }
-  }
-
-  problems
 }

@@ -15,7 +15,7 @@ pub type Report {
   pub readonly shares: List<Hours>,  // the hours in each month, from the first
 }
   claim @shares.sum() == @hours and every share in @shares { share >= 0 }
-  claim @first_month == months.of(@subject.start)
+  claim @subject.start <= @subject.end and @first_month == months.of(@subject.start)
   claim periods.is_shared_by_days(@subject.start, @subject.end, @hours, @shares)
 
 pub fn Report.new(employer: Str, period: Period, revision: Int, hours: Hours) -> Report {
