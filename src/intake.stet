@@ -58,12 +58,63 @@ pub fn read(sources: [Source]) -> Map<Text, List<Arrival>> {
     read_rows(source, edit rows, edit problems) catch e { problems.push("{source.name}: {e}") }
   }
 
+  file_by_worker(rows, problems)
+}
+
+// The arrival says what the row does.
+spec fn Arrival.is_of(self, row: Row) -> Bool {
+  @report.subject.employer == unicode.trim(row.employer)
+    and time.date_text(@report.subject.start) == row.start.bytes
+    and time.date_text(@report.subject.end) == row.end.bytes
+    and @report.hours == row.hours
+    and @report.revision == (row.revision else 0)
+    and @received == row.received
+}
+
+spec fn is_filed(row: Row, by_worker: Map<Text, List<Arrival>>) -> Bool {
+  by_worker.get(unicode.trim(row.worker)) is some(arrivals)
+    and any arrival in arrivals { arrival.is_of(row) }
+}
+
+spec fn are_all_from(by_worker: Map<Text, List<Arrival>>, rows: [(Text, Row)]) -> Bool {
+  every name, arrivals in by_worker {
+    every arrival in arrivals {
+      any placed in rows {
+        arrival.is_of(placed.1) and unicode.trim(placed.1.worker) == name
+      }
+    }
+  }
+}
+
+// Files each row under its worker, or fails with these problems and any more that it finds.
+fn file_by_worker(
+  take rows: List<(Text, Row)>,
+  take problems: List<Text>,
+) -> Map<Text, List<Arrival>> {
+  claim if succeeds { (old problems).is_empty() }
+  claim if succeeds {
+    every _, arrivals in result { has_one_version(arrivals) }
+  }
+
+  // No row is dropped, made up, altered or given to another worker.
+  claim if succeeds {
+    every placed in old rows { is_filed(placed.1, result) }
+  }
+
+  claim if succeeds { are_all_from(result, old rows) }
+
   var distinct_dates = Set<Dates>()
   for (_, row) in rows { distinct_dates.add(row.dates()) }
   checked = periods.check_all(distinct_dates.keys())
 
   var by_worker = Map<Text, List<Arrival>>()
-  for (place, row) in take rows {
+  for done, (place, row) in take rows {
+    invariant if problems.is_empty() {
+      every placed in (old rows)[..done] { is_filed(placed.1, by_worker) }
+    }
+
+    invariant are_all_from(by_worker, old rows)
+
     period = checked.get(row.dates()) else panic("every period was checked")
     arrival = Arrival.of(row, period, place) catch e {
       problems.push("{place}: {e.reason}")
@@ -105,6 +156,12 @@ fn read_rows(source: Source, edit rows: List<(Text, Row)>, edit problems: List<T
 data BadRow { reason: Text }
 
 fn Arrival.of(row: Row, checked: Checked, place: Str) -> Arrival {
+  proved require if checked is :valid(period) {
+    period.has_dates(Dates { start: row.start, end: row.end })
+  }
+
+  claim if succeeds { result.is_of(row) }
+
   period = match checked {
     :valid(valid) => valid
     :invalid(reason) => fail BadRow { reason }

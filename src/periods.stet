@@ -54,8 +54,20 @@ pub type Checked = valid(Period) | invalid(reason: Text)
 
 pub data WrongAnswer {}
 
+pub spec fn Period.has_dates(self, dates: Dates) -> Bool {
+  time.date_text(@start) == dates.start.bytes and time.date_text(@end) == dates.end.bytes
+}
+
+pub spec fn has_right_dates(checked: Map<Dates, Checked>) -> Bool {
+  every dates, verdict in checked {
+    if verdict is :valid(period) { period.has_dates(dates) }
+  }
+}
+
 // Has Python validate and divide all of these periods, in one call.
 pub fn check_all(all: [Dates]) -> Map<Dates, Checked> {
+  claim if succeeds { has_right_dates(result) }
+
   verdicts = PayCalendar.divide(all)
   if verdicts.size != all.size { fail WrongAnswer {} }
 
@@ -74,6 +86,8 @@ pub fn check_all(all: [Dates]) -> Map<Dates, Checked> {
 
 // Returns none unless the division is of these dates, and has each month's days right.
 fn Period.checked(dates: Dates, division: Division) -> Period? {
+  claim if result is some(period) { period.has_dates(dates) }
+
   Division { start, end, days_by_month } = division
   if "{start}" != dates.start or "{end}" != dates.end or end < start { return none }
   if days_by_month.size != months.of(end) - months.of(start) + 1 { return none }
