@@ -47,6 +47,24 @@ fn today() -> time.Date {
 }
 
 fn run(options: Options) {
+  // The accounts come from the plan and the reports that were read, on the day that was asked for.
+  claim before fund.workers(terms, arrivals, day) {
+    (options.as_of is none or options.as_of == day)
+      and (last Plan.read returned read_plan and read_plan == terms)
+      and (last intake.read returned read_arrivals and identical(read_arrivals, arrivals))
+  }
+
+  // The statement is of those accounts.
+  claim before statement.of_fund(listed, day) {
+    last fund.workers(as_of: day) returned found and identical(found, listed)
+  }
+
+  claim before statement.of_worker(shown, day) {
+    options.worker == shown.name
+      and (last fund.workers(as_of: day) returned found
+        and any each in found { identical(each, shown) })
+  }
+
   as_of = options.as_of else today()
   plan_text = read_text(options.plan)
   plan = Plan.read(plan_text) catch e {
