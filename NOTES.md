@@ -5,7 +5,7 @@ The spec is a short brief, so these are decisions that the fund should compare w
 
 - **Does the waiting period apply to a worker who is reinstated?** Here it doesn't. Only a worker who qualifies as new waits.
 - **Do a new worker's hours expire before they qualify?** Here they don't. Many funds count only the last few months.
-- **Is a pay period divided by calendar days or by working days?** Here it's calendar days, since a report doesn't say which days were worked.
+- **Is a pay period divided by calendar days or by working days?** Here it's calendar days, since a report doesn't say which days were worked. So a worker can work just the hours that they were told, all within the month, and still fall short, if some are in a pay period that crosses the month's start or end. The statement doesn't warn of that. Should it?
 - **May a late report or a correction take away a month that was already covered?** Here it may, since the result has to be the same as if it had come on time. Even added hours can do that, by starting coverage a month sooner and so using up the savings sooner. Every such month is listed for the fund to act on.
 
 ## Rules that must always hold
@@ -14,7 +14,7 @@ The spec is a short brief, so these are decisions that the fund should compare w
 3. If my employer reports late, I end up with the same coverage as if the report had been on time.
 4. I pay for a month only if I'm covered in it, and I never lose coverage while I have the hours to pay for it.
 5. I forfeit hours only above the cap, or when my time to be reinstated runs out.
-6. If I work the hours that I'm told I need, I'm covered.
+6. If the hours that I'm told I need are added to the month that's named, and my earlier months stay as they were, I'm covered in the month that it pays for. If I'm new, I qualify, and rule 7 applies. The hours that count are that month's share of each pay period, by calendar days, whichever days I worked.
 7. When I qualify, I wait exactly the waiting period, and then I'm covered.
 
 ## Other rules

@@ -24,7 +24,9 @@ bob     2026-08-03  bolt  2026-07  none
 cy      2026-07-20  bolt  none     2026-07
 ```
 
-The figures run to the end of the current month **as if no more hours were reported**, so they include coming months that are already paid for, and savings that are about to expire. Needs is how many more hours, worked in that month, keep a worker covered. For one who isn't covered, it's the hours to be reinstated or to qualify.
+The figures run to the end of the current month **as if no more hours were reported**, so they include coming months that are already paid for, and savings that are about to expire. Needs is how many more hours have to count for that month to keep a worker covered. For one who isn't covered, it's the hours to be reinstated or to qualify. It assumes that earlier months' hours don't change.
+
+**Hours count toward Needs and Short by according to their pay period, and not the day they were worked.** All of a period's hours count if it lies within the month. If it crosses the month's start or end, only the month's share by calendar days does. Say that ann works just her 98.00 hours, and the last 8 are on August 31, in a period that runs to September 6. Then 1.14 of those count for August and 6.86 for September, and she loses October. For 8 to count, that period would need 56.
 
 You can name several report files. `--as-of` leaves out reports received after that day, and is today by default. `--worker` shows one account month by month:
 

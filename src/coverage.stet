@@ -122,6 +122,25 @@ pub fn Coverage.short_by(self, at: Int) -> Hours {
   max(needed - @entries[at].worked, 0)
 }
 
+// A worker who is told that a month is short gets what they were promised exactly if that month's
+// total grows by so much, while the earlier months stay as they were. Later months don't matter.
+pub proof fn shortage_is_exact(told: Coverage, later: Coverage, at: Int) {
+  require told.plan == later.plan, told.sheet.first_month == later.sheet.first_month
+  require 0 <= at < min(told.entries.size, later.entries.size)
+  require every earlier in 0..at { told.sheet.hours[earlier] == later.sheet.hours[earlier] }
+  require later.sheet.hours[at] >= told.sheet.hours[at]
+
+  spec is_made_up = later.sheet.hours[at] - told.sheet.hours[at] >= told.short_by(at)
+  spec standing = later.entries[at].account.standing
+  claim match ledger.opening_account(told.entries, at).standing {
+    :covered | :lapsed(_) => is_made_up == later.has_paid_for(told.month_paid(at))
+    :qualifying => is_made_up == bank.is_covered_in(told.plan.waiting_months, standing)
+    :waiting(left) => is_made_up and bank.is_covered_in(left - 1, standing)
+  }
+
+  ledger.hours_decide_entries(told.plan, told.entries, later.entries, at)
+}
+
 fn Coverage.loses_coverage(self, at: Int) -> Bool {
   proved require 0 <= at < @entries.size
 

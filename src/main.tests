@@ -59,6 +59,24 @@ test "a report counts from the day that it's received" with scenarios {
   })
 }
 
+// On 2026-08-15, ann is told that she needs 98.00 in 2026-08. She works 90, and then 8 on the 31st.
+fn statement_with_last_period_ending(end: Str) -> Text {
+  write_file(
+    "more",
+    "{header}acme,ann,2026-08-17,2026-08-30,90,2026-09-07,\nacme,ann,2026-08-31,{end},8,2026-09-07,\n",
+  )
+  run_command("plan reports more --as-of 2026-09-07 --worker ann").stdout
+}
+
+test "only a pay period's share of the month counts toward the hours needed" with scenarios {
+  with_tool(() => {
+    expect statement_with_last_period_ending("2026-08-31")
+      .contains("2026-08      110.00  130.00       0.00    0.00      0.00  2026-10   covered\n")
+    expect statement_with_last_period_ending("2026-09-06")
+      .contains("2026-08      103.14    0.00       0.00  123.14      6.86  2026-10   lapsed\n")
+  })
+}
+
 test "a file that's given twice counts once" with scenarios {
   with_tool(() => {
     expect run_command("plan reports reports --as-of 2026-08-15")
