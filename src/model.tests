@@ -1,20 +1,40 @@
-// Compares the program with a slow model of README.md's rules, from the CSV text on. The model
-// counts days one at a time, keeps hours as whole hundredths, and calls none of the program's code.
+// Compares what the program prints with a slow model of README.md's rules, from the CSV text on.
+// The model counts days one at a time, keeps hours as whole hundredths, finds the hours needed by
+// trying them, and calls none of the program's code.
 import time
 import ./fund { Worker }
 import ./intake
-import ./months
 import ./plan { Hours, Plan }
+import ./statement
 
 type Small = Int where 0 <= it <= 3
+type Name = ann | bob | cy
 
-// Periods are 20 days long, so they often cross a month's end. There are few of them, so that
-// reports often correct each other.
+// Periods start on few days, so that reports often correct each other or overlap.
 type Slot = Int where 0 <= it < 12
 type Delay = Int where 0 <= it <= 250
+type Tens = Int where 0 <= it <= 60
 
-data Sent { slot: Slot, is_acme: Bool, revision: Small, tens: Tens, odd: Small, delay: Delay }
-type Tens = Int where 0 <= it <= 30
+// Slots are 20 days apart, so one length just touches the next slot, and one shares a day with it.
+table Length | days: Int {
+  touching   | 20
+  one_day    | 1
+  week       | 7
+  sharing    | 21
+  two_months | 62
+  long       | 100
+}
+
+data Sent {
+  name: Name,
+  slot: Slot,
+  length: Length,
+  is_acme: Bool,
+  revision: Small,
+  tens: Tens,
+  odd: Small,
+  delay: Delay,
+}
 
 data Terms { qualify: Small, wait: Small, cap: Small, reinstate: Small, window: Small, lag: Small }
 
@@ -31,10 +51,36 @@ fn month_name(index: Int) -> Text {
 }
 
 fn Sent.start(self) -> Int { @slot * 20 }
-fn Sent.end(self) -> Int { @slot * 20 + 19 }
+fn Sent.end(self) -> Int { @start() + @length.days - 1 }
 fn Sent.received(self) -> Int { @end() + @delay }
-fn Sent.hundredths(self) -> Int { @tens * 1000 + @odd }
-fn Sent.is_about(self, other: Sent) -> Bool { @slot == other.slot and @is_acme == other.is_acme }
+
+fn Sent.employer(self) -> Text {
+  if @is_acme { "acme" } else { "bolt" }
+}
+
+// The program refuses more than 24 hours a day.
+fn Sent.hundredths(self) -> Int { min(@tens * 1000 + @odd, 2400 * @length.days) }
+
+fn Sent.shares_a_day(self, other: Sent) -> Bool {
+  @name == other.name
+    and @is_acme == other.is_acme
+    and max(@start(), other.start()) <= min(@end(), other.end())
+}
+
+fn Sent.is_about(self, other: Sent) -> Bool {
+  @shares_a_day(other) and @slot == other.slot and @length == other.length
+}
+
+// The program refuses periods that overlap, so a report that would takes the other one's dates.
+fn without_overlaps(all: [Sent]) -> List<Sent> {
+  var kept = List<Sent>()
+  for sent in all {
+    first = kept.first_where(other => other.shares_a_day(sent)) else sent
+    kept.push(Sent { ..sent, slot: first.slot, length: first.length })
+  }
+
+  kept
+}
 
 // The program refuses two versions of one revision, so a repeat gets the hours of the first.
 fn without_conflicts(all: [Sent]) -> List<Sent> {
@@ -57,147 +103,277 @@ fn Terms.plan(self) -> Plan {
   }
 }
 
-fn run(plan: Plan, all: [Sent], today: Int) -> Worker? {
+fn run(plan: Plan, all: [Sent], today: Int) -> List<Worker> {
   var text = "employer,worker,start,end,hours,received,revision\n"
   for sent in all {
-    employer = if sent.is_acme { "acme" } else { "bolt" }
-    text.add(
-      "{employer},ann,{day(sent.start())},{day(sent.end())},{Hours.units(sent.hundredths())},"
-    )
-    text.add("{day(sent.received())},{sent.revision}\n")
+    text.add("{sent.employer()},{sent.name.name},{day(sent.start())},{day(sent.end())},")
+    text.add("{Hours.units(sent.hundredths())},{day(sent.received())},{sent.revision}\n")
   }
 
-  by_worker = intake.read([intake.Source { name: "in", text }]) catch _ {
-    panic("the rows are valid")
+  fund.workers(plan, intake.read([intake.Source { name: "in", text }]), day(today))
+}
+
+// Returns the first copy of the highest revision of each report.
+fn in_force(known: [Sent]) -> List<Sent> {
+  var counted = List<Sent>()
+  for sent in known {
+    is_replaced = known.any(other => other.is_about(sent) and other.revision > sent.revision)
+    if not is_replaced and not counted.any(other => other.is_about(sent)) { counted.push(sent) }
   }
 
-  var workers = fund.workers(plan, by_worker, day(today)) catch _ { panic("no periods overlap") }
-  workers.pop()
+  counted
 }
 
 fn monthly_hours(known: [Sent], today: Int) -> List<Int> {
   var hours = List.filled(month_index(today) + 1, 0)
-  for at, sent in known {
-    is_replaced = known.any(other => other.is_about(sent) and other.revision > sent.revision)
-    is_repeat = known[..at].any(other => other.is_about(sent) and other.revision == sent.revision)
-    if is_replaced or is_repeat { continue }
-
-    // With two months, the first one's share is rounded to the nearest hundredth, and up in a tie.
-    month = month_index(sent.start())
-    var days = 0
-    for number in sent.start()..=sent.end() {
-      if month_index(number) == month { days += 1 }
+  for sent in in_force(known) {
+    // Each day adds its part to its month, in fractions of a hundredth.
+    var parts = List.filled(hours.size, 0), left = sent.hundredths()
+    for number in sent.start()..=sent.end() { parts[month_index(number)] += sent.hundredths() }
+    for month, edit part in parts {
+      hours[month] += part / sent.length.days
+      left -= part / sent.length.days
+      part %= sent.length.days
     }
 
-    share = (sent.hundredths() * days + 10) / 20
-    hours[month] += share
-    hours[month_index(sent.end())] += sent.hundredths() - share
+    // The odd hundredths go to the largest remainders, and in a tie to the earlier month.
+    for _ in 0..left {
+      month = parts.find(parts.max() else 0) else panic("there's a month")
+      hours[month] += 1
+      parts[month] = 0
+    }
   }
 
   hours
 }
 
-data Outcome { covered: List<Int> = [], saved: Int = 0, forfeited: Int = 0 }
+// What one month of work led to.
+data Outcome { standing: Text, spent: Int, saved: Int, forfeited: Int }
 
-fn outcome(plan: Plan, hours: [Int]) -> Outcome {
-  var out = Outcome {}, starts_in: Int? = none, last_paid: Int? = none
+fn outcomes(plan: Plan, hours: [Int]) -> List<Outcome> {
+  var all = List<Outcome>(), saved = 0, starts_in: Int? = none, last_paid: Int? = none
   for month, worked in hours {
-    out.saved += worked
-    var pays = false
+    saved += worked
+    var pays = false, forfeited = 0
     if last_paid is some(last) {
       threshold = if last == month - 1 { plan.hours_per_month } else { plan.hours_to_reinstate }
-      pays = out.saved >= threshold.units
+      pays = saved >= threshold.units
       if not pays and month - last > plan.reinstatement_months {
-        out.forfeited += out.saved - worked
-        out.saved = worked
+        forfeited += saved - worked
+        saved = worked
         starts_in = none
         last_paid = none
       }
     } else {
-      if starts_in is none and out.saved >= plan.hours_to_qualify.units {
+      if starts_in is none and saved >= plan.hours_to_qualify.units {
         starts_in = month + plan.waiting_months
       }
 
       pays = starts_in == month
     }
 
-    if pays {
-      out.saved -= plan.hours_per_month.units
-      out.covered.push(month + 1 + plan.lag_months)
-      last_paid = month
+    spent = if pays { plan.hours_per_month.units } else { 0 }
+    saved -= spent
+    if pays { last_paid = month }
+    if saved > plan.savings_cap.units {
+      forfeited += saved - plan.savings_cap.units
+      saved = plan.savings_cap.units
     }
 
-    if out.saved > plan.savings_cap.units {
-      out.forfeited += out.saved - plan.savings_cap.units
-      out.saved = plan.savings_cap.units
+    standing = if pays {
+      "covered"
+    } else if last_paid is not none {
+      "lapsed"
+    } else if starts_in is not none {
+      "waiting"
+    } else {
+      "qualifying"
     }
+
+    all.push(Outcome { standing, spent, saved, forfeited })
   }
 
-  out
+  all
+}
+
+fn covered_months(plan: Plan, hours: [Int]) -> List<Int> {
+  var covered = List<Int>()
+  for month, outcome in outcomes(plan, hours) {
+    if outcome.spent > 0 { covered.push(month + 1 + plan.lag_months) }
+  }
+
+  covered
+}
+
+// The fewest hundredths that, added to this month, leave the worker covered or waiting.
+fn short_by(plan: Plan, hours: [Int], month: Int) -> Int {
+  var low = 0, high = 100_000
+  while low < high {
+    middle = (low + high) / 2
+    var more = copy hours[..month + 1]
+    more[month] += middle
+    standing = outcomes(plan, more)[month].standing
+    if standing == "covered" or standing == "waiting" { high = middle } else { low = middle + 1 }
+  }
+
+  low
+}
+
+// The month of work that would first cost the worker a month that hasn't begun.
+fn shortfall(plan: Plan, hours: [Int]) -> Int? {
+  covered = covered_months(plan, hours)
+  this_month = hours.size - 1
+  last_covered = try covered.first_where(
+    month => this_month <= month <= this_month + plan.lag_months and not covered.has(month + 1)
+  )
+  last_covered - plan.lag_months
 }
 
 // The covered months that had begun by `today`, going by the reports received up to `last_day`.
 fn begun_months(plan: Plan, all: [Sent], last_day: Int, today: Int) -> List<Int> {
   hours = monthly_hours(all.filter(sent => sent.received() <= last_day), today)
-  outcome(plan, hours).covered.filter(month => month <= month_index(today))
+  covered_months(plan, hours).filter(month => month <= month_index(today))
 }
 
-type Today = Int where 100 <= it <= 500
+// The rest of the model gives a statement's rows, with " | " between their cells.
+fn row(cells: [Text]) -> Text { cells.join(" | ") }
 
-test "coverage, warnings and replayed changes match the model" (
+fn amount(hundredths: Int) -> Text { "{hundredths / 100}.{(hundredths % 100).zero_pad(2)}" }
+
+fn month_list(months: [Int]) -> Text {
+  firsts = months.filter(month => not months.has(month - 1))
+  lasts = months.filter(month => not months.has(month + 1))
+  var runs = List<Text>()
+  for at, first in firsts {
+    ending = if lasts[at] == first { "" } else { " to {month_name(lasts[at])}" }
+    runs.push("{month_name(first)}{ending}")
+  }
+
+  if runs.is_empty() { "none" } else { runs.join(", ") }
+}
+
+fn summary_row(plan: Plan, name: Name, hours: [Int]) -> Text {
+  all = outcomes(plan, hours)
+  this_month = hours.size - 1
+  needy_month = shortfall(plan, hours) else this_month
+  row([
+    name.name,
+    all.get(this_month - 1 - plan.lag_months)?.standing else "qualifying",
+    amount(hours.sum()),
+    amount(all.sum(outcome => outcome.spent)),
+    amount(all[this_month].saved),
+    amount(all.sum(outcome => outcome.forfeited)),
+    "{amount(short_by(plan, hours, needy_month))} in {month_name(needy_month)}",
+    month_list(covered_months(plan, hours)),
+  ])
+}
+
+fn month_rows(plan: Plan, known: [Sent], hours: [Int]) -> List<Text> {
+  var rows = List<Text>()
+  for month, outcome in outcomes(plan, hours) {
+    if known.all(sent => month < month_index(sent.start())) { continue }
+    amounts = [
+      hours[month],
+      outcome.spent,
+      outcome.forfeited,
+      outcome.saved,
+      short_by(plan, hours, month),
+    ]
+    month_paid = month_name(month + 1 + plan.lag_months)
+    rows.push(row([month_name(month), row(amounts.map(amount)), month_paid, outcome.standing]))
+  }
+
+  rows
+}
+
+fn warning_rows(plan: Plan, name: Name, hours: [Int]) -> List<Text> {
+  month = shortfall(plan, hours) else return []
+  month_lost = month_name(month + 1 + plan.lag_months)
+  [row([name.name, amount(short_by(plan, hours, month)), month_name(month), month_lost])]
+}
+
+fn change_rows(plan: Plan, name: Name, known: [Sent]) -> List<Text> {
+  var rows = List<Text>()
+  for received in Set.of(known.map(sent => sent.received())).keys().sorted() {
+    before = begun_months(plan, known, received - 1, received)
+    after = begun_months(plan, known, received, received)
+    if before == after { continue }
+
+    late = in_force(
+      known.filter(sent => sent.received() <= received).sorted_by(sent => sent.received())
+    )
+      .filter(
+        sent => sent.received() == received
+          and month_index(sent.start()) + plan.lag_months < month_index(received)
+      )
+    rows.push(row([
+      name.name,
+      "{day(received)}",
+      Set.of(late.map(sent => sent.employer())).keys().sorted().join(", "),
+      month_list(after.filter(month => not before.has(month))),
+      month_list(before.filter(month => not after.has(month))),
+    ]))
+  }
+
+  rows
+}
+
+// Returns the rows of each of a statement's tables, without the titles and headings.
+fn printed_rows(printed: Str) -> List<List<Text>> {
+  printed.split_text("\n\n").map(
+    section => section.lines()[2..].map(
+      line => row(
+        line.split_text("  ").filter(cell => not cell.is_blank()).map(cell => "{cell.trim()}")
+      )
+    )
+  )
+}
+
+fn expect_model_statements(plan: Plan, all: [Sent], today: Int) {
+  workers = run(plan, all, today)
+  var summary = List<Text>(), warnings = List<Text>(), changes = List<Text>()
+  for name in Name.all {
+    known = all.filter(sent => sent.name == name and sent.received() <= today)
+    if known.is_empty() { continue }
+
+    hours = monthly_hours(known, today)
+    own_warnings = warning_rows(plan, name, hours)
+    own_changes = change_rows(plan, name, known)
+    worker = workers.first_where(worker => worker.name == name.name) else panic("they're listed")
+    expect printed_rows(statement.of_worker(worker, day(today)))
+      == [month_rows(plan, known, hours), own_warnings, own_changes]
+
+    summary.push(summary_row(plan, name, hours))
+    warnings.append(own_warnings)
+    changes.append(own_changes)
+  }
+
+  expect printed_rows(statement.of_fund(workers, day(today))) == [summary, warnings, changes]
+}
+
+type Today = Int where 0 <= it <= 600
+
+test "coverage, needs, warnings and replayed changes match the model" (
   terms: Terms,
   drawn: List<Sent>,
   today: Today,
 ) {
-  plan = terms.plan()
-  known = without_conflicts(drawn).filter(sent => sent.received() <= today)
-  worker = run(plan, without_conflicts(drawn), today) else {
-    expect known.is_empty()
-    return
-  }
+  expect_model_statements(terms.plan(), without_conflicts(without_overlaps(drawn)), today)
+}
 
-  coverage = worker.coverage
-  hours = monthly_hours(known, today)
-  model = outcome(plan, hours)
-  this_month = month_index(today)
-  expect coverage.covered_months().map(months.name) == model.covered.map(month_name)
-  expect (coverage.standing_now() is :covered) == model.covered.has(this_month)
-  expect coverage.reported().units == hours.sum()
-  expect coverage.spent() == plan.hours_per_month * model.covered.size
-  expect (coverage.saved().units, coverage.forfeited().units) == (model.saved, model.forfeited)
-
-  // The warning names the first month to be lost, and the hours that are just enough to keep it.
-  last_covered = model.covered.first_where(
-    month => this_month <= month <= this_month + plan.lag_months
-      and not model.covered.has(month + 1)
-  )
-  expect coverage.shortfall().map(at => months.name(coverage.month_paid(at)))
-    == last_covered.map(month => month_name(month + 1))
-  if last_covered is some(month) and coverage.shortfall() is some(at) {
-    var more = copy hours
-    more[month - plan.lag_months] += coverage.short_by(at).units
-    expect outcome(plan, more).covered.has(month + 1)
-    more[month - plan.lag_months] -= 1
-    expect not outcome(plan, more).covered.has(month + 1)
-  }
-
-  var changes = List<(time.Date, List<Text>, List<Text>)>()
-  for received in Set.of(known.map(sent => sent.received())).keys().sorted() {
-    before = begun_months(plan, known, received - 1, received)
-    after = begun_months(plan, known, received, received)
-    gained = after.filter(month => not before.has(month)).map(month_name)
-    lost = before.filter(month => not after.has(month)).map(month_name)
-    if before != after { changes.push((day(received), gained, lost)) }
-  }
-
-  expect worker.changes.map(
-    it => (it.received, it.gained.map(months.name), it.lost.map(months.name))
-  ) == changes
+// With all of the reports, a worker's corrections and reinstatements are much more common.
+test "one busy worker's statements match the model" (
+  terms: Terms,
+  drawn: List<Sent>,
+  today: Today,
+) {
+  all = drawn.map(sent => Sent { ..sent, name: :ann })
+  expect_model_statements(terms.plan(), without_conflicts(without_overlaps(all)), today)
 }
 
 test "late reports end with the same accounts as ones on time" (terms: Terms, drawn: List<Sent>) {
-  late = without_conflicts(drawn)
+  late = without_conflicts(without_overlaps(drawn))
   on_time = late.reversed().map(sent => Sent { ..sent, delay: 0 })
-  expect run(terms.plan(), late, 500)?.coverage.entries
-    == run(terms.plan(), on_time, 500)?.coverage.entries
+  expect run(terms.plan(), late, 600).map(worker => (worker.name, worker.coverage.entries))
+    == run(terms.plan(), on_time, 600).map(worker => (worker.name, worker.coverage.entries))
 }
