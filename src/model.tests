@@ -377,3 +377,50 @@ test "late reports end with the same accounts as ones on time" (terms: Terms, dr
   expect run(terms.plan(), late, 600).map(worker => (worker.name, worker.coverage.entries))
     == run(terms.plan(), on_time, 600).map(worker => (worker.name, worker.coverage.entries))
 }
+
+// Returns the line of each row that the program refuses, in order.
+fn refused_lines(all: [Sent], today: Int) -> List<Int> {
+  plan = Terms { qualify: 0, wait: 0, cap: 0, reinstate: 0, window: 0, lag: 0 }.plan()
+  _ = run(plan, all, today) catch intake.Refused(refused) {
+    return refused.problems
+      .map(problem => problem.split(':').get(1)?.to_int() else panic("it has a line"))
+      .sorted()
+  }
+
+  []
+}
+
+// Returns the line of each row whose position passes the test. The first line has the headings.
+fn lines_where(all: [Sent], is_bad: fn(Int) -> Bool) -> List<Int> {
+  var lines = List<Int>()
+  for at in 0..all.size {
+    if is_bad(at) { lines.push(at + 2) }
+  }
+
+  lines
+}
+
+test "just the periods that overlap an earlier one are refused" (drawn: List<Sent>, today: Today) {
+  all = without_conflicts(drawn)
+  counted =
+    in_force(all.filter(sent => sent.received() <= today)).filter(sent => sent.hundredths() > 0)
+  expect refused_lines(all, today) == lines_where(all, at => {
+    sent = all[at]
+    counted.has(sent)
+      and all.find(sent) == at
+      and counted.any(
+        other => other.shares_a_day(sent)
+          and (other.start(), other.end()) < (sent.start(), sent.end())
+      )
+  })
+}
+
+test "just the second versions of a revision are refused, even if they came after the day" (
+  drawn: List<Sent>,
+  today: Today,
+) {
+  all = without_overlaps(drawn)
+  agreed = without_conflicts(all)
+  expect refused_lines(all, today)
+    == lines_where(all, at => all[at].hundredths() != agreed[at].hundredths())
+}
