@@ -39,6 +39,15 @@ test "a report that arrives after its correction changes nothing" {
   ]).is_empty()
 }
 
+test "a change names only the employers whose late reports took effect" {
+  expect replayed([
+    january,
+    "acme,2026-01-01,2026-01-31,300,2026-06-01,0",
+    "cord,2026-05-01,2026-05-31,10,2026-06-01,0",
+    "bolt,2026-04-01,2026-04-30,90,2026-06-01,0",
+  ]) == ["2026-06-01 bolt +2026-06 -none"]
+}
+
 test "moving hours to other dates on one day is a single change" {
   expect replayed([
     january,
