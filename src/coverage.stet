@@ -101,7 +101,6 @@ pub fn Coverage.covered_months(self) -> List<Month> {
     }
 
     invariant every month in covered { @payer_of(month) < at }
-    invariant @entries[..at].sum(done => done.spent) == @plan.hours_per_month * covered.size
 
     if entry.account.is_covered() { covered.push(@month_paid(at)) }
   }

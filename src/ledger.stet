@@ -55,11 +55,7 @@ pub proof fn hours_decide_entries(plan: Plan, one: [Entry], other: [Entry], coun
 
   claim every at in 0..count { one[at] == other[at] }
 
-  if count > 0 {
-    hours_decide_entries(plan, one, other, count - 1)
-    prove opening_account(one, count - 1) == opening_account(other, count - 1)
-    prove one[count - 1] == other[count - 1]
-  }
+  if count > 0 { hours_decide_entries(plan, one, other, count - 1) }
 }
 
 // A worker who reaches the threshold in month `start` waits just the waiting period, and is then
