@@ -16,6 +16,10 @@ pub type Coverage {
   claim @entries.size == @sheet.hours.size and @entries.size > 0
   claim every at, entry in @entries { entry.worked == @sheet.hours[at] }
   claim ledger.follows_plan(@plan, @entries)
+  claim @sheet.hours.sum()
+    == @entries.sum(entry => entry.spent)
+      + ledger.saved(@entries)
+      + @entries.sum(entry => entry.forfeited)
 
 pub spec fn Coverage.this_month(self) -> Int { @sheet.first_month + @entries.size - 1 }
 
@@ -62,6 +66,13 @@ pub fn Coverage.reported(self) -> Hours {
 pub fn Coverage.spent(self) -> Hours { ledger.spent(@entries) }
 pub fn Coverage.saved(self) -> Hours { ledger.saved(@entries) }
 pub fn Coverage.forfeited(self) -> Hours { ledger.forfeited(@entries) }
+
+// The totals that are printed add up, for every worker that `fund.workers` can return.
+pub proof fn totals_add_up(coverage: Coverage) {
+  claim coverage.reported() == coverage.spent() + coverage.saved() + coverage.forfeited()
+  claim coverage.spent() == coverage.plan.hours_per_month * coverage.covered_months().size
+  claim 0 <= coverage.saved() <= coverage.plan.savings_cap and coverage.forfeited() >= 0
+}
 
 pub fn Coverage.work_month(self, at: Int) -> Month { @sheet.first_month + at }
 

@@ -4,6 +4,12 @@ import ./plan { Hours, Plan }
 
 // The account before the month at this position.
 pub fn opening_account(entries: [Entry], at: Int) -> Account {
+  claim if at == 0 {
+    result.standing is :qualifying and result.saved == 0
+  } else {
+    result == entries[at - 1].account
+  }
+
   if at == 0 { bank.new_account } else { entries[at - 1].account }
 }
 

@@ -118,6 +118,12 @@ pub fn Timesheet.receive(edit self, report: Report) -> Bool {
 
   post(edit @hours, @first_month, report, :credit)
   @in_force[report.subject] = report
+
+  // No month is negative, since it's a sum of shares. This step makes that quick to prove.
+  prove every at in 0..@hours.size {
+    @in_force.values().sum(each => each.hours_in(@first_month + at)) >= 0
+  }
+
   true
 }
 
