@@ -61,16 +61,33 @@ CSV files with these columns, as in [example/reports.csv](example/reports.csv). 
 If any row is bad, the problems are listed by file and line, and no coverage is printed.
 
 ## What's proved
-These hold for every valid plan and any reports, once they've been read.
-- The hours in a worker's reports, counting only the highest revision of each, equal the hours spent, saved and forfeited.
-- Saved hours are never below zero or above the cap.
-- The same reports give the same account in every month, in whatever order or however often they arrive. That assumes that no revision comes in two versions, and refusing those is only tested.
+The proofs start at the plan and the rows once they've been parsed, and end at the figures that the statement is made from. They hold for every valid plan and any rows, on runs that finish. Arithmetic that overflows stops the program, and doesn't give a wrong figure.
+
+**Which reports count**
+- Unless the run is refused, every row is filed under its worker with its own employer, dates, hours, revision and day received, and nothing else is.
+- A worker is listed once if they had a report by the day, and otherwise not at all. Their account is built from the highest revision of each of their reports received by then, and from no others.
+- No accounts are produced if a revision comes in two versions, or if two of an employer's periods that count for a worker share a day. Neither check refuses anything else.
+- A period's shares add up to its hours, and each month's is less than a hundredth of an hour from what its calendar days call for.
+- If the same reports for a worker have come by the day, their account is the same in every month, whenever, in whatever order and however often they came. That compares runs that aren't refused.
+
+**The account**
+- A worker starts with nothing. Their reported hours equal the hours spent, saved and forfeited, and saved hours are never below zero or above the cap.
 - A covered month costs exactly `hours_per_month`, and any other costs nothing. A covered worker stays covered exactly when they have those hours.
-- Hours are forfeited only above the cap, or when the countdown to be reinstated ends. The length of that countdown, and the threshold for reinstatement, are only tested.
-- A worker who qualifies waits exactly the waiting period, and is then covered.
-- The hours that a month is short by are enough to be covered (or, for a new worker, to qualify), and a hundredth of an hour less isn't.
+- The covered months are exactly those that were paid for, each by the work of `lag_months` + 1 months before. The standing now is this month's, and is "covered" exactly if this month was paid for.
+- A new worker qualifies on reaching `hours_to_qualify`, waits exactly the waiting period, and is then covered.
+- After the month that fell short, a worker has exactly `reinstatement_months` more, and is covered in the first of them in which they reach `hours_to_reinstate`. Hours that fit under the cap are forfeited only when that time is up.
 
-## What's only tested or checked
-Nothing is proved about the Python. On every run, its answer is checked to be about the right dates, with a count of days for each month that adds up to the period's length.
+**The warnings**
+- A worker's shortfall is the first month that hasn't begun in which they'd go from covered to not covered, among those that work up to this month pays for.
+- If a month's total grows by the hours that it's short by, and earlier months stay the same, the worker is covered in the month that it pays for. A new worker qualifies instead, and one who is waiting needs nothing. A hundredth of an hour less isn't enough. This is about the hours that count for the month, which may be fewer than those worked in it.
 
-Reading and refusing input, choosing the reports for a day, each month's share of a period, the lag, which months get a warning, the list of changes and the printing are only tested. The tests have worked examples, a slow model that's compared on generated plans and reports, and runs of the built program on 260,000 reports.
+## What's checked on every run
+Nothing is proved about the Python. When it accepts a period, its answer is checked to be about the right dates, with the right number of days in each month. If it isn't, the program exits with 3. That it accepts every real period is only tested.
+
+## What's only tested
+- Parsing the options, the plan and the CSV, finding today's date, and refusing a row that's bad by itself.
+- Which month gets a period's odd hundredth, and which rows a refusal names.
+- The list of months that late reports and corrections changed.
+- The printing, including which figure goes in which column, and which month the Needs column shows.
+
+The tests have worked examples, and runs of the built program on 260,000 reports. On generated plans and reports, they also compare every cell of both statements with a slow model's, for up to three workers and periods of 1 to 100 days, and likewise the rows that are refused as overlaps or second versions.
