@@ -1,5 +1,7 @@
 // These tests run the real main, and the real Python, on a simulated machine.
 import server/scenarios { CommandResult, run_command, start_command, write_file }
+import ./pay_calendar { Division, PayCalendar }
+import ./samples { date }
 
 const plan_file: [u8] = embed "../example/plan.json"
 const reports_file: [u8] = embed "../example/reports.csv"
@@ -120,6 +122,15 @@ test "bad input prints its problems, and no statement" with scenarios {
 
     write_file("free", plan_file.replace("130", "0"))
     expect run_command("free reports") == refusal(1, "free: hours_per_month must be above 0")
+  })
+}
+
+test "days that Python puts in the wrong month exit with 3, and print no statement" with scenarios {
+  wrong = Division { start: date("2026-01-26"), end: date("2026-02-01"), days_by_month: [5, 2] }
+  PayCalendar.divide.answer_next([:valid(wrong)])
+  with_tool(() => {
+    write_file("week", "{header}acme,ann,2026-01-26,2026-02-01,42,2026-02-02,\n")
+    expect run_command("plan week") == refusal(3, "Python divided a pay period wrongly")
   })
 }
 
