@@ -63,3 +63,12 @@ test "added hours can start coverage sooner, and so end it sooner" {
     "bolt,2026-01-05,2026-01-05,1,2026-09-01,0",
   ]) == ["2026-09-01 bolt +2026-04 -2026-06"]
 }
+
+test "a report that's sent again with other dates isn't counted twice before it's withdrawn" {
+  received = each("2026-02-03", "2026-06-01")
+  expect replayed([
+    "acme,2026-01-01,2026-01-31,160,2026-02-01,0",
+    "acme,2026-01-02,2026-01-31,160,{received},0",
+    "acme,2026-01-01,2026-01-31,0,2026-06-09,1",
+  ]) == []
+}
