@@ -82,6 +82,22 @@ fn without_overlaps(all: [Sent]) -> List<Sent> {
   kept
 }
 
+// Or the employer withdraws the report later, so that the periods overlap only for a time.
+// These have to leave revision 3 free for that.
+fn with_overlaps_withdrawn(all: [Sent]) -> List<Sent> {
+  var kept = List<Sent>(), withdrawals = List<Sent>()
+  for sent in all {
+    if kept.all(other => other.is_about(sent) or not other.shares_a_day(sent)) {
+      kept.push(sent)
+    } else {
+      delay = min(sent.delay + 4 * sent.tens, 250)
+      withdrawals.push(Sent { ..sent, revision: 3, tens: 0, odd: 0, delay })
+    }
+  }
+
+  all + withdrawals
+}
+
 // The program refuses two versions of one revision, so a repeat gets the hours of the first.
 fn without_conflicts(all: [Sent]) -> List<Sent> {
   all.map(sent => {
@@ -229,10 +245,25 @@ fn shortfall(plan: Plan, hours: [Int]) -> Int? {
   last_covered - plan.lag_months
 }
 
-// The covered months that had begun by `today`, going by the reports received up to `last_day`.
-fn begun_months(plan: Plan, all: [Sent], last_day: Int, today: Int) -> List<Int> {
-  hours = monthly_hours(all.filter(sent => sent.received() <= last_day), today)
-  covered_months(plan, hours).filter(month => month <= month_index(today))
+// The covered months that had begun by `today`, going by these reports.
+fn begun_months(plan: Plan, counted: [Sent], today: Int) -> List<Int> {
+  covered_months(plan, monthly_hours(counted, today)).filter(month => month <= month_index(today))
+}
+
+// The reports that count on a day. No two of those with hours share a day. A period that counted
+// the day before keeps its place, and the others get theirs in order of their dates.
+fn counted_on(today: Int, known: [Sent], day_before: [Sent]) -> List<Sent> {
+  var counted = List<Sent>()
+  current = in_force(known.filter(sent => sent.received() <= today).sorted_by(Sent.received))
+  for sent in current.sorted_by(sent => {
+    is_new = not day_before.any(other => other.is_about(sent) and other.hundredths() > 0)
+    (is_new, sent.start(), sent.end())
+  }) {
+    is_free = not counted.any(other => other.shares_a_day(sent) and other.hundredths() > 0)
+    if is_free or sent.hundredths() == 0 { counted.push(sent) }
+  }
+
+  counted
 }
 
 // The rest of the model gives a statement's rows, with " | " between their cells.
@@ -293,19 +324,18 @@ fn warning_rows(plan: Plan, name: Name, hours: [Int]) -> List<Text> {
 }
 
 fn change_rows(plan: Plan, name: Name, known: [Sent]) -> List<Text> {
-  var rows = List<Text>()
+  var rows = List<Text>(), counted = List<Sent>()
   for received in Set.of(known.map(sent => sent.received())).keys().sorted() {
-    before = begun_months(plan, known, received - 1, received)
-    after = begun_months(plan, known, received, received)
+    day_before = counted
+    counted = counted_on(received, known, day_before)
+    before = begun_months(plan, day_before, received)
+    after = begun_months(plan, counted, received)
     if before == after { continue }
 
-    late = in_force(
-      known.filter(sent => sent.received() <= received).sorted_by(sent => sent.received())
+    late = counted.filter(
+      sent => not day_before.has(sent)
+        and month_index(sent.start()) + plan.lag_months < month_index(received)
     )
-      .filter(
-        sent => sent.received() == received
-          and month_index(sent.start()) + plan.lag_months < month_index(received)
-      )
     rows.push(row([
       name.name,
       "{day(received)}",
@@ -369,6 +399,14 @@ test "one busy worker's statements match the model" (
 ) {
   all = drawn.map(sent => Sent { ..sent, name: :ann })
   expect_model_statements(terms.plan(), without_conflicts(without_overlaps(all)), today)
+}
+
+test "statements match the model when periods overlapped until one was withdrawn" (
+  terms: Terms,
+  drawn: List<Sent>,
+) {
+  all = drawn.map(sent => Sent { ..sent, name: :ann, revision: sent.revision % 3 })
+  expect_model_statements(terms.plan(), with_overlaps_withdrawn(without_conflicts(all)), 600)
 }
 
 test "late reports end with the same accounts as ones on time" (terms: Terms, drawn: List<Sent>) {

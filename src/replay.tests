@@ -1,5 +1,5 @@
 import ./intake
-import ./samples { month, sample_plan }
+import ./samples { date, month, sample_plan }
 
 // By themselves, January's hours cover April and May, and leave 40 saved.
 const january = "acme,2026-01-01,2026-01-31,300,2026-02-10,0"
@@ -71,4 +71,29 @@ test "a report that's sent again with other dates isn't counted twice before it'
     "acme,2026-01-02,2026-01-31,160,{received},0",
     "acme,2026-01-01,2026-01-31,0,2026-06-09,1",
   ]) == []
+}
+
+type Worked = Int where 0 <= it <= 400
+type Delay = Int where 0 <= it <= 90
+
+// A month's report, and how long after it the employer sent a copy, and then withdrew one of them.
+data Resent { hours: Worked, delay: Delay, copied: Delay, withdrawn: Delay, keeps_copy: Bool }
+
+test "sending the same hours with other dates never gains or loses a month" (drawn: List<Resent>) {
+  no_hours = "acme,2025-05-01,2025-05-31,0,2025-06-01,0"
+  var once: List<Text> = [no_hours], twice: List<Text> = [no_hours]
+  for at, sent in drawn.first_items(10) {
+    name = months.name(month("2025-06") + at)
+    day_sent = date("{name}-28").plus_days(sent.delay) else panic("that's in range")
+    day_copied = day_sent.plus_days(sent.copied) else panic("that's in range")
+    day_withdrawn = day_copied.plus_days(sent.withdrawn) else panic("that's in range")
+    first = "acme,{name}-01,{name}-28"
+    second = "acme,{name}-02,{name}-28"
+    once.push("{first},{sent.hours},{day_sent},0")
+    twice.push("{first},{sent.hours},{day_sent},0")
+    twice.push("{second},{sent.hours},{day_copied},0")
+    twice.push("{if sent.keeps_copy { first } else { second }},0,{day_withdrawn},1")
+  }
+
+  expect replayed(twice.map(row => row[..])) == replayed(once.map(row => row[..]))
 }
