@@ -27,4 +27,5 @@ The spec is a short brief, so these are decisions that the fund should compare w
 - The cap also applies while a worker is qualifying, waiting or lapsed.
 - A worker is about to fall short if a month that hasn't begun would end their coverage, and the work that pays for it is this month's or earlier.
 - All of a worker's reports that arrive on one day make one change. A change lists only months that had begun by that day.
+- In the list of changes, a report that overlapped one that already counted takes effect on the day that one was withdrawn. Of two that could take effect on one day and overlap each other, the one with the earlier dates does.
 - Today is the date in the machine's time zone.

@@ -1,4 +1,4 @@
-// Replays one worker's reports in the order that they arrived, to find the days on which a late
+// Replays one worker's reports in the order they took effect, to find the days on which a late
 // report or a correction changed a month of coverage that had already begun.
 import time
 import ./intake { Arrival }
@@ -6,6 +6,7 @@ import ./ledger
 import ./months { Month }
 import ./plan { Plan }
 import ./timesheet { Timesheet }
+import ./turns
 
 pub data Change {
   received: time.Date,
@@ -21,18 +22,17 @@ pub fn changes(plan: Plan, arrivals: [Arrival], this_month: Month) -> List<Chang
   var found = List<Change>()
 
   // A day's reports are taken together, since withdrawing one and sending it again is one change.
-  in_order = arrivals.sorted_by(arrival => arrival.received)
-  for day in in_order.chunks_by(arrival => arrival.received) {
-    received = day[0].received
+  in_order = turns.of(arrivals)
+  for day in in_order.chunks_by(turn => turn.day) {
+    received = day[0].day
     closed_count = max(months.of(received) - plan.lag_months - sheet.first_month, 0)
     hours_before = copy sheet.hours[..closed_count]
 
     var employers = Set<Text>()
-    for arrival in day {
-      is_late = plan.month_paid_by(arrival.report.first_month) <= months.of(received)
-      if sheet.receive(arrival.report) and is_late {
-        employers.add(arrival.report.subject.employer)
-      }
+    for turn in day {
+      report = arrivals[turn.at].report
+      is_late = plan.month_paid_by(report.first_month) <= months.of(received)
+      if sheet.receive(report) and is_late { employers.add(report.subject.employer) }
     }
 
     if employers.is_empty() { continue }

@@ -73,6 +73,16 @@ test "a report that's sent again with other dates isn't counted twice before it'
   ]) == []
 }
 
+test "a report that overlaps takes effect on the day that the other is withdrawn" {
+  expect replayed([
+    january,
+    "acme,2026-01-02,2026-01-31,390,2026-02-20,0",
+    "bolt,2026-04-01,2026-04-30,90,2026-06-01,0",
+    "acme,2026-01-01,2026-01-31,0,2026-09-01,1",
+    "bolt,2026-05-01,2026-05-31,40,2026-06-10,0",
+  ]) == ["2026-06-01 bolt +2026-06 -none", "2026-09-01 acme +2026-07 -none"]
+}
+
 type Worked = Int where 0 <= it <= 400
 type Delay = Int where 0 <= it <= 90
 
