@@ -1,6 +1,7 @@
 // These tests run the real main, and the real Python, on a simulated machine.
+import sim
 import server/scenarios { CommandResult, run_command, start_command, write_file }
-import ./pay_calendar { Division, PayCalendar }
+import ./pay_calendar { Dates, Division, PayCalendar, Verdict }
 import ./samples { date }
 
 const plan_file: [u8] = embed "../example/plan.json"
@@ -131,6 +132,25 @@ test "days that Python puts in the wrong month exit with 3, and print no stateme
   with_tool(() => {
     write_file("week", "{header}acme,ann,2026-01-26,2026-02-01,42,2026-02-02,\n")
     expect run_command("plan week") == refusal(3, "Python divided a pay period wrongly")
+  })
+}
+
+// An exception in the Python, or the end of its process, reaches the caller as a panic.
+shared type CrashingCalendar {}
+
+CrashingCalendar is PayCalendar {
+  fn divide(self, _periods: [Dates]) -> List<Verdict> { panic("MemoryError") }
+}
+
+test "a crash in Python exits with 3, and prints no statement"
+    with scenarios, PayCalendar = CrashingCalendar {} {
+  sim.allow_panics(1)
+  with_tool(() => {
+    result = run_command("plan reports")
+    expect result.exit_code == 3 and result.stdout == ""
+    expect result.stderr.ends_with(
+      "hourbank: Python stopped before it had divided the pay periods\n"
+    )
   })
 }
 
