@@ -32,7 +32,7 @@ You can name several report files. `--as-of` leaves out reports received after t
 
     tmp/main example/plan.json example/reports.csv --as-of 2026-08-15 --worker bob
 
-It exits with 1 for a bad plan, bad reports or an unknown worker, 2 for a wrong option or a file that can't be read, and 3 if it couldn't finish. A million reports take about 3 seconds and 630 MB.
+It exits with 1 for a bad plan, bad reports or an unknown worker, 2 for a wrong option or a file that can't be read, and 3 if Python failed or the output couldn't be written. As for any Stet program, 141 means a closed pipe, 102 that memory ran out, and 101 a bug. A million reports take about 3 seconds and 630 MB.
 
 ## The plan
 A JSON file with all of these, as in [example/plan.json](example/plan.json). A worker's hours for a month are added to their savings, and then the rules apply.

@@ -79,6 +79,10 @@ fn run(options: Options) {
         cause: :cannot_finish,
         messages: ["Python divided a pay period wrongly"],
       }
+      periods.Crashed(_) => Failure {
+        cause: :cannot_finish,
+        messages: ["Python stopped before it had divided the pay periods"],
+      }
     }
   }
 

@@ -135,7 +135,6 @@ test "days that Python puts in the wrong month exit with 3, and print no stateme
   })
 }
 
-// An exception in the Python, or the end of its process, reaches the caller as a panic.
 shared type CrashingCalendar {}
 
 CrashingCalendar is PayCalendar {

@@ -1,5 +1,6 @@
 // Pay periods, and how their hours are shared among months. Nothing can be proved about the Python
 // that divides a period, so its answer is checked here before any hours depend on it.
+import tasks
 import time
 import ./months { Month }
 import ./pay_calendar { Dates, Division, PayCalendar }
@@ -53,6 +54,7 @@ pub spec fn is_shared_by_days(
 pub type Checked = valid(Period) | invalid(reason: Text)
 
 pub data WrongAnswer {}
+pub data Crashed {}
 
 pub spec fn Period.has_dates(self, dates: Dates) -> Bool {
   time.date_text(@start) == dates.start.bytes and time.date_text(@end) == dates.end.bytes
@@ -68,7 +70,8 @@ pub spec fn has_right_dates(checked: Map<Dates, Checked>) -> Bool {
 pub fn check_all(all: [Dates]) -> Map<Dates, Checked> {
   claim if succeeds { has_right_dates(result) }
 
-  verdicts = PayCalendar.divide(all)
+  // An exception in the Python, or the end of its process, is a panic in the call.
+  verdicts = tasks.isolated(() => PayCalendar.divide(all)) catch _ { fail Crashed {} }
   if verdicts.size != all.size { fail WrongAnswer {} }
 
   var checked = Map<Dates, Checked>()
