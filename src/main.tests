@@ -55,6 +55,13 @@ test "one worker's account, month by month" with scenarios {
   })
 }
 
+test "spaces around --worker's name don't matter, as in a report" with scenarios {
+  with_tool(() => {
+    expect run_command("plan reports --as-of 2026-08-15 --worker bob\u{a0}")
+      == run_command("plan reports --as-of 2026-08-15 --worker bob")
+  })
+}
+
 test "a report counts from the day that it's received" with scenarios {
   with_tool(() => {
     expect not run_command("plan reports --as-of 2026-07-19").stdout.contains("dee")
