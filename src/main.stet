@@ -5,6 +5,7 @@ import cli
 import io
 import system
 import time
+import unicode
 import zone
 import ./fund
 import ./intake { Source }
@@ -60,7 +61,7 @@ fn run(options: Options) {
   }
 
   claim before statement.of_worker(shown, day) {
-    options.worker == shown.name
+    (options.worker is some(asked) and unicode.trim(asked) == shown.name)
       and (last fund.workers(as_of: day) returned found
         and any each in found { identical(each, shown) })
   }
@@ -90,7 +91,8 @@ fn run(options: Options) {
     fail Failure { cause: :bad_input, messages: refused.problems }
   }
 
-  output = if options.worker is some(name) {
+  output = if options.worker is some(typed) {
+    name = unicode.trim(typed)
     worker = workers.first_where(worker => worker.name == name)
       else fail Failure { cause: :bad_input, messages: ["there's no report for {name} by {as_of}"] }
     statement.of_worker(worker, as_of)
