@@ -64,3 +64,8 @@ test "every bad row is listed" {
   row = "acme,ann,2026-01-05,2026-01-11"
   expect problems_in("{header}{row},x,2026-01-12,\n{row},-1,2026-01-12,\n").size == 2
 }
+
+test "a row with a cell missing doesn't hide the bad rows after it" {
+  row = "acme,ann,2026-01-05,2026-01-11"
+  expect problems_in("{header}{row},8,2026-01-12\n{row},-1,2026-01-12,\n").size == 2
+}
