@@ -69,3 +69,32 @@ test "a row with a cell missing doesn't hide the bad rows after it" {
   row = "acme,ann,2026-01-05,2026-01-11"
   expect problems_in("{header}{row},8,2026-01-12\n{row},-1,2026-01-12,\n").size == 2
 }
+
+table Sample       | is_bad: Bool | text: Str {
+  good             | false        | "acme,ann,2026-01-05,2026-01-11,8,2026-01-12,"
+  two_lines        | false        | "\"a,\nb\",ann,2026-01-05,2026-01-11,8,2026-01-12,"
+  empty            | false        | ""
+  blank_cells      | false        | ",,,,,,"
+  short            | true         | "acme,ann,2026-01-05,2026-01-11,8,2026-01-12"
+  long             | true         | "acme,Lee, Ann,2026-01-05,2026-01-11,8,2026-01-12,"
+  stray_quote      | true         | "acme,a\"nn,2026-01-05,2026-01-11,8,2026-01-12,"
+  text_after_quote | true         | "acme,\"a\"nn,2026-01-05,2026-01-11,8,2026-01-12,"
+  stray_return     | true         | "acme,a\rnn,2026-01-05,2026-01-11,8,2026-01-12,"
+  bad_cell         | true         | "acme,ann,2026-01-05,2026-01-11,x,2026-01-12,"
+  bad_period       | true         | "acme,ann,2026-01-05,2026-01-32,8,2026-02-12,"
+  bad_hours        | true         | "acme,ann,2026-01-05,2026-01-11,-8,2026-01-12,"
+}
+
+test "just the bad rows are listed, by file and line, whatever is before them" (
+  rows: List<Sample>,
+  is_windows: Bool,
+) {
+  var text = header.replace("\n", ""), places = List<Text>()
+  for row in rows {
+    text.add(if is_windows { "\r\n" } else { "\n" })
+    if row.is_bad { places.push("in:{text.count("\n") + 1}") }
+    text.add(row.text)
+  }
+
+  expect problems_in(text).map(problem => "{problem.cut_text(": ").0}").sorted() == places.sorted()
+}
