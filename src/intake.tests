@@ -98,3 +98,8 @@ test "just the bad rows are listed, by file and line, whatever is before them" (
 
   expect problems_in(text).map(problem => "{problem.cut_text(": ").0}").sorted() == places.sorted()
 }
+
+test "two columns that are ignored may have the same heading" {
+  row = "acme,ann,2026-01-05,2026-01-11,8,2026-01-12,"
+  expect problems_in("Note,note,{header}a,b,{row}\n") == []
+}
