@@ -103,3 +103,35 @@ test "two columns that are ignored may have the same heading" {
   row = "acme,ann,2026-01-05,2026-01-11,8,2026-01-12,"
   expect problems_in("Note,note,{header}a,b,{row}\n") == []
 }
+
+table Extra | heading: Str {
+  unnamed   | ""
+  note      | "note"
+  capital   | " Note"
+  quoted    | "\"a \"\"b\"\",\nc\""
+  near_miss | "hours 2"
+}
+
+test "other columns change nothing, whatever their headings and wherever they are" (
+  extras: List<(Extra, u8)>,
+) {
+  var headings = [
+    "Employer", " worker", "start", "END ", "hours", "received", "\"revision\n\"",
+  ].map(heading => "{heading}")
+  var cells = "acme,ann,2026-01-26,2026-02-01,42,2026-02-10,3".split(',').list()
+  for (extra, position) in extras {
+    at = position % (cells.size + 1)
+    headings.insert(at, extra.heading)
+    cells.insert(at, "9")
+  }
+
+  text = "{headings.join(",")}\n{cells.join(",")}\n"
+  [arrival] = read([Source { name: "in", text }])["ann"] else panic("there's one row")
+  expect arrival.report == samples.report("acme", "2026-01-26", "2026-02-01", 42, revision: 3)
+  expect (arrival.received, arrival.place) == (date("2026-02-10"), "in:{text.count("\n")}")
+}
+
+test "a column that's used can't be given twice" {
+  heading = each("hours", " Hours", "REVISION")
+  expect problems_in("{heading},{header}").join("; ").contains("two columns have the same name")
+}
