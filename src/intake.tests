@@ -48,8 +48,9 @@ test "a cell that doesn't fit its column is refused" {
 test "a file without the columns, or that isn't CSV, is refused" {
   expect problems_in("") == ["in: there's no column named employer"]
   expect problems_in(header.replace("hours", "hrs")) == ["in: there's no column named hours"]
-  expect problem("acme,ann")
-    == "in: a row has a different number of cells than the header, on line 2"
+  expect problem("acme,ann") == "in:2: a row has a different number of cells than the header"
+  expect problem("acme,\"ann\nacme,bob") == "in:2: a quote isn't closed"
+  expect problems_in("\"{header}") == ["in: a quote isn't closed, on line 1"]
 }
 
 test "a revision may be sent again, but not with other hours" {
