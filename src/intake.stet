@@ -53,6 +53,9 @@ pub fn read(sources: [Source]) -> Map<Text, List<Arrival>> {
     every _, arrivals in result { has_one_version(arrivals) }
   }
 
+  // What's returned is what was filed, so the claims about filing hold of it.
+  claim if succeeds { last file_by_worker returned filed and identical(filed, result) }
+
   var rows = List<(Text, Row)>(), problems = List<Text>()
   for source in sources {
     read_rows(source, edit rows, edit problems) catch e { problems.push("{source.name}: {e}") }
