@@ -54,7 +54,9 @@ pub fn read(sources: [Source]) -> Map<Text, List<Arrival>> {
   }
 
   // What's returned is what was filed, so the claims about filing hold of it.
-  claim if succeeds { last file_by_worker returned filed and identical(filed, result) }
+  claim if succeeds {
+    last file_by_worker returned filed and identical(filed, result)
+  }
 
   var rows = List<(Text, Row)>(), problems = List<Text>()
   for source in sources {
