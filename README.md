@@ -32,7 +32,7 @@ You can name several report files. `--as-of` leaves out reports received after t
 
     tmp/main example/plan.json example/reports.csv --as-of 2026-08-15 --worker bob
 
-It exits with 1 for a bad plan, bad reports or an unknown worker, 2 for a wrong option or a file that can't be read, and 3 if Python failed or the output couldn't be written. As for any Stet program, 141 means a closed pipe, 102 that memory ran out, and 101 a bug. A million reports take about 3 seconds and 630 MB.
+It exits with 1 for a bad plan, bad reports or an unknown worker, 2 for a wrong option or a file that can't be read, and 3 if Python failed or the output couldn't be written. As for any Stet program, 141 means a closed pipe, 102 that memory ran out, and 101 a bug. A million reports for 4,000 workers take about 3 seconds and 630 MB. Memory also grows with each worker's months, from their first report to `--as-of`.
 
 ## The plan
 A JSON file with all of these, as in [example/plan.json](example/plan.json). A worker's hours for a month are added to their savings, and then the rules apply.
@@ -66,7 +66,7 @@ The proofs start at the plan and the rows once they've been parsed, and end at t
 **Which reports count**
 - Unless the run is refused, every row is filed under its worker with its own employer, dates, hours, revision and day received, and nothing else is.
 - A worker is listed once if they had a report by the day, and otherwise not at all. Their account is built from the highest revision of each of their reports received by then, and from no others.
-- No accounts are produced if a revision comes in two versions, or if two of an employer's periods that count for a worker share a day. Neither check refuses anything else.
+- No accounts are produced if a revision comes in two versions, or if two of an employer's periods that count for a worker share a day. Those two checks refuse nothing else, though others may.
 - A period's shares add up to its hours, and each month's is less than a hundredth of an hour from what its calendar days call for.
 - If the same reports for a worker have come by the day, their account is the same in every month, whenever, in whatever order and however often they came. That compares runs that aren't refused.
 
@@ -82,12 +82,13 @@ The proofs start at the plan and the rows once they've been parsed, and end at t
 - If a month's total grows by the hours that it's short by, and earlier months stay the same, the worker is covered in the month that it pays for. A new worker qualifies instead, and one who is waiting needs nothing. A hundredth of an hour less isn't enough. This is about the hours that count for the month, which may be fewer than those worked in it.
 
 ## What's checked on every run
-Nothing is proved about the Python. When it accepts a period, its answer is checked to be about the right dates, with the right number of days in each month. If it isn't, the program exits with 3. That it accepts every real period is only tested.
+Nothing is proved about the Python. When it accepts a period, its answer is checked to be about the right dates, with the right number of days in each month. If it isn't, or if Python crashes, the program exits with 3. That it accepts every real period is only tested.
 
 ## What's only tested
-- Parsing the options, the plan and the CSV, finding today's date, and refusing a row that's bad by itself.
+- Parsing the options, the plan and the CSV, and finding today's date.
+- That every file's rows are read, that a row that's bad by itself stops the run, and that good rows are accepted.
 - Which month gets a period's odd hundredth, and which rows a refusal names.
-- The list of months that late reports and corrections changed.
+- The list of months that late reports and corrections changed, including that it never counts overlapping periods together.
 - The printing, including which figure goes in which column, and which month the Needs column shows.
 
-The tests have worked examples, and runs of the built program on 260,000 reports. On generated plans and reports, they also compare every cell of both statements with a slow model's, for up to three workers and periods of 1 to 100 days, and likewise the rows that are refused as overlaps or second versions.
+The tests have worked examples, and runs of the built program on 260,000 reports. On generated plans and reports, they also compare every cell of both statements with a slow model's, for up to three workers and periods of 1 to 100 days, some of which overlap until one is withdrawn, and likewise the rows that are refused as overlaps or second versions.
