@@ -31,8 +31,9 @@ pub fn changes(plan: Plan, arrivals: [Arrival], this_month: Month) -> List<Chang
     var employers = Set<Text>()
     for turn in day {
       report = arrivals[turn.at].report
+      _ = sheet.receive(report)
       is_late = plan.month_paid_by(report.first_month) <= months.of(received)
-      if sheet.receive(report) and is_late { employers.add(report.subject.employer) }
+      if is_late { employers.add(report.subject.employer) }
     }
 
     if employers.is_empty() { continue }
