@@ -133,6 +133,60 @@ test "bad input prints its problems, and no statement" with scenarios {
   })
 }
 
+const is_alike = "only in capitals or an accent's encoding"
+
+test "a correction from Acme isn't added to the report from acme" with scenarios {
+  with_tool(() => {
+    write_file(
+      "a.csv",
+      """
+        {header}acme,ann,2026-01-01,2026-01-31,160,2026-02-10,
+        Acme,ann,2026-01-01,2026-01-31,150,2026-02-20,1
+        """,
+    )
+    expect run_command("plan a.csv --as-of 2026-03-15")
+      == refusal(1, "a.csv:3: the employer \"Acme\" differs from \"acme\" at a.csv:2 {is_alike}")
+  })
+}
+
+test "an accent that's encoded in two ways is refused, even after the day" with scenarios {
+  with_tool(() => {
+    write_file("a.csv", "{header}acme,Jos\u{e9},2026-01-01,2026-01-31,160,2026-02-10,\n")
+    write_file("b.csv", "{header}bolt,Jose\u{301},2026-02-01,2026-02-28,160,2026-03-10,\n")
+    expect run_command("plan a.csv b.csv --as-of 2026-02-15") == refusal(
+      1,
+      "b.csv:2: the worker \"Jose\u{301}\" differs from \"Jos\u{e9}\" at a.csv:2 {is_alike}",
+    )
+  })
+}
+
+test "Jose and José are two workers, and JOSE may employ them" with scenarios {
+  with_tool(() => {
+    write_file(
+      "a.csv",
+      """
+        {header}JOSE,Jose,2026-01-01,2026-01-31,160,2026-02-10,
+        JOSE,José,2026-02-01,2026-02-28,150,2026-03-10,
+        """,
+    )
+    expect run_command("plan a.csv --as-of 2026-03-15").stdout == """
+      Coverage on 2026-03-15, if no more hours are reported
+      Worker  Now         Reported  Spent   Saved  Forfeited              Needs  Covered months
+      Jose    qualifying    160.00   0.00  160.00       0.00  140.00 in 2026-03  none
+      José    qualifying    150.00   0.00  150.00       0.00  150.00 in 2026-03  none
+
+      About to fall short
+      None
+
+      Changed by late reports and corrections
+      None
+
+      """
+    expect run_command("plan a.csv --as-of 2026-03-15 --worker jose")
+      == refusal(1, "there's no report for jose by 2026-03-15")
+  })
+}
+
 test "days that Python puts in the wrong month exit with 3, and print no statement" with scenarios {
   wrong = Division { start: date("2026-01-26"), end: date("2026-02-01"), days_by_month: [5, 2] }
   PayCalendar.divide.answer_next([:valid(wrong)])
