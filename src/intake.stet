@@ -47,11 +47,30 @@ data Row {
 
 Row is csv.Csv
 
+spec fn Arrival.employer(self) -> Text { @report.subject.employer }
+
+// No worker or employer goes by two names that differ only in capitals or an accent's encoding.
+spec fn has_one_spelling(by_worker: Map<Text, List<Arrival>>) -> Bool {
+  every one_name, ones in by_worker {
+    every other_name, others in by_worker {
+      is_spelled_once(one_name, other_name) and every one in ones {
+        every other in others { is_spelled_once(one.employer(), other.employer()) }
+      }
+    }
+  }
+}
+
+spec fn is_spelled_once(one: Str, other: Str) -> Bool {
+  one == other or unicode.name_key(one) != unicode.name_key(other)
+}
+
 // Returns each worker's reports, or fails with every problem that was found.
 pub fn read(sources: [Source]) -> Map<Text, List<Arrival>> {
   claim if succeeds {
     every _, arrivals in result { has_one_version(arrivals) }
   }
+
+  claim if succeeds { has_one_spelling(result) }
 
   // What's returned is what was filed, so the claims about filing hold of it.
   claim if succeeds {

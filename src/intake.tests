@@ -2,10 +2,12 @@ import ./samples { date }
 
 const header = "employer,worker,start,end,hours,received,revision\n"
 
-fn problems_in(text: Str) -> List<Text> {
-  _ = read([Source { name: "in", text }]) catch Refused(refused) { return refused.problems }
+fn problems_in_all(sources: [Source]) -> List<Text> {
+  _ = read(sources) catch Refused(refused) { return refused.problems }
   []
 }
+
+fn problems_in(text: Str) -> List<Text> { problems_in_all([Source { name: "in", text }]) }
 
 fn problem(row: Str) -> Text { problems_in("{header}{row}\n").join("; ") }
 
@@ -135,4 +137,67 @@ test "other columns change nothing, whatever their headings and wherever they ar
 test "a column that's used can't be given twice" {
   heading = each("hours", " Hours", "REVISION")
   expect problems_in("{heading},{header}").join("; ").contains("two columns have the same name")
+}
+
+// The spellings in a group differ only in capitals or an accent's encoding.
+table Spelling   | group: Int | text: Str {
+  plain          | 1          | "Jose"
+  plain_capitals | 1          | "JOSE"
+  accent         | 2          | "Jos\u{e9}"
+  accent_apart   | 2          | "Jose\u{301}"
+  capitals       | 2          | "JOS\u{c9}"
+  capitals_apart | 2          | "JOSE\u{301}"
+  two_accents    | 3          | "L\u{1ec7}"
+  other_order    | 3          | "le\u{302}\u{323}"
+  sharp_s        | 4          | "Strauß"
+  double_s       | 4          | "STRAUSS"
+  wide           | 5          | "\u{ff2a}ose"
+  split          | 6          | "Jo se"
+}
+
+table Figures | is_bad: Bool | text: Str {
+  good        | false        | "2026-01-05,2026-01-11,8,2026-01-12,"
+  no_hours    | false        | "2026-01-05,2026-01-11,0,2062-01-12,1"
+  bad_period  | true         | "2026-01-05,2026-01-32,8,2026-02-12,"
+  bad_cell    | true         | "2026-01-05,2026-01-11,x,2026-01-12,"
+}
+
+data Named { employer: Spelling, worker: Spelling, figures: Figures, is_padded: Bool }
+
+fn second_spellings(role: Str, all: [(Text, Spelling)]) -> List<Text> {
+  var problems = List<Text>()
+  for at, (place, spelling) in all {
+    if all[..at].any(earlier => earlier.1 == spelling) { continue }
+    (first_place, first) =
+      all[..at].first_where(earlier => earlier.1.group == spelling.group) else continue
+    problems.push(
+      "{place}: the {role} \"{spelling.text}\" differs from \"{first.text}\" at {first_place}"
+        + " only in capitals or an accent's encoding"
+    )
+  }
+
+  problems
+}
+
+test "each spelling of a name after the first is listed once, whatever else is in its row" (
+  one_file: List<Named>,
+  other_file: List<Named>,
+) {
+  var sources = List<Source>(), all = List<(Text, Named)>()
+  for (name, rows) in [("a", one_file), ("b", other_file)] {
+    var text = "{header}"
+    for at, row in rows {
+      pad = if row.is_padded { "\u{a0}" } else { "" }
+      text.add("{pad}{row.employer.text},{row.worker.text}{pad},{row.figures.text}\n")
+      all.push(("{name}:{at + 2}", row))
+    }
+
+    sources.push(Source { name, text })
+  }
+
+  expected = second_spellings("employer", all.map(((place, row)) => (place, row.employer)))
+    + second_spellings("worker", all.map(((place, row)) => (place, row.worker)))
+  problems = problems_in_all(sources)
+  expect problems.filter(problem => problem.contains("capitals")) == expected
+  expect problems.size == expected.size + all.count(((_, row)) => row.figures.is_bad)
 }
