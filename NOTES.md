@@ -7,7 +7,6 @@ The spec is a short brief, so these are decisions that the fund should compare w
 - **Do a new worker's hours expire before they qualify?** Here they don't. Many funds count only the last few months.
 - **Is a pay period divided by calendar days or by working days?** Here it's calendar days, since a report doesn't say which days were worked. So a worker can work just the hours that they were told, all within the month, and still fall short, if some are in a pay period that crosses the month's start or end. The statement doesn't warn of that. Should it?
 - **May a late report or a correction take away a month that was already covered?** Here it may, since the result has to be the same as if it had come on time. Even added hours can do that, by starting coverage a month sooner and so using up the savings sooner. Every such month is listed for the fund to act on.
-- **Should names that look alike be one name?** Here they aren't. A correction from "Acme" is added to the report from "acme" that it was meant to replace, so those hours count twice. "José" with its accent typed in two ways is two workers, and neither may qualify. The alternatives are to merge such names, or to refuse them.
 - **Should a plan be refused if `savings_cap` is below `hours_to_qualify` or `hours_to_reinstate`?** Here it isn't, and the difference has to be worked within one month. With a cap of 130 and 300 to qualify, someone who works 160 hours every month is never covered.
 - **Should Needs also show this month, when the month that falls short is over?** Here it shows only the month that falls short, which with a lag may be too late to work in. What's needed now to be reinstated shows only with `--worker`.
 - **Should dates that look mistyped be refused?** Here a pay period may be of any length, so 2016 for 2026 in its start spreads its hours over ten years. A report received in 2062 is left out until then, with no warning.
@@ -21,6 +20,7 @@ The spec is a short brief, so these are decisions that the fund should compare w
 5. I forfeit hours only above the cap, or when my time to be reinstated runs out.
 6. If the hours that I'm told I need are added to the month that's named, and my earlier months stay as they were, I'm covered in the month that it pays for. If I'm new, I qualify, and rule 7 applies. The hours that count are that month's share of each pay period, by calendar days, whichever days I worked.
 7. When I qualify, I wait exactly the waiting period, and then I'm covered.
+8. No statement treats two names that differ only in capitals or an accent's encoding as two workers, or as two employers.
 
 ## Other rules
 - A plan is refused unless `hours_to_qualify` ≥ `hours_to_reinstate` ≥ `hours_per_month` > 0, and `savings_cap` ≥ `hours_per_month`. Counts of months run from 0 to 1,200. An unknown field is refused.
@@ -28,7 +28,9 @@ The spec is a short brief, so these are decisions that the fund should compare w
 - A revision that's sent again counts once. If its hours differ, it's refused.
 - One employer's periods for a worker can't share a day. That's judged on the reports in force on the `--as-of` day, leaving out those with 0 hours.
 - A period's shares are rounded to hundredths that add up to its hours. An odd hundredth goes to the month with the largest remainder, or in a tie to the earlier.
-- Names are compared exactly, apart from spaces around them, in reports and in `--worker`. So "Ann" and "ann" are two workers. Column headings may be in any case and order, and other columns are ignored. A column that's used can't be given twice.
+- Spaces around a name don't matter, in reports or in `--worker`. Otherwise `--worker` has to match exactly, so "Ann" doesn't find "ann".
+- Spellings are compared in all rows of all files, including those with 0 hours, those received after `--as-of` and those that are bad for another reason. Only a row that can't be split into its columns is passed over. Capitals are Unicode's, so "Strauß", "STRAUSS" and "Strauss" look alike.
+- Column headings may be in any case and order, and other columns are ignored. A column that's used can't be given twice.
 - The cap also applies while a worker is qualifying, waiting or lapsed.
 - A worker is about to fall short if a month that hasn't begun would end their coverage, and the work that pays for it is this month's or earlier.
 - All of a worker's reports that arrive on one day make one change. A change lists only months that had begun by that day. From names each employer with a late report or revision that was new that day, even if it wasn't the one that made the difference.

@@ -60,6 +60,8 @@ CSV files with these columns, as in [example/reports.csv](example/reports.csv). 
 
 If any row is bad, the problems are listed by file and line, and no coverage is printed.
 
+Spell each name one way. If two employers' names, or two workers', differ only in capitals or in how an accent is encoded, the run is refused, with both spellings and where each first appears. **Other misspellings aren't caught.** "Jose" and "José" are two workers, and a correction from "Acme Inc" is added to a report from "Acme".
+
 ## What's proved
 The proofs start at the plan and the rows once they've been parsed, and end at the figures that the statement is made from. They hold for every valid plan and any rows, on runs that finish. Arithmetic that overflows stops the program, and doesn't give a wrong figure.
 

@@ -3,6 +3,7 @@ import csv
 import time
 import unicode
 import ./months
+import ./names { Spellings, is_spelled_once }
 import ./pay_calendar { Dates }
 import ./periods { Checked }
 import ./plan { Hours }
@@ -47,6 +48,24 @@ data Row {
 
 Row is csv.Csv
 
+// A row's names can be read even if its other cells can't.
+data Names { employer: Text, worker: Text }
+
+Names is csv.Csv
+
+data Roster { employers: Spellings, workers: Spellings }
+
+fn Roster.note(edit self, employer: Str, worker: Str, place: Str) {
+  _ = @employers.get_or_insert_by(unicode.trim(employer), () => place)
+  _ = @workers.get_or_insert_by(unicode.trim(worker), () => place)
+}
+
+spec fn Roster.has_names_of(self, rows: [(Text, Row)]) -> Bool {
+  every placed in rows {
+    @employers.has(unicode.trim(placed.1.employer)) and @workers.has(unicode.trim(placed.1.worker))
+  }
+}
+
 spec fn Arrival.employer(self) -> Text { @report.subject.employer }
 
 // No worker or employer goes by two names that differ only in capitals or an accent's encoding.
@@ -58,10 +77,6 @@ spec fn has_one_spelling(by_worker: Map<Text, List<Arrival>>) -> Bool {
       }
     }
   }
-}
-
-spec fn is_spelled_once(one: Str, other: Str) -> Bool {
-  one == other or unicode.name_key(one) != unicode.name_key(other)
 }
 
 // Returns each worker's reports, or fails with every problem that was found.
@@ -78,11 +93,38 @@ pub fn read(sources: [Source]) -> Map<Text, List<Arrival>> {
   }
 
   var rows = List<(Text, Row)>(), problems = List<Text>()
+  var roster = Roster { employers: Map(), workers: Map() }
   for source in sources {
-    read_rows(source, edit rows, edit problems) catch e { problems.push("{source.name}: {e}") }
+    invariant roster.has_names_of(rows)
+
+    read_rows(source, edit rows, edit roster, edit problems) catch e {
+      problems.push("{source.name}: {e}")
+    }
   }
 
-  file_by_worker(rows, problems)
+  problems.append(names.lookalikes("employer", roster.employers))
+  problems.append(names.lookalikes("worker", roster.workers))
+  spec placed_rows = rows
+  by_worker = file_by_worker(rows, problems)
+
+  prove every one, _ in roster.employers {
+    every other, _ in roster.employers { is_spelled_once(one, other) }
+  }
+
+  prove every one, _ in roster.workers {
+    every other, _ in roster.workers { is_spelled_once(one, other) }
+  }
+
+  prove roster.has_names_of(placed_rows)
+  prove every name, arrivals in by_worker {
+    every arrival in arrivals {
+      roster.workers.has(name) and roster.employers.has(arrival.employer())
+    }
+  }
+
+  prove every name, _ in by_worker { roster.workers.has(name) }
+
+  by_worker
 }
 
 // The arrival says what the row does.
@@ -126,6 +168,9 @@ fn file_by_worker(
   }
 
   claim if succeeds { are_all_from(result, old rows) }
+  claim if succeeds {
+    every _, arrivals in result { not arrivals.is_empty() }
+  }
 
   var distinct_dates = Set<Dates>()
   for (_, row) in rows { distinct_dates.add(row.dates()) }
@@ -138,6 +183,7 @@ fn file_by_worker(
     }
 
     invariant are_all_from(by_worker, old rows)
+    invariant every _, arrivals in by_worker { not arrivals.is_empty() }
 
     period = checked.get(row.dates()) else panic("every period was checked")
     arrival = Arrival.of(row, period, place) catch e {
@@ -156,7 +202,16 @@ fn file_by_worker(
 fn Row.dates(self) -> Dates { Dates { start: @start, end: @end } }
 
 // This reads by lines, so that it can go on after a row that's malformed.
-fn read_rows(source: Source, edit rows: List<(Text, Row)>, edit problems: List<Text>) {
+fn read_rows(
+  source: Source,
+  edit rows: List<(Text, Row)>,
+  edit roster: Roster,
+  edit problems: List<Text>,
+) {
+  proved require roster.has_names_of(rows)
+
+  claim roster.has_names_of(rows)
+
   lines = source.text.split_inclusive('\n')
   (headings, heading_lines) = read_headings(lines)
   for column in csv.column_names<Row>() {
@@ -185,9 +240,12 @@ fn read_rows(source: Source, edit rows: List<(Text, Row)>, edit problems: List<T
     options = csv.RecordOptions { allow_missing: ["revision"], trim_cells: true }
     row = reader.decode<Row>(options) catch e {
       problems.push("{place}: {e.column}: {e.message}")
+      named = reader.decode<Names>()
+      roster.note(named.employer, named.worker, place)
       continue
     }
 
+    roster.note(row.employer, row.worker, place)
     rows.push((place, row))
   }
 }
