@@ -187,6 +187,39 @@ test "Jose and José are two workers, and JOSE may employ them" with scenarios {
   })
 }
 
+test "a period that starts in 2016 for 2026 is refused" with scenarios {
+  with_tool(() => {
+    write_file("a.csv", "{header}acme,ann,2016-01-01,2026-01-31,320,2026-02-10,\n")
+    expect run_command("plan a.csv --as-of 2026-03-15")
+      == refusal(1, "a.csv:2: the pay period is longer than 100 days")
+  })
+}
+
+test "a period may have 100 days, counting both ends, but not 101" with scenarios {
+  with_tool(() => {
+    write_file("a.csv", "{header}acme,ann,2026-01-01,2026-04-11,202,2026-04-15,\n")
+    expect run_command("plan a.csv --as-of 2026-04-20")
+      == refusal(1, "a.csv:2: the pay period is longer than 100 days")
+
+    write_file("a.csv", "{header}acme,ann,2026-01-01,2026-04-10,200,2026-04-15,\n")
+    expect run_command("plan a.csv --as-of 2026-04-20 --worker ann").stdout == """
+      Coverage on 2026-04-20, if no more hours are reported
+      Worked in  Reported  Spent  Forfeited   Saved  Short by  Pays for  Standing
+      2026-01       62.00   0.00       0.00   62.00    238.00  2026-03   qualifying
+      2026-02       56.00   0.00       0.00  118.00    182.00  2026-04   qualifying
+      2026-03       62.00   0.00       0.00  180.00    120.00  2026-05   qualifying
+      2026-04       20.00   0.00       0.00  200.00    100.00  2026-06   qualifying
+
+      About to fall short
+      None
+
+      Changed by late reports and corrections
+      None
+
+      """
+  })
+}
+
 test "days that Python puts in the wrong month exit with 3, and print no statement" with scenarios {
   wrong = Division { start: date("2026-01-26"), end: date("2026-02-01"), days_by_month: [5, 2] }
   PayCalendar.divide.answer_next([:valid(wrong)])
