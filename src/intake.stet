@@ -19,6 +19,9 @@ pub type Arrival {
 }
   claim @report.ends_by(months.of(@received))
 
+  // No employer reports for more than a quarter, so no hours land far from their period's end.
+  claim periods.length(@report.subject.start, @report.subject.end) <= 100
+
 // No revision of a report comes in two versions.
 pub spec fn has_one_version(arrivals: [Arrival]) -> Bool {
   every one in arrivals {

@@ -201,3 +201,20 @@ test "each spelling of a name after the first is listed once, whatever else is i
   expect problems.filter(problem => problem.contains("capitals")) == expected
   expect problems.size == expected.size + all.count(((_, row)) => row.figures.is_bad)
 }
+
+type Length = Int where 1 <= it <= 200
+type DayHours = Int where 0 <= it <= 24
+
+test "just the periods over 100 days are refused, whatever the hours, revision and day received" (
+  offset: u16,
+  length: Length,
+  hours: DayHours,
+  revision: u8,
+  delay: u16,
+) {
+  start = date("1990-01-01").plus_days(offset) else panic("that's in range")
+  end = start.plus_days(length - 1) else panic("that's in range")
+  received = end.plus_days(delay) else panic("that's in range")
+  expect problem("acme,ann,{start},{end},{hours},{received},{revision}")
+    == if length > 100 { "in:2: the pay period is longer than 100 days" } else { "" }
+}
