@@ -9,7 +9,7 @@ The spec is a short brief, so these are decisions that the fund should compare w
 - **May a late report or a correction take away a month that was already covered?** Here it may, since the result has to be the same as if it had come on time. Even added hours can do that, by starting coverage a month sooner and so using up the savings sooner. Every such month is listed for the fund to act on.
 - **Should a plan be refused if `savings_cap` is below `hours_to_qualify` or `hours_to_reinstate`?** Here it isn't, and the difference has to be worked within one month. With a cap of 130 and 300 to qualify, someone who works 160 hours every month is never covered.
 - **Should Needs also show this month, when the month that falls short is over?** Here it shows only the month that falls short, which with a lag may be too late to work in. What's needed now to be reinstated shows only with `--worker`.
-- **Should dates that look mistyped be refused?** Here a pay period may be of any length, so 2016 for 2026 in its start spreads its hours over ten years. A report received in 2062 is left out until then, with no warning.
+- **Should dates that look mistyped be refused?** A report received in 2062 is left out until then, with no warning.
 - **Should one worker's bad row or overlap hold up everyone's statement?** Here it does, even with `--worker` for someone else. An `--as-of` day on which two periods overlapped is still refused after one has been withdrawn.
 
 ## Rules that must always hold
@@ -24,7 +24,7 @@ The spec is a short brief, so these are decisions that the fund should compare w
 
 ## Other rules
 - A plan is refused unless `hours_to_qualify` ≥ `hours_to_reinstate` ≥ `hours_per_month` > 0, and `savings_cap` ≥ `hours_per_month`. Counts of months run from 0 to 1,200. An unknown field is refused.
-- A report is refused if its hours are negative or more than 24 for each day, or if it was received before its period's last day. That holds even if it was received after `--as-of`.
+- A report is refused if its hours are negative or more than 24 for each day, if it was received before its period's last day, or if its period is longer than 100 days, counting both ends. That holds even if it has been corrected or withdrawn, or was received after `--as-of`.
 - A revision that's sent again counts once. If its hours differ, it's refused.
 - One employer's periods for a worker can't share a day. That's judged on the reports in force on the `--as-of` day, leaving out those with 0 hours.
 - A period's shares are rounded to hundredths that add up to its hours. An odd hundredth goes to the month with the largest remainder, or in a tie to the earlier.

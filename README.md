@@ -53,7 +53,7 @@ CSV files with these columns, as in [example/reports.csv](example/reports.csv). 
 | Column | Holds |
 |-|-|
 | `employer`, `worker` | Their names or ids. |
-| `start`, `end` | The pay period's first and last days. If it crosses a month's end, its hours are shared by calendar days. |
+| `start`, `end` | The pay period's first and last days. It can be up to 100 days long, counting both. If it crosses a month's end, its hours are shared by calendar days. |
 | `hours` | All of the worker's hours for that employer in that period, to two decimal places. |
 | `received` | The day that the fund got the report. It's late if the month that it pays for had begun. |
 | `revision` | Optional, and 0 if blank. To correct a report, send the same employer, worker and period with the new total and a higher revision. To withdraw one, correct it to 0 hours. |

@@ -275,6 +275,8 @@ fn field_for(heading: Str) -> Text {
   if csv.column_names<Row>().has(name) { name } else { "" }
 }
 
+const max_period_days = 100
+
 data BadRow { reason: Text }
 
 fn Arrival.of(row: Row, checked: Checked, place: Str) -> Arrival {
@@ -299,6 +301,10 @@ fn Arrival.of(row: Row, checked: Checked, place: Str) -> Arrival {
 
   if row.received < period.end {
     fail BadRow { reason: "it was received before the pay period ended" }
+  }
+
+  if period.days() > max_period_days {
+    fail BadRow { reason: "the pay period is longer than {max_period_days} days" }
   }
 
   report = Report.new(employer, period, row.revision else 0, row.hours)

@@ -1,5 +1,5 @@
 #!/usr/bin/env python3
-"""Runs the built program on a whole fund's weekly reports, and on the longest possible period.
+"""Runs the built program on a whole fund's weekly reports, and on the longest possible history.
 
 Its arguments are the number of workers and of weeks."""
 import datetime
@@ -46,5 +46,11 @@ for worker, _, *cells in lines:
     reported, spent, saved, forfeited = map(Decimal, cells[:4])
     assert reported == totals[worker] == spent + saved + forfeited, worker
 
-[line] = summary(["acme,ann,0001-01-01,9999-12-31,87649416,9999-12-31,\n"], "9999-12-31")
+# Every hour of the years 1 to 9999, in periods of 100 days.
+every_hour, last_day = [], datetime.date.max.toordinal()
+for first in range(1, last_day + 1, 100):
+    last = min(first + 99, last_day)
+    start, end = map(datetime.date.fromordinal, (first, last))
+    every_hour.append(f"acme,ann,{start},{end},{24 * (last - first + 1)},9999-12-31,\n")
+[line] = summary(every_hour, "9999-12-31")
 assert line[2] == "87649416.00" and line[-3:] == ["0001-04", "to", "10000-02"], line
