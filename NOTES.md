@@ -5,7 +5,7 @@ The spec is a short brief, so these are decisions that the fund should compare w
 
 - **Does the waiting period apply to a worker who is reinstated?** Here it doesn't. Only a worker who qualifies as new waits.
 - **Do a new worker's hours expire before they qualify?** Here they don't. Many funds count only the last few months.
-- **Is a pay period divided by calendar days or by working days?** Here it's calendar days, since a report doesn't say which days were worked. So a worker can work just the hours that they were told, all within the month, and still fall short, if some are in a pay period that crosses the month's start or end. The statement doesn't warn of that. Should it?
+- **Is a pay period divided by calendar days or by working days?** Here it's calendar days, since a report doesn't say which days were worked. So a worker can work just the hours that they were told, all within the month, and still fall short, if some are in a pay period that crosses the month's start or end.
 - **May a late report or a correction take away a month that was already covered?** Here it may, since the result has to be the same as if it had come on time. Even added hours can do that, by starting coverage a month sooner and so using up the savings sooner. Every such month is listed for the fund to act on.
 - **Should a plan be refused if `savings_cap` is below `hours_to_qualify` or `hours_to_reinstate`?** Here it isn't, and the difference has to be worked within one month. With a cap of 130 and 300 to qualify, someone who works 160 hours every month is never covered.
 - **Should Needs also show this month, when the month that falls short is over?** Here it shows only the month that falls short, which with a lag may be too late to work in. What's needed now to be reinstated shows only with `--worker`.
@@ -32,7 +32,7 @@ The spec is a short brief, so these are decisions that the fund should compare w
 - Spellings are compared in all rows of all files, including those with 0 hours, those received after `--as-of` and those that are bad for another reason. Only a row that can't be split into its columns is passed over. Capitals are Unicode's, so "Strauß", "STRAUSS" and "Strauss" look alike.
 - Column headings may be in any case and order, and other columns are ignored. A column that's used can't be given twice.
 - The cap also applies while a worker is qualifying, waiting or lapsed.
-- A worker is about to fall short if a month that hasn't begun would end their coverage, and the work that pays for it is this month's or earlier.
+- A worker is about to fall short if a month that hasn't begun would end their coverage, and the work that pays for it is this month's or earlier. If either statement lists anyone as that, the warning about pay periods comes directly after the last of them.
 - All of a worker's reports that arrive on one day make one change. A change lists only months that had begun by that day. From names each employer with a late report or revision that was new that day, even if it wasn't the one that made the difference.
 - In the list of changes, a report that overlapped one that already counted takes effect on the day that one was withdrawn. Of two that could take effect on one day and overlap each other, the one with the earlier dates does.
 - Today is the date in the machine's time zone.

@@ -17,6 +17,7 @@ dee     qualifying     84.00    0.00  84.00       0.00  216.00 in 2026-08  none
 About to fall short
 Worker  Short by  Worked in  Would lose
 ann        98.00  2026-08    2026-10
+A pay period that crosses the month's start or end counts only in part, by calendar days.
 
 Changed by late reports and corrections
 Worker  Received    From  Gained   Lost

@@ -323,6 +323,12 @@ fn warning_rows(plan: Plan, name: Name, hours: [Int]) -> List<Text> {
   [row([name.name, amount(short_by(plan, hours, month)), month_name(month), month_lost])]
 }
 
+fn with_caution(warnings: [Text]) -> List<Text> {
+  if warnings.is_empty() { return [] }
+  warnings
+    + ["A pay period that crosses the month's start or end counts only in part, by calendar days."]
+}
+
 fn change_rows(plan: Plan, name: Name, known: [Sent]) -> List<Text> {
   var rows = List<Text>(), counted = List<Sent>()
   for received in Set.of(known.map(sent => sent.received())).keys().sorted() {
@@ -371,14 +377,15 @@ fn expect_model_statements(plan: Plan, all: [Sent], today: Int) {
     own_changes = change_rows(plan, name, known)
     worker = workers.first_where(worker => worker.name == name.name) else panic("they're listed")
     expect printed_rows(statement.of_worker(worker, day(today)))
-      == [month_rows(plan, known, hours), own_warnings, own_changes]
+      == [month_rows(plan, known, hours), with_caution(own_warnings), own_changes]
 
     summary.push(summary_row(plan, name, hours))
     warnings.append(own_warnings)
     changes.append(own_changes)
   }
 
-  expect printed_rows(statement.of_fund(workers, day(today))) == [summary, warnings, changes]
+  expect printed_rows(statement.of_fund(workers, day(today)))
+    == [summary, with_caution(warnings), changes]
 }
 
 type Today = Int where 0 <= it <= 600

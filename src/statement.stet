@@ -72,6 +72,9 @@ fn month_by_month(coverage: Coverage) -> Text {
   )
 }
 
+const part_period_warning =
+  "A pay period that crosses the month's start or end counts only in part, by calendar days."
+
 fn shortfalls(workers: [Worker]) -> Text {
   var rows = List<List<Text>>()
   for worker in workers {
@@ -85,7 +88,8 @@ fn shortfalls(workers: [Worker]) -> Text {
     ])
   }
 
-  tabulate(["Worker", "Short by", "Worked in", "Would lose"], [:left, :right], rows)
+  warning = if rows.is_empty() { "" } else { "{part_period_warning}\n" }
+  tabulate(["Worker", "Short by", "Worked in", "Would lose"], [:left, :right], rows) + warning
 }
 
 fn changes(workers: [Worker]) -> Text {
