@@ -354,15 +354,29 @@ fn change_rows(plan: Plan, name: Name, known: [Sent]) -> List<Text> {
   rows
 }
 
-// Returns the rows of each of a statement's tables, without the titles and headings.
+// Every row that isn't known by today is counted, in a section of its own.
+fn ending(all: [Sent], today: Int) -> List<List<Text>> {
+  known_count = all.count(sent => sent.received() <= today)
+  if known_count == all.size { return [] }
+  latest = all.sorted_by(Sent.received)[all.size - 1].received()
+  [["Rows left out: {all.size - known_count}, the latest received on {day(latest)}"]]
+}
+
+// Returns the rows of each of a statement's sections, without its three tables' titles and
+// headings.
 fn printed_rows(printed: Str) -> List<List<Text>> {
-  printed.split_text("\n\n").map(
-    section => section.lines()[2..].map(
-      line => row(
-        line.split_text("  ").filter(cell => not cell.is_blank()).map(cell => "{cell.trim()}")
+  var sections = List<List<Text>>()
+  for at, section in printed.split_text("\n\n").list() {
+    sections.push(
+      section.lines()[if at < 3 { 2 } else { 0 }..].map(
+        line => row(
+          line.split_text("  ").filter(cell => not cell.is_blank()).map(cell => "{cell.trim()}")
+        )
       )
     )
-  )
+  }
+
+  sections
 }
 
 fn expect_model_statements(plan: Plan, all: [Sent], today: Int) {
@@ -378,6 +392,7 @@ fn expect_model_statements(plan: Plan, all: [Sent], today: Int) {
     worker = workers.first_where(worker => worker.name == name.name) else panic("they're listed")
     expect printed_rows(statement.of_worker(worker, day(today)))
       == [month_rows(plan, known, hours), with_caution(own_warnings), own_changes]
+        + ending(all.filter(sent => sent.name == name), today)
 
     summary.push(summary_row(plan, name, hours))
     warnings.append(own_warnings)
@@ -385,7 +400,7 @@ fn expect_model_statements(plan: Plan, all: [Sent], today: Int) {
   }
 
   expect printed_rows(statement.of_fund(workers, day(today)))
-    == [summary, with_caution(warnings), changes]
+    == [summary, with_caution(warnings), changes] + ending(all, today)
 }
 
 type Today = Int where 0 <= it <= 600
