@@ -9,7 +9,6 @@ The spec is a short brief, so these are decisions that the fund should compare w
 - **May a late report or a correction take away a month that was already covered?** Here it may, since the result has to be the same as if it had come on time. Even added hours can do that, by starting coverage a month sooner and so using up the savings sooner. Every such month is listed for the fund to act on.
 - **Should a plan be refused if `savings_cap` is below `hours_to_qualify` or `hours_to_reinstate`?** Here it isn't, and the difference has to be worked within one month. With a cap of 130 and 300 to qualify, someone who works 160 hours every month is never covered.
 - **Should Needs also show this month, when the month that falls short is over?** Here it shows only the month that falls short, which with a lag may be too late to work in. What's needed now to be reinstated shows only with `--worker`.
-- **Should dates that look mistyped be refused?** A report received in 2062 is left out until then, with no warning.
 - **Should one worker's bad row or overlap hold up everyone's statement?** Here it does, even with `--worker` for someone else. An `--as-of` day on which two periods overlapped is still refused after one has been withdrawn.
 
 ## Rules that must always hold
@@ -21,6 +20,7 @@ The spec is a short brief, so these are decisions that the fund should compare w
 6. If the hours that I'm told I need are added to the month that's named, and my earlier months stay as they were, I'm covered in the month that it pays for. If I'm new, I qualify, and rule 7 applies. The hours that count are that month's share of each pay period, by calendar days, whichever days I worked.
 7. When I qualify, I wait exactly the waiting period, and then I'm covered.
 8. No statement treats two names that differ only in capitals or an accent's encoding as two workers, or as two employers.
+9. Every row is either taken into account, counted as left out, or part of a refused run. With `--worker`, that's each of that worker's rows.
 
 ## Other rules
 - A plan is refused unless `hours_to_qualify` ≥ `hours_to_reinstate` ≥ `hours_per_month` > 0, and `savings_cap` ≥ `hours_per_month`. Counts of months run from 0 to 1,200. An unknown field is refused.
@@ -35,4 +35,5 @@ The spec is a short brief, so these are decisions that the fund should compare w
 - A worker is about to fall short if a month that hasn't begun would end their coverage, and the work that pays for it is this month's or earlier. If either statement lists anyone as that, the warning about pay periods comes directly after the last of them.
 - All of a worker's reports that arrive on one day make one change. A change lists only months that had begun by that day. From names each employer with a late report or revision that was new that day, even if it wasn't the one that made the difference.
 - In the list of changes, a report that overlapped one that already counted takes effect on the day that one was withdrawn. Of two that could take effect on one day and overlap each other, the one with the earlier dates does.
+- If all of a worker's rows were received after the day, they're counted as left out of the fund's statement, and `--worker` refuses that name as having no report yet.
 - Today is the date in the machine's time zone.

@@ -29,7 +29,11 @@ The figures run to the end of the current month **as if no more hours were repor
 
 **Hours count toward Needs and Short by according to their pay period, and not the day they were worked.** All of a period's hours count if it lies within the month. If it crosses the month's start or end, only the month's share by calendar days does. Say that ann works just her 98.00 hours, and the last 8 are on August 31, in a period that runs to September 6. Then 1.14 of those count for August and 6.86 for September, and she loses October. For 8 to count, that period would need 56.
 
-You can name several report files. `--as-of` leaves out reports received after that day, and is today by default. `--worker` shows one account month by month:
+You can name several report files. `--as-of` leaves out reports received after that day, and is today by default. If there are any, the statement ends with a line like this, so that a mistyped year stands out. It counts every such row, including repeats and corrections, or with `--worker` just that worker's.
+
+    Rows left out: 4, the latest received on 2062-04-10
+
+`--worker` shows one account month by month:
 
     tmp/main example/plan.json example/reports.csv --as-of 2026-08-15 --worker bob
 

@@ -56,14 +56,26 @@ fn run(options: Options) {
   }
 
   // The statement is of those accounts.
-  claim before statement.of_fund(listed, day) {
+  claim before statement.of_fund(listed, _, day) {
     last fund.workers(as_of: day) returned found and identical(found, listed)
   }
 
-  claim before statement.of_worker(shown, day) {
+  claim before statement.of_worker(shown, _, day) {
     (options.worker is some(asked) and unicode.trim(asked) == shown.name)
       and (last fund.workers(as_of: day) returned found
         and any each in found { identical(each, shown) })
+  }
+
+  // It's told of the rows that those accounts leave out: all of them, or the one worker's.
+  claim before statement.of_fund(_, days, day) {
+    (last intake.read returned filed)
+      and (last fund.all_left_out(by_worker: filed, as_of: day) returned found and found == days)
+  }
+
+  claim before statement.of_worker(shown, days, day) {
+    (last intake.read returned filed)
+      and filed.get(shown.name) is some(own)
+      and (last fund.left_out(arrivals: own, as_of: day) returned found and found == days)
   }
 
   as_of = options.as_of else today()
@@ -95,9 +107,9 @@ fn run(options: Options) {
     name = unicode.trim(typed)
     worker = workers.first_where(worker => worker.name == name)
       else fail Failure { cause: :bad_input, messages: ["there's no report for {name} by {as_of}"] }
-    statement.of_worker(worker, as_of)
+    statement.of_worker(worker, fund.left_out(by_worker[name], as_of), as_of)
   } else {
-    statement.of_fund(workers, as_of)
+    statement.of_fund(workers, fund.all_left_out(by_worker, as_of), as_of)
   }
 
   io.with_stdout(add => add(output)) catch e {

@@ -119,14 +119,18 @@ fn Terms.plan(self) -> Plan {
   }
 }
 
-fn run(plan: Plan, all: [Sent], today: Int) -> List<Worker> {
+fn read(all: [Sent]) -> Map<Text, List<intake.Arrival>> {
   var text = "employer,worker,start,end,hours,received,revision\n"
   for sent in all {
     text.add("{sent.employer()},{sent.name.name},{day(sent.start())},{day(sent.end())},")
     text.add("{Hours.units(sent.hundredths())},{day(sent.received())},{sent.revision}\n")
   }
 
-  fund.workers(plan, intake.read([intake.Source { name: "in", text }]), day(today))
+  intake.read([intake.Source { name: "in", text }])
+}
+
+fn run(plan: Plan, all: [Sent], today: Int) -> List<Worker> {
+  fund.workers(plan, read(all), day(today))
 }
 
 // Returns the first copy of the highest revision of each report.
@@ -380,7 +384,8 @@ fn printed_rows(printed: Str) -> List<List<Text>> {
 }
 
 fn expect_model_statements(plan: Plan, all: [Sent], today: Int) {
-  workers = run(plan, all, today)
+  by_worker = read(all)
+  workers = fund.workers(plan, by_worker, day(today))
   var summary = List<Text>(), warnings = List<Text>(), changes = List<Text>()
   for name in Name.all {
     known = all.filter(sent => sent.name == name and sent.received() <= today)
@@ -390,7 +395,8 @@ fn expect_model_statements(plan: Plan, all: [Sent], today: Int) {
     own_warnings = warning_rows(plan, name, hours)
     own_changes = change_rows(plan, name, known)
     worker = workers.first_where(worker => worker.name == name.name) else panic("they're listed")
-    expect printed_rows(statement.of_worker(worker, day(today)))
+    own_left_out = fund.left_out(by_worker[name.name], day(today))
+    expect printed_rows(statement.of_worker(worker, own_left_out, day(today)))
       == [month_rows(plan, known, hours), with_caution(own_warnings), own_changes]
         + ending(all.filter(sent => sent.name == name), today)
 
@@ -399,7 +405,8 @@ fn expect_model_statements(plan: Plan, all: [Sent], today: Int) {
     changes.append(own_changes)
   }
 
-  expect printed_rows(statement.of_fund(workers, day(today)))
+  left_out = fund.all_left_out(by_worker, day(today))
+  expect printed_rows(statement.of_fund(workers, left_out, day(today)))
     == [summary, with_caution(warnings), changes] + ending(all, today)
 }
 

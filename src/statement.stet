@@ -6,12 +6,13 @@ import ./coverage { Coverage }
 import ./fund { Worker }
 import ./months
 
-pub fn of_fund(workers: [Worker], as_of: time.Date) -> Text {
-  with_details(as_of, summary(workers), workers)
+// `left_out` has the day received of each row that came after `as_of`.
+pub fn of_fund(workers: [Worker], left_out: [time.Date], as_of: time.Date) -> Text {
+  with_details(as_of, summary(workers), workers) + ending(left_out)
 }
 
-pub fn of_worker(worker: Worker, as_of: time.Date) -> Text {
-  with_details(as_of, month_by_month(worker.coverage), [worker])
+pub fn of_worker(worker: Worker, left_out: [time.Date], as_of: time.Date) -> Text {
+  with_details(as_of, month_by_month(worker.coverage), [worker]) + ending(left_out)
 }
 
 fn with_details(as_of: time.Date, main_table: Str, workers: [Worker]) -> Text {
@@ -20,6 +21,11 @@ fn with_details(as_of: time.Date, main_table: Str, workers: [Worker]) -> Text {
     "About to fall short\n{shortfalls(workers)}",
     "Changed by late reports and corrections\n{changes(workers)}",
   ].join("\n")
+}
+
+fn ending(left_out: [time.Date]) -> Text {
+  latest = left_out.max() else return ""
+  "\nRows left out: {left_out.size}, the latest received on {latest}\n"
 }
 
 fn summary(workers: [Worker]) -> Text {
