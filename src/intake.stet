@@ -155,6 +155,18 @@ spec fn are_all_from(by_worker: Map<Text, List<Arrival>>, rows: [(Text, Row)]) -
   }
 }
 
+spec fn has_as_many(by_worker: Map<Text, List<Arrival>>, rows: [(Text, Row)]) -> Bool {
+  every name: Text {
+    every day: time.Date {
+      (if by_worker.get(name) is some(arrivals) {
+        arrivals.count(arrival => arrival.received == day)
+      } else {
+        0
+      }) == rows.count(placed => unicode.trim(placed.1.worker) == name and placed.1.received == day)
+    }
+  }
+}
+
 // Files each row under its worker, or fails with these problems and any more that it finds.
 fn file_by_worker(
   take rows: List<(Text, Row)>,
@@ -175,6 +187,9 @@ fn file_by_worker(
     every _, arrivals in result { not arrivals.is_empty() }
   }
 
+  // Repeats are kept too, since they count among the rows that a statement leaves out.
+  claim if succeeds { has_as_many(result, old rows) }
+
   var distinct_dates = Set<Dates>()
   for (_, row) in rows { distinct_dates.add(row.dates()) }
   checked = periods.check_all(distinct_dates.keys())
@@ -185,6 +200,7 @@ fn file_by_worker(
       every placed in (old rows)[..done] { is_filed(placed.1, by_worker) }
     }
 
+    invariant if problems.is_empty() { has_as_many(by_worker, (old rows)[..done]) }
     invariant are_all_from(by_worker, old rows)
     invariant every _, arrivals in by_worker { not arrivals.is_empty() }
 
