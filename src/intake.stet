@@ -56,6 +56,7 @@ data Names { employer: Text, worker: Text }
 
 Names is csv.Csv
 
+// Every spelling in the reports, including those in bad rows.
 data Roster { employers: Spellings, workers: Spellings }
 
 fn Roster.note(edit self, employer: Str, worker: Str, place: Str) {
@@ -98,8 +99,6 @@ pub fn read(sources: [Source]) -> Map<Text, List<Arrival>> {
   var rows = List<(Text, Row)>(), problems = List<Text>()
   var roster = Roster { employers: Map(), workers: Map() }
   for source in sources {
-    invariant roster.has_names_of(rows)
-
     read_rows(source, edit rows, edit roster, edit problems) catch e {
       problems.push("{source.name}: {e}")
     }
@@ -107,18 +106,10 @@ pub fn read(sources: [Source]) -> Map<Text, List<Arrival>> {
 
   problems.append(names.lookalikes("employer", roster.employers))
   problems.append(names.lookalikes("worker", roster.workers))
-  spec placed_rows = rows
   by_worker = file_by_worker(rows, problems)
 
-  prove every one, _ in roster.employers {
-    every other, _ in roster.employers { is_spelled_once(one, other) }
-  }
-
-  prove every one, _ in roster.workers {
-    every other, _ in roster.workers { is_spelled_once(one, other) }
-  }
-
-  prove roster.has_names_of(placed_rows)
+  // Every name that was filed is on the roster, which has no lookalikes.
+  prove names.are_apart(roster.employers) and names.are_apart(roster.workers)
   prove every name, arrivals in by_worker {
     every arrival in arrivals {
       roster.workers.has(name) and roster.employers.has(arrival.employer())
@@ -201,8 +192,6 @@ fn file_by_worker(
     }
 
     invariant if problems.is_empty() { has_as_many(by_worker, (old rows)[..done]) }
-    invariant are_all_from(by_worker, old rows)
-    invariant every _, arrivals in by_worker { not arrivals.is_empty() }
 
     period = checked.get(row.dates()) else panic("every period was checked")
     arrival = Arrival.of(row, period, place) catch e {

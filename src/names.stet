@@ -9,13 +9,15 @@ pub spec fn is_spelled_once(one: Str, other: Str) -> Bool {
   one == other or unicode.name_key(one) != unicode.name_key(other)
 }
 
+pub spec fn are_apart(spellings: Spellings) -> Bool {
+  every one, _ in spellings {
+    every other, _ in spellings { is_spelled_once(one, other) }
+  }
+}
+
 // Returns a problem for each spelling that looks like an earlier one.
 pub fn lookalikes(role: Str, spellings: Spellings) -> List<Text> {
-  claim if result.is_empty() {
-    every one, _ in spellings {
-      every other, _ in spellings { is_spelled_once(one, other) }
-    }
-  }
+  claim if result.is_empty() { are_apart(spellings) }
 
   var by_key = Map<Text, List<Text>>(), problems = List<Text>()
   in_order = spellings.keys()
