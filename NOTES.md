@@ -1,15 +1,7 @@
 # Notes
 
 ## Open questions about the spec
-The spec is a short brief, so these are decisions that the fund should compare with its plan document.
-
-- **Does the waiting period apply to a worker who is reinstated?** Here it doesn't. Only a worker who qualifies as new waits.
-- **Do a new worker's hours expire before they qualify?** Here they don't. Many funds count only the last few months.
-- **Is a pay period divided by calendar days or by working days?** Here it's calendar days, since a report doesn't say which days were worked. So a worker can work just the hours that they were told, all within the month, and still fall short, if some are in a pay period that crosses the month's start or end.
-- **May a late report or a correction take away a month that was already covered?** Here it may, since the result has to be the same as if it had come on time. Even added hours can do that, by starting coverage a month sooner and so using up the savings sooner. Every such month is listed for the fund to act on.
-- **Should a plan be refused if `savings_cap` is below `hours_to_qualify` or `hours_to_reinstate`?** Here it isn't, and the difference has to be worked within one month. With a cap of 130 and 300 to qualify, someone who works 160 hours every month is never covered.
-- **Should Needs also show this month, when the month that falls short is over?** Here it shows only the month that falls short, which with a lag may be too late to work in. What's needed now to be reinstated shows only with `--worker`.
-- **Should one worker's bad row or overlap hold up everyone's statement?** Here it does, even with `--worker` for someone else. An `--as-of` day on which two periods overlapped is still refused after one has been withdrawn.
+- **Should a period be refused if it's long before the day received?** Here it isn't. With 2016 typed for 2026 in both its start and its end, a period is short enough, and its hours count for 2016.
 
 ## Rules that must always hold
 1. Every hour reported for me is spent, saved or forfeited. None vanishes, and none is counted twice.
@@ -24,16 +16,21 @@ The spec is a short brief, so these are decisions that the fund should compare w
 
 ## Other rules
 - A plan is refused unless `hours_to_qualify` ≥ `hours_to_reinstate` ≥ `hours_per_month` > 0, and `savings_cap` ≥ `hours_per_month`. Counts of months run from 0 to 1,200. An unknown field is refused.
+- A plan may have a `savings_cap` below `hours_to_qualify` or `hours_to_reinstate`.
+- A worker who is reinstated doesn't wait. A new worker's hours don't expire before they qualify.
+- One bad row, overlap or pair of names that look alike holds up the whole statement, even with `--worker` for someone else. An `--as-of` day on which two periods overlapped is still refused after one has been withdrawn.
 - A report is refused if its hours are negative or more than 24 for each day, if it was received before its period's last day, or if its period is longer than 100 days, counting both ends. That holds even if it has been corrected or withdrawn, or was received after `--as-of`.
 - A revision that's sent again counts once. If its hours differ, it's refused.
 - One employer's periods for a worker can't share a day. That's judged on the reports in force on the `--as-of` day, leaving out those with 0 hours.
-- A period's shares are rounded to hundredths that add up to its hours. An odd hundredth goes to the month with the largest remainder, or in a tie to the earlier.
+- A period is divided by calendar days, and not by working days. Its shares are rounded to hundredths that add up to its hours. An odd hundredth goes to the month with the largest remainder, or in a tie to the earlier.
 - Spaces around a name don't matter, in reports or in `--worker`. Otherwise `--worker` has to match exactly, so "Ann" doesn't find "ann".
-- Spellings are compared in all rows of all files, including those with 0 hours, those received after `--as-of` and those that are bad for another reason. Only a row that can't be split into its columns is passed over. Capitals are Unicode's, so "Strauß", "STRAUSS" and "Strauss" look alike.
+- Spellings are compared in all rows of all files, including those with 0 hours, those received after `--as-of` and those that are bad for another reason. Only a row that can't be split into its columns is passed over. Capitals are Unicode's, so "Strauß", "STRAUSS" and "Strauss" look alike. Turkish ones count too: "YILMAZ" looks like "Yılmaz" and like "Yilmaz", though those two are different names.
 - Column headings may be in any case and order, and other columns are ignored. A column that's used can't be given twice.
 - The cap also applies while a worker is qualifying, waiting or lapsed.
 - A worker is about to fall short if a month that hasn't begun would end their coverage, and the work that pays for it is this month's or earlier. If either statement lists anyone as that, the warning about pay periods comes directly after the last of them.
+- For a worker who is about to fall short, Needs shows only the month that falls short, even if it's over. What's needed now to be reinstated shows only with `--worker`.
+- A late report or a correction may take away a month that was already covered. Even added hours can do that, by starting coverage a month sooner and so using up the savings sooner. Every such month is listed for the fund to act on.
 - All of a worker's reports that arrive on one day make one change. A change lists only months that had begun by that day. From names each employer with a late report or revision that was new that day, even if it wasn't the one that made the difference.
-- In the list of changes, a report that overlapped one that already counted takes effect on the day that one was withdrawn. Of two that could take effect on one day and overlap each other, the one with the earlier dates does.
+- In the list of changes, a report that overlapped one that already counted is held until that one is withdrawn, and takes effect on that day. Of two that could take effect on one day and overlap each other, the one with the earlier dates does.
 - If all of a worker's rows were received after the day, they're counted as left out of the fund's statement, and `--worker` refuses that name as having no report yet.
 - Today is the date in the machine's time zone.

@@ -47,7 +47,7 @@ A JSON file with all of these, as in [example/plan.json](example/plan.json). A w
 | `hours_per_month` | Each covered month costs this. A covered worker who has less lapses, and keeps their savings. |
 | `hours_to_qualify` | A new worker has to build up this many. |
 | `waiting_months` | They then wait this many months before coverage starts. |
-| `savings_cap` | What's left above this, after the month is paid for, is forfeited. |
+| `savings_cap` | What's left above this, after the month is paid for, is forfeited. It may be below `hours_to_qualify` or `hours_to_reinstate`, but the difference must then be worked within one month. |
 | `hours_to_reinstate` | A lapsed worker who builds up this many is covered again, with no wait. |
 | `reinstatement_months` | They have this many more months of work to do so. Then they forfeit their savings and start over as new, with just the last month's hours. |
 | `lag_months` | The time allowed for reports to come in. With 0, January's work pays for February, and with 1, for March. |
