@@ -72,6 +72,9 @@ The proofs start at the plan and the rows once they've been parsed, and end at t
 
 **Which reports count**
 - Unless the run is refused, every row is filed under its worker with its own employer, dates, hours, revision and day received, and nothing else is.
+- No accounts are produced if two workers' names, or two employers', differ only in capitals or an accent's encoding, by Unicode's default rules.
+- No report that counts has a period of more than 100 days.
+- The rows that a statement counts as left out are exactly those received after its day, repeats included, and with `--worker` just that worker's. All the others go into the accounts, as follows.
 - A worker is listed once if they had a report by the day, and otherwise not at all. Their account is built from the highest revision of each of their reports received by then, and from no others.
 - No accounts are produced if a revision comes in two versions, or if two of an employer's periods that count for a worker share a day. Those two checks refuse nothing else, though others may.
 - A period's shares add up to its hours, and each month's is less than a hundredth of an hour from what its calendar days call for.
@@ -94,8 +97,9 @@ Nothing is proved about the Python. When it accepts a period, its answer is chec
 ## What's only tested
 - Parsing the options, the plan and the CSV, and finding today's date.
 - That every file's rows are read, that a row that's bad by itself stops the run, and that good rows are accepted.
+- That Turkish capitals (I for ı, and İ for i) are caught too, and that names that don't look alike are accepted.
 - Which month gets a period's odd hundredth, and which rows a refusal names.
 - The list of months that late reports and corrections changed, including that it never counts overlapping periods together.
-- The printing, including which figure goes in which column, and which month the Needs column shows.
+- The printing, including which figure goes in which column, which month the Needs column shows, the warning about pay periods, and the line about rows left out.
 
-The tests have worked examples, and runs of the built program on 260,000 reports. On generated plans and reports, they also compare every cell of both statements with a slow model's, for up to three workers and periods of 1 to 100 days, some of which overlap until one is withdrawn, and likewise the rows that are refused as overlaps or second versions.
+The tests have worked examples, and runs of the built program on 260,000 reports. On generated plans and reports, they also compare every cell of both statements with a slow model's, for up to three workers and periods of 1 to 100 days, some of which overlap until one is withdrawn, and likewise the rows that are refused as overlaps, second versions or second spellings.
