@@ -1,7 +1,7 @@
 # Notes
 
 ## Open questions about the spec
-- **Should a period be refused if it's long before the day received?** Here it isn't. With 2016 typed for 2026 in both its start and its end, a period is short enough, and its hours count for 2016.
+None.
 
 ## Rules that must always hold
 1. Every hour reported for me is spent, saved or forfeited. None vanishes, and none is counted twice.
@@ -20,6 +20,7 @@
 - A worker who is reinstated doesn't wait. A new worker's hours don't expire before they qualify.
 - One bad row, overlap or pair of names that look alike holds up the whole statement, even with `--worker` for someone else. An `--as-of` day on which two periods overlapped is still refused after one has been withdrawn.
 - A report is refused if its hours are negative or more than 24 for each day, if it was received before its period's last day, or if its period is longer than 100 days, counting both ends. That holds even if it has been corrected or withdrawn, or was received after `--as-of`.
+- A period long before its day received is accepted, since audits reach back years.
 - A revision that's sent again counts once. If its hours differ, it's refused.
 - One employer's periods for a worker can't share a day. That's judged on the reports in force on the `--as-of` day, leaving out those with 0 hours.
 - A period is divided by calendar days, and not by working days. Its shares are rounded to hundredths that add up to its hours. An odd hundredth goes to the month with the largest remainder, or in a tie to the earlier.
