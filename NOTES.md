@@ -4,15 +4,17 @@
 None.
 
 ## Rules that must always hold
-1. Every hour reported for me is spent, saved or forfeited. None vanishes, and none is counted twice.
+1. Every hour reported for me is spent, saved or forfeited. None vanishes, and none is counted twice. Hours that I buy are none of those.
 2. My saved hours never go below zero or above the cap.
-3. If my employer reports late, I end up with the same coverage as if the report had been on time.
+3. If my employer reports late, I end up with the same coverage as if the report had been on time, given the same payments.
 4. I pay for a month only if I'm covered in it, and I never lose coverage while I have the hours to pay for it.
 5. I forfeit hours only above the cap, or when my time to be reinstated runs out.
 6. If the hours that I'm told I need are added to the month that's named, and my earlier months stay as they were, I'm covered in the month that it pays for. If I'm new, I qualify, and rule 7 applies. The hours that count are that month's share of each pay period, by calendar days, whichever days I worked.
 7. When I qualify, I wait exactly the waiting period, and then I'm covered.
 8. No statement treats two names that differ only in capitals or an accent's encoding as two workers, or as two employers.
-9. Every row is either taken into account, counted as left out, or part of a refused run. With `--worker`, that's each of that worker's rows.
+9. Every row, whether a report or a payment, is either taken into account, counted as left out, or part of a refused run. With `--worker`, that's each of that worker's rows.
+10. Every cent that I pay is used, held or owed back, and I never buy an hour that I don't need.
+11. If I pay my bill by its due day, and nothing else changes, I'm covered in that month. A cent less isn't enough.
 
 ## Other rules
 - A plan is refused unless `hours_to_qualify` ≥ `hours_to_reinstate` ≥ `hours_per_month` > 0, and `savings_cap` ≥ `hours_per_month`. Counts of months run from 0 to 1,200. An unknown field is refused.
@@ -33,5 +35,11 @@ None.
 - A late report or a correction may take away a month that was already covered. Even added hours can do that, by starting coverage a month sooner and so using up the savings sooner. Every such month is listed for the fund to act on.
 - All of a worker's reports that arrive on one day make one change. A change lists only months that had begun by that day. From names each employer with a late report or revision that was new that day, even if it wasn't the one that made the difference.
 - In the list of changes, a report that overlapped one that already counted is held until that one is withdrawn, and takes effect on that day. Of two that could take effect on one day and overlap each other, the one with the earlier dates does.
-- If all of a worker's rows were received after the day, they're counted as left out of the fund's statement, and `--worker` refuses that name as having no report yet.
+- If all of a worker's reports were received after the day, they're counted as left out of the fund's statement, and `--worker` refuses that name as having no report yet. That holds even if they've paid, and the fund's statement shows their payments.
+- A month can be bought if the worker is covered in the month before, its month of work has begun, their hours fall short, and they haven't just bought `self_pay_months` in a row. It's bought if its own payments that came by the due day, or are excused, reach the price.
+- Money never moves to another month. What isn't used is held through the due day, and then owed as a refund. Late reports and corrections reprice every month.
+- A change compares coverage before and after with the payments received by its day. A payment is never itself a change, so a month that's listed as lost may have been bought since.
+- A payment is a bad row if no report spells its worker that way, even if it was received after `--as-of`. Spaces around the name don't matter. `excused` has to be just `yes` or blank, so "Yes" and "no" are refused.
+- If some reports are bad, bad payments are listed with them, but payments' names aren't judged until the reports are mended.
+- A plan is refused if a whole month's price is more than the program can count, about 92 quadrillion dollars. So is a payment that takes one worker's total for a month past that.
 - Today is the date in the machine's time zone.
