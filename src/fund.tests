@@ -1,3 +1,4 @@
+import ./csv_file { Source }
 import ./samples { date, sample_plan }
 
 // Each row has the employer, the first and last days in January, the hours and the revision.
@@ -8,7 +9,7 @@ fn problems_with(rows: [(Str, Int, Int, Int, Int)]) -> List<Text> {
     text.add("{employer},ann,{period},{hours},2026-02-01,{revision}\n")
   }
 
-  by_worker = intake.read([intake.Source { name: "in", text }])
+  by_worker = intake.read([Source { name: "in", text }])
   _ = workers(sample_plan, by_worker, date("2026-02-01")) catch e { return e.problems }
   []
 }

@@ -2,14 +2,13 @@
 import csv
 import time
 import unicode
+import ./csv_file { BadRow, Source }
 import ./months
 import ./names { Spellings, is_spelled_once }
 import ./pay_calendar { Dates }
 import ./periods { Checked }
 import ./plan { Hours }
 import ./reports { Report, Subject }
-
-pub data Source { name: Text, text: Text }
 
 // A report as it reached the fund. `place` is its file and line.
 pub type Arrival {
@@ -209,7 +208,6 @@ fn file_by_worker(
 
 fn Row.dates(self) -> Dates { Dates { start: @start, end: @end } }
 
-// This reads by lines, so that it can go on after a row that's malformed.
 fn read_rows(
   source: Source,
   edit rows: List<(Text, Row)>,
@@ -220,69 +218,21 @@ fn read_rows(
 
   claim roster.has_names_of(rows)
 
-  lines = source.text.split_inclusive('\n')
-  (headings, heading_lines) = read_headings(lines)
-  for column in csv.column_names<Row>() {
-    if column != "revision" and not headings.has(column) {
-      return problems.push("{source.name}: there's no column named {column}")
-    }
-  }
+  csv_file.each_row<Row>(source, "revision", edit problems, (place, reader) => {
+    invariant roster.has_names_of(rows)
 
-  var reader = csv.named_line_reader_with(any_length)
-  if reader.add_line(headings.join(",")) is :invalid(kind) {
-    fail csv.ParseError { line: Size(heading_lines), kind }
-  }
-
-  for at in heading_lines..=lines.size {
-    step = if lines.get(at) is some(line) { reader.add_line(line) } else { reader.end() }
-    if step is :need_input { continue }
-
-    // The reader was given the headings as one line.
-    place = "{source.name}:{reader.line + heading_lines - 1}"
-    if step is :invalid(kind) {
-      problems.push("{place}: {kind.message()}")
-      continue
-    }
-
-    if reader.row.all(cell => cell.is_blank()) { continue }
-    options = csv.RecordOptions { allow_missing: ["revision"], trim_cells: true }
-    row = reader.decode<Row>(options) catch e {
-      problems.push("{place}: {e.column}: {e.message}")
-      named = reader.decode<Names>()
+    row = csv_file.decode<Row>(reader, "revision") catch bad_row {
+      named = reader.decode<Names>() catch _ { panic("the row has both columns, of any text") }
       roster.note(named.employer, named.worker, place)
-      continue
+      fail bad_row
     }
 
     roster.note(row.employer, row.worker, place)
     rows.push((place, row))
-  }
-}
-
-const any_length = csv.Options { max_row_bytes: Size.largest() }
-
-// Returns the field that each column holds, or "" if it's ignored, and how many lines that took.
-fn read_headings(lines: [Str]) -> (List<Text>, Int) {
-  var reader = csv.line_reader_with(any_length)
-  for at in 0..=lines.size {
-    step = if lines.get(at) is some(line) { reader.add_line(line) } else { reader.end() }
-    match step {
-      :need_input => {}
-      :invalid(kind) => fail csv.ParseError { line: Size(reader.error_line()), kind }
-      :row => return (reader.row.map(heading => field_for(heading)), at + 1)
-    }
-  }
-
-  ([], lines.size)
-}
-
-fn field_for(heading: Str) -> Text {
-  name = heading.trim().lower_ascii()
-  if csv.column_names<Row>().has(name) { name } else { "" }
+  })
 }
 
 const max_period_days = 100
-
-data BadRow { reason: Text }
 
 fn Arrival.of(row: Row, checked: Checked, place: Str) -> Arrival {
   proved require if checked is :valid(period) {

@@ -7,8 +7,9 @@ import system
 import time
 import unicode
 import zone
+import ./csv_file { Source }
 import ./fund
-import ./intake { Source }
+import ./intake
 import ./periods
 import ./plan { Plan }
 import ./statement

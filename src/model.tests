@@ -2,6 +2,7 @@
 // The model counts days one at a time, keeps hours as whole hundredths, finds the hours needed by
 // trying them, and calls none of the program's code.
 import time
+import ./csv_file { Source }
 import ./fund { Worker }
 import ./intake
 import ./plan { Hours, Plan }
@@ -126,7 +127,7 @@ fn read(all: [Sent]) -> Map<Text, List<intake.Arrival>> {
     text.add("{Hours.units(sent.hundredths())},{day(sent.received())},{sent.revision}\n")
   }
 
-  intake.read([intake.Source { name: "in", text }])
+  intake.read([Source { name: "in", text }])
 }
 
 fn run(plan: Plan, all: [Sent], today: Int) -> List<Worker> {

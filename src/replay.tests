@@ -1,3 +1,4 @@
+import ./csv_file { Source }
 import ./intake
 import ./samples { date, month, sample_plan }
 
@@ -7,7 +8,7 @@ const january = "acme,2026-01-01,2026-01-31,300,2026-02-10,0"
 fn replayed(rows: [Str]) -> List<Text> {
   text =
     "worker,employer,start,end,hours,received,revision\n" + rows.map(row => "ann,{row}\n").join("")
-  arrivals = intake.read([intake.Source { name: "in", text }])["ann"]
+  arrivals = intake.read([Source { name: "in", text }])["ann"]
   changes(sample_plan, arrivals, month("2026-12")).map(change => {
     employers = change.employers.join(" ")
     "{change.received} {employers} +{months.list(change.gained)} -{months.list(change.lost)}"

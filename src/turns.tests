@@ -1,3 +1,5 @@
+import ./csv_file { Source }
+
 // Each row has the first and last days in January, the hours, the day received in February and the
 // revision. Returns each turn's row and its day in February.
 fn turns_of(rows: [(Int, Int, Int, Int, Int)]) -> List<(Int, Int)> {
@@ -6,7 +8,7 @@ fn turns_of(rows: [(Int, Int, Int, Int, Int)]) -> List<(Int, Int)> {
     text.add("acme,ann,2026-01-0{start},2026-01-0{end},{hours},2026-02-0{received},{revision}\n")
   }
 
-  of(intake.read([intake.Source { name: "in", text }])["ann"]).map(turn => (turn.at, turn.day.day))
+  of(intake.read([Source { name: "in", text }])["ann"]).map(turn => (turn.at, turn.day.day))
 }
 
 test "a report is held exactly if it shares a day with one that counts" {
