@@ -1,5 +1,5 @@
 // The hour bank's rules: what one month's work does to one worker's account.
-import ./plan { Hours, Plan }
+import ./plan { Dollars, Hours, Plan }
 
 pub type Standing =
   | qualifying  // new, or starting over
@@ -7,10 +7,17 @@ pub type Standing =
   | covered
   | lapsed(months_left: Int)  // not covered, but can still be reinstated
 
-pub data Account { standing: Standing, saved: Hours }
+pub data Account { standing: Standing, saved: Hours, bought_in_a_row: Int = 0 }
 
 // One month of work. `account` has the standing in the month that this work pays for.
-pub data Entry { worked: Hours, spent: Hours, forfeited: Hours, account: Account }
+pub data Entry {
+  worked: Hours,
+  paid: Dollars,  // what the worker paid in time for that month of coverage, used or not
+  spent: Hours,   // this leaves out the bought hours
+  bought: Hours,
+  forfeited: Hours,
+  account: Account,
+}
 
 pub const new_account = Account { standing: :qualifying, saved: 0 }
 
@@ -25,10 +32,34 @@ pub spec fn is_sound(plan: Plan, account: Account) -> Bool {
 pub spec fn keeps_rules(plan: Plan, before: Account, entry: Entry) -> Bool {
   is_sound(plan, entry.account)
     and before.saved + entry.worked == entry.spent + entry.account.saved + entry.forfeited
-    and entry.spent == (if entry.account.standing is :covered { plan.hours_per_month } else { 0 })
+    and entry.spent + entry.bought
+      == (if entry.account.standing is :covered { plan.hours_per_month } else { 0 })
+    and keeps_self_pay(plan, before, entry)
     and keeps_wait(plan, before, entry)
     and keeps_reinstatement(plan, before, entry)
     and keeps_savings(plan, before, entry)
+}
+
+// A month that's paid for in full is bought, by buying just the missing hours. Less buys nothing.
+pub spec fn keeps_self_pay(plan: Plan, before: Account, entry: Entry) -> Bool {
+  missing = plan.hours_per_month - before.saved - entry.worked
+  if can_buy(plan, before, entry.worked) and pays_for(plan, entry.paid, missing) {
+    entry.bought == missing and entry.account.bought_in_a_row == before.bought_in_a_row + 1
+  } else {
+    entry.bought == 0 and entry.account.bought_in_a_row == 0
+  }
+}
+
+pub spec fn can_buy(plan: Plan, before: Account, worked: Hours) -> Bool {
+  before.standing is :covered
+    and before.saved + worked < plan.hours_per_month
+    and plan.self_pay_months is some(limit)
+    and before.bought_in_a_row < limit
+}
+
+// Whether this money is at least the hours times the rate, before any rounding.
+pub spec fn pays_for(plan: Plan, money: Dollars, hours: Hours) -> Bool {
+  plan.self_pay_rate is some(rate) and money.units * 100 >= hours.units * rate.units
 }
 
 // A new worker starts to wait on reaching the threshold, and the wait counts down to coverage.
@@ -49,7 +80,7 @@ pub spec fn is_covered_in(months: Int, standing: Standing) -> Bool {
 // A worker who can't pay lapses for the plan's number of months. They're covered again on reaching
 // the threshold, and until then the months count down to starting over.
 pub spec fn keeps_reinstatement(plan: Plan, before: Account, entry: Entry) -> Bool {
-  hours = before.saved + entry.worked
+  hours = before.saved + entry.worked + entry.bought
   after = entry.account.standing
   match before.standing {
     :covered if hours < plan.hours_per_month => starts_over_in(plan.reinstatement_months, after)
@@ -72,7 +103,7 @@ pub spec fn keeps_savings(plan: Plan, before: Account, entry: Entry) -> Bool {
   }
 }
 
-// The next month's standing, for a worker who has these hours, counting the saved ones.
+// The next month's standing, for a worker who has these hours, counting saved and bought ones.
 fn next_standing(plan: Plan, standing: Standing, hours: Hours) -> Standing {
   match standing {
     :qualifying if hours < plan.hours_to_qualify => :qualifying
@@ -92,14 +123,44 @@ fn lapse_for(months: Int) -> Standing {
   if months > 0 { :lapsed(months) } else { :qualifying }
 }
 
-pub fn close_month(plan: Plan, before: Account, worked: Hours) -> Entry {
+// Returns what it costs to buy the month that this work pays for, or none if it can't be bought.
+pub fn price(plan: Plan, before: Account, worked: Hours) -> Dollars? {
   proved require is_sound(plan, before) and worked >= 0
 
-  claim result.worked == worked and keeps_rules(plan, before, result)
+  claim (result is not none) == can_buy(plan, before, worked)
+
+  // It's the missing hours times the rate, rounded up to a cent.
+  claim if result is some(least) {
+    least > 0 and every money: Dollars {
+      (money >= least) == pays_for(plan, money, plan.hours_per_month - before.saved - worked)
+    }
+  }
+
+  (some(rate), some(limit)) = (plan.self_pay_rate, plan.self_pay_months) else return none
+  missing = plan.hours_per_month - before.saved - worked
+  if not before.is_covered() or missing <= 0 or before.bought_in_a_row >= limit { return none }
+  rate.mul(missing, :ceiling) else panic("a whole month's price fits")
+}
+
+pub fn close_month(plan: Plan, before: Account, worked: Hours, paid: Dollars) -> Entry {
+  proved require is_sound(plan, before) and worked >= 0
+
+  claim result.worked == worked and result.paid == paid and keeps_rules(plan, before, result)
 
   // Nobody loses coverage that they have the hours to pay for.
   claim if before.standing is :covered {
-    (result.account.standing is :covered) == (before.saved + worked >= plan.hours_per_month)
+    (result.account.standing is :covered)
+      == (before.saved + worked >= plan.hours_per_month or result.bought > 0)
+  }
+
+  // Nobody buys an hour that they don't need, or pays to qualify or be reinstated.
+  claim result.bought >= 0 and result.spent >= 0
+  claim if result.bought > 0 {
+    before.standing is :covered
+      and result.account.standing is :covered
+      and result.spent == before.saved + worked
+      and result.account.saved == 0
+      and result.forfeited == 0
   }
 
   // Hours are only forfeited from a full bank, or when the time to be reinstated has run out.
@@ -111,8 +172,12 @@ pub fn close_month(plan: Plan, before: Account, worked: Hours) -> Entry {
         or (before.standing is :covered and plan.reinstatement_months == 0))
   }
 
-  standing = next_standing(plan, before.standing, before.saved + worked)
-  spent: Hours = if standing is :covered { plan.hours_per_month } else { 0 }
+  is_bought = price(plan, before, worked) is some(asked) and paid >= asked
+  bought: Hours = if is_bought { plan.hours_per_month - before.saved - worked } else { 0 }
+  bought_in_a_row = if is_bought { before.bought_in_a_row + 1 } else { 0 }
+
+  standing = next_standing(plan, before.standing, before.saved + worked + bought)
+  spent: Hours = if standing is :covered { plan.hours_per_month - bought } else { 0 }
 
   // A worker who starts over loses their old savings, but keeps the hours that they just worked.
   starts_over = standing is :qualifying and before.standing is not :qualifying
@@ -120,14 +185,15 @@ pub fn close_month(plan: Plan, before: Account, worked: Hours) -> Entry {
 
   left = before.saved - expired + worked - spent
   saved = min(left, plan.savings_cap)
-  Entry { worked, spent, forfeited: expired + (left - saved), account: Account { standing, saved } }
+  account = Account { standing, saved, bought_in_a_row }
+  Entry { worked, paid, spent, bought, forfeited: expired + (left - saved), account }
 }
 
-// Whether a month with these hours leaves a worker covered or, if they're new, waiting to be.
+// Whether these hours alone leave a worker covered or, if they're new, waiting to be.
 pub fn is_enough(plan: Plan, before: Account, worked: Hours) -> Bool {
   proved require is_sound(plan, before) and worked >= 0
 
-  standing = close_month(plan, before, worked).account.standing
+  standing = close_month(plan, before, worked, paid: 0).account.standing
   standing is :covered or (standing is :waiting(_) and before.standing is :qualifying | :waiting(_))
 }
 

@@ -1,4 +1,4 @@
-import ./samples { sample_plan }
+import ./samples { sample_plan, self_pay_plan }
 
 // Returns the new standing, and the hours spent, saved and forfeited.
 fn after(
@@ -7,7 +7,7 @@ fn after(
   worked: Hours,
   plan: Plan = sample_plan,
 ) -> (Standing, Hours, Hours, Hours) {
-  entry = close_month(plan, Account { standing, saved }, worked)
+  entry = close_month(plan, Account { standing, saved }, worked, paid: 0)
   (entry.account.standing, entry.spent, entry.account.saved, entry.forfeited)
 }
 
@@ -53,4 +53,34 @@ test "the hours needed depend on the standing" {
   expect hours_needed(sample_plan, Account { standing: :covered, saved: 100 }) == 30
   expect hours_needed(sample_plan, Account { standing: :covered, saved: 300 }) == 0
   expect hours_needed(sample_plan, Account { standing: :lapsed(1), saved: 100 }) == 100
+}
+
+const covered = Account { standing: :covered, saved: 40 }
+
+test "a month's price is the missing hours times the rate, rounded up to a cent" {
+  expect price(self_pay_plan, covered, 80) == 97.50
+  expect price(self_pay_plan, covered, 79.99) == 97.60
+  expect price(self_pay_plan, covered, 89.97) == 0.30
+  expect price(Plan { ..self_pay_plan, self_pay_rate: 0.01 }, covered, 89.99) == 0.01
+  expect price(self_pay_plan, covered, 90) is none
+  expect price(sample_plan, covered, 80) is none
+}
+
+test "a worker who pays the price spends all their hours, and buys just the missing ones" {
+  entry = close_month(self_pay_plan, covered, 80, paid: each(97.50, 5000))
+  expect (entry.spent, entry.bought, entry.forfeited) == (120, 10, 0)
+  expect entry.account == Account { standing: :covered, saved: 0, bought_in_a_row: 1 }
+}
+
+test "a cent less buys nothing" {
+  entry = close_month(self_pay_plan, covered, 80, paid: 97.49)
+  expect (entry.spent, entry.bought) == (0, 0)
+  expect entry.account == Account { standing: :lapsed(2), saved: 120 }
+}
+
+test "nobody pays to qualify or be reinstated" {
+  before = Account { standing: each(Standing.qualifying, :lapsed(2)), saved: 40 }
+  entry = close_month(self_pay_plan, before, 80, paid: 5000)
+  expect price(self_pay_plan, before, 80) is none
+  expect entry.bought == 0 and not entry.account.is_covered()
 }

@@ -3,7 +3,7 @@
 import ./bank { Entry, Standing }
 import ./ledger
 import ./months { Month }
-import ./plan { Hours, Plan }
+import ./plan { Dollars, Hours, Plan }
 import ./reports { Report }
 import ./timesheet { Timesheet }
 
@@ -38,12 +38,14 @@ pub fn Coverage.of(plan: Plan, reports: [Report], this_month: Month) -> Coverage
 
   claim result.plan == plan and result.sheet.has_latest_of(reports)
   claim timesheet.spans(result.sheet.first_month, result.entries.size, reports, this_month)
-  claim result.entries == ledger.entries_for(plan, result.sheet.hours)
+  claim result.entries
+    == ledger.entries_for(plan, result.sheet.hours, result.entries.map(entry => entry.paid))
   claim result.sheet.in_force.values().sum(report => report.hours)
     == result.spent() + result.saved() + result.forfeited()
 
   sheet = Timesheet.of(reports, this_month)
-  Coverage { plan, entries: ledger.entries_for(plan, sheet.hours), sheet }
+  paid = List.filled(sheet.hours.size, Dollars(0))
+  Coverage { plan, entries: ledger.entries_for(plan, sheet.hours, paid), sheet }
 }
 
 // Late or on time, the same reports give the same account in every month.

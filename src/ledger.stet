@@ -1,11 +1,11 @@
 // Runs a worker's months through the bank, from their first.
 import ./bank { Account, Entry }
-import ./plan { Hours, Plan }
+import ./plan { Dollars, Hours, Plan }
 
 // The account before the month at this position.
 pub fn opening_account(entries: [Entry], at: Int) -> Account {
   claim if at == 0 {
-    result.standing is :qualifying and result.saved == 0
+    result.standing is :qualifying and result.saved == 0 and result.bought_in_a_row == 0
   } else {
     result == entries[at - 1].account
   }
@@ -15,6 +15,7 @@ pub fn opening_account(entries: [Entry], at: Int) -> Account {
 
 pub fn saved(entries: [Entry]) -> Hours { opening_account(entries, entries.size).saved }
 pub fn spent(entries: [Entry]) -> Hours { entries.sum(entry => entry.spent) }
+pub fn bought(entries: [Entry]) -> Hours { entries.sum(entry => entry.bought) }
 pub fn forfeited(entries: [Entry]) -> Hours { entries.sum(entry => entry.forfeited) }
 
 // Each month keeps the plan's rules, starting from the account that the month before left.
@@ -26,17 +27,19 @@ pub spec fn follows_plan(plan: Plan, entries: [Entry]) -> Bool {
   }
 }
 
-// Returns an entry for each of these consecutive months of work.
-pub fn entries_for(plan: Plan, hours: [Hours]) -> List<Entry> {
+// Returns an entry for each of these consecutive months of work. `paid` has the money that came in
+// time for the month of coverage that each pays for.
+pub fn entries_for(plan: Plan, hours: [Hours], paid: [Dollars]) -> List<Entry> {
+  proved require paid.size == hours.size
   proved require every worked in hours { worked >= 0 }
 
   claim result.size == hours.size and follows_plan(plan, result)
   claim hours.sum() == spent(result) + saved(result) + forfeited(result)
-  claim every at, entry in result { entry.worked == hours[at] }
+  claim every at, entry in result { entry.worked == hours[at] and entry.paid == paid[at] }
   claim every entry in result { 0 <= entry.account.saved <= plan.savings_cap }
   claim every at, entry in result {
     bank.is_sound(plan, opening_account(result, at))
-      and entry == bank.close_month(plan, opening_account(result, at), hours[at])
+      and entry == bank.close_month(plan, opening_account(result, at), hours[at], paid[at])
   }
 
   var entries = List<Entry>(), account = bank.new_account
@@ -45,7 +48,7 @@ pub fn entries_for(plan: Plan, hours: [Hours]) -> List<Entry> {
     invariant hours[..done].sum()
       == entries.sum(entry => entry.spent) + account.saved + entries.sum(entry => entry.forfeited)
 
-    entry = bank.close_month(plan, account, worked)
+    entry = bank.close_month(plan, account, worked, paid[done])
     account = entry.account
     entries.push(entry)
   }
@@ -53,11 +56,13 @@ pub fn entries_for(plan: Plan, hours: [Hours]) -> List<Entry> {
   entries
 }
 
-// The rules leave no choice: the same hours give the same entries, whatever is worked later.
+// The rules leave no choice: the same hours and money give the same entries, whatever comes later.
 pub proof fn hours_decide_entries(plan: Plan, one: [Entry], other: [Entry], count: Int) {
   require follows_plan(plan, one), follows_plan(plan, other)
   require 0 <= count <= min(one.size, other.size)
-  require every at in 0..count { one[at].worked == other[at].worked }
+  require every at in 0..count {
+    one[at].worked == other[at].worked and one[at].paid == other[at].paid
+  }
 
   claim every at in 0..count { one[at] == other[at] }
 
@@ -86,11 +91,12 @@ pub spec fn is_uncovered_since(entries: [Entry], paid: Int, end: Int) -> Bool {
 
 // After the month that fell short, a worker has just the plan's number of months to be reinstated.
 // In each, they're covered exactly if they reach the threshold. After the last they start over.
+// Only the first of these months can have bought hours, as `close_month` claims.
 pub proof fn reinstatement_is_exact(plan: Plan, entries: [Entry], paid: Int, at: Int) {
   require follows_plan(plan, entries), is_uncovered_since(entries, paid, at), at < entries.size
   require at <= paid + 1 + plan.reinstatement_months
 
-  spec hours = entries[at - 1].account.saved + entries[at].worked
+  spec hours = entries[at - 1].account.saved + entries[at].worked + entries[at].bought
   spec threshold = if at == paid + 1 { plan.hours_per_month } else { plan.hours_to_reinstate }
   claim if hours >= threshold {
     entries[at].account.standing is :covered
@@ -121,4 +127,16 @@ proof fn countdown_is_true(plan: Plan, entries: [Entry], at: Int) {
   }
 
   if at > 0 { countdown_is_true(plan, entries, at - 1) }
+}
+
+// Nobody buys more months in a row than the plan allows, and nobody is stopped sooner.
+pub proof fn bought_in_a_row_is_true(plan: Plan, entries: [Entry], end: Int) {
+  require follows_plan(plan, entries), 0 <= end <= entries.size
+
+  spec count = opening_account(entries, end).bought_in_a_row
+  claim 0 <= count <= min(end, plan.self_pay_months else 0)
+  claim every at in end - count..end { entries[at].bought > 0 }
+  claim count == end or entries[end - count - 1].bought == 0
+
+  if end > 0 { bought_in_a_row_is_true(plan, entries, end - 1) }
 }

@@ -4,7 +4,7 @@ import time
 import ./intake { Arrival }
 import ./ledger
 import ./months { Month }
-import ./plan { Plan }
+import ./plan { Dollars, Plan }
 import ./timesheet { Timesheet }
 import ./turns
 
@@ -38,9 +38,10 @@ pub fn changes(plan: Plan, arrivals: [Arrival], this_month: Month) -> List<Chang
 
     if employers.is_empty() { continue }
 
-    before = ledger.entries_for(plan, hours_before)
+    paid = List.filled(closed_count, Dollars(0))
+    before = ledger.entries_for(plan, hours_before, paid)
     var change = Change { received, employers: employers.keys().sorted(), gained: [], lost: [] }
-    for at, entry in ledger.entries_for(plan, sheet.hours[..closed_count]) {
+    for at, entry in ledger.entries_for(plan, sheet.hours[..closed_count], paid) {
       if entry.account.is_covered() == before[at].account.is_covered() { continue }
       month = plan.month_paid_by(sheet.first_month + at)
       if entry.account.is_covered() { change.gained.push(month) } else { change.lost.push(month) }

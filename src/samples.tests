@@ -16,6 +16,13 @@ pub const sample_plan = Plan {
   lag_months: 1,
 }
 
+pub const self_pay_plan = Plan {
+  ..sample_plan,
+  self_pay_rate: 9.75,
+  self_pay_months: 2,
+  self_pay_day: 10,
+}
+
 pub fn date(text: Str) -> time.Date { time.Date.read(text) else panic("that's a date") }
 
 pub fn report(employer: Str, start: Str, end: Str, hours: Hours, revision: Int = 0) -> Report {
