@@ -1,9 +1,10 @@
 // One worker's coverage, if no more hours are reported for this month or earlier ones.
-// It's worked out from the reports alone, and is never told when they arrived.
+// It's worked out from the reports and payments alone, and is never told when a report arrived.
 import ./bank { Entry, Standing }
 import ./ledger
 import ./months { Month }
-import ./plan { Dollars, Hours, Plan }
+import ./payments { Payment, in_time_by_month, paid_in_time }
+import ./plan { Hours, Plan }
 import ./reports { Report }
 import ./timesheet { Timesheet }
 
@@ -11,10 +12,14 @@ import ./timesheet { Timesheet }
 pub type Coverage {
   pub readonly plan: Plan,
   pub readonly sheet: Timesheet,
+  pub readonly payments: List<Payment>,
   pub readonly entries: List<Entry>,
 }
   claim @entries.size == @sheet.hours.size and @entries.size > 0
   claim every at, entry in @entries { entry.worked == @sheet.hours[at] }
+  claim every at, entry in @entries {
+    entry.paid == paid_in_time(@plan, @payments, @sheet.first_month + at + 1 + @plan.lag_months)
+  }
   claim ledger.follows_plan(@plan, @entries)
   claim @sheet.hours.sum()
     == @entries.sum(entry => entry.spent)
@@ -28,15 +33,22 @@ pub spec fn Coverage.payer_of(self, month: Int) -> Int {
   month - 1 - @plan.lag_months - @sheet.first_month
 }
 
-// Whether hours were taken from the worker for this month of coverage.
+// Whether hours were taken from the worker, or bought by them, for this month of coverage.
 pub spec fn Coverage.has_paid_for(self, month: Int) -> Bool {
-  0 <= @payer_of(month) < @entries.size and @entries[@payer_of(month)].spent > 0
+  @entries.get(@payer_of(month)) is some(entry) and entry.spent + entry.bought > 0
 }
 
-pub fn Coverage.of(plan: Plan, reports: [Report], this_month: Month) -> Coverage {
+pub fn Coverage.of(
+  plan: Plan,
+  reports: [Report],
+  take payments: List<Payment>,
+  this_month: Month,
+) -> Coverage {
   proved require every report in reports { report.ends_by(this_month) }
 
-  claim result.plan == plan and result.sheet.has_latest_of(reports)
+  claim result.plan == plan
+    and result.payments == old payments
+    and result.sheet.has_latest_of(reports)
   claim timesheet.spans(result.sheet.first_month, result.entries.size, reports, this_month)
   claim result.entries
     == ledger.entries_for(plan, result.sheet.hours, result.entries.map(entry => entry.paid))
@@ -44,17 +56,24 @@ pub fn Coverage.of(plan: Plan, reports: [Report], this_month: Month) -> Coverage
     == result.spent() + result.saved() + result.forfeited()
 
   sheet = Timesheet.of(reports, this_month)
-  paid = List.filled(sheet.hours.size, Dollars(0))
-  Coverage { plan, entries: ledger.entries_for(plan, sheet.hours, paid), sheet }
+  paid = in_time_by_month(plan, payments, plan.month_paid_by(sheet.first_month), sheet.hours.size)
+  Coverage { plan, entries: ledger.entries_for(plan, sheet.hours, paid), sheet, payments }
 }
 
-// Late or on time, the same reports give the same account in every month.
-pub proof fn lateness_is_ignored(plan: Plan, a: [Report], b: [Report], this_month: Month) {
+// Late or on time, the same reports and payments give the same account in every month.
+pub proof fn lateness_is_ignored(
+  plan: Plan,
+  a: [Report],
+  b: [Report],
+  paid: List<Payment>,
+  this_month: Month,
+) {
   require timesheet.are_same_reports(a, b), every report in a { report.ends_by(this_month) }
 
-  claim Coverage.of(plan, a, this_month).sheet.first_month
-    == Coverage.of(plan, b, this_month).sheet.first_month
-  claim Coverage.of(plan, a, this_month).entries == Coverage.of(plan, b, this_month).entries
+  claim Coverage.of(plan, a, paid, this_month).sheet.first_month
+    == Coverage.of(plan, b, paid, this_month).sheet.first_month
+  claim Coverage.of(plan, a, paid, this_month).entries
+    == Coverage.of(plan, b, paid, this_month).entries
 
   timesheet.order_is_ignored(a, b, this_month)
 }
@@ -66,13 +85,15 @@ pub fn Coverage.reported(self) -> Hours {
 }
 
 pub fn Coverage.spent(self) -> Hours { ledger.spent(@entries) }
+pub fn Coverage.bought(self) -> Hours { ledger.bought(@entries) }
 pub fn Coverage.saved(self) -> Hours { ledger.saved(@entries) }
 pub fn Coverage.forfeited(self) -> Hours { ledger.forfeited(@entries) }
 
 // The totals that are printed add up, for every worker that `fund.workers` can return.
 pub proof fn totals_add_up(coverage: Coverage) {
   claim coverage.reported() == coverage.spent() + coverage.saved() + coverage.forfeited()
-  claim coverage.spent() == coverage.plan.hours_per_month * coverage.covered_months().size
+  claim coverage.spent() + coverage.bought()
+    == coverage.plan.hours_per_month * coverage.covered_months().size
   claim 0 <= coverage.saved() <= coverage.plan.savings_cap and coverage.forfeited() >= 0
 }
 
@@ -105,7 +126,8 @@ pub fn Coverage.covered_months(self) -> List<Month> {
   claim every at in 1..result.size { result[at - 1] < result[at] }
 
   // Nobody pays for more months than they get, or gets more than they pay for.
-  claim @entries.sum(entry => entry.spent) == @plan.hours_per_month * result.size
+  claim @entries.sum(entry => entry.spent) + @entries.sum(entry => entry.bought)
+    == @plan.hours_per_month * result.size
 
   var covered = List<Month>()
   for at, entry in @entries {
@@ -122,22 +144,31 @@ pub fn Coverage.covered_months(self) -> List<Month> {
 }
 
 // How many more hours this entry's month of work needs for the worker to be covered, or waiting.
+// A month that was bought needs none. For any other, its payments are ignored.
 pub fn Coverage.short_by(self, at: Int) -> Hours {
   require 0 <= at < @entries.size
 
   spec before = ledger.opening_account(@entries, at)
   spec worked = @entries[at].worked
-  claim result >= 0 and bank.is_enough(@plan, before, worked + result)
-  claim result == 0 or not bank.is_enough(@plan, before, worked + result - 0.01)
+  claim if @entries[at].bought > 0 {
+    result == 0
+  } else {
+    result >= 0
+      and bank.is_enough(@plan, before, worked + result)
+      and (result == 0 or not bank.is_enough(@plan, before, worked + result - 0.01))
+  }
 
+  if @entries[at].bought > 0 { return 0 }
   needed = bank.hours_needed(@plan, ledger.opening_account(@entries, at))
   max(needed - @entries[at].worked, 0)
 }
 
 // A worker who is told that a month is short gets what they were promised exactly if that month's
-// total grows by so much, while the earlier months stay as they were. Later months don't matter.
+// total grows by so much or they buy the rest, while their payments and earlier months stay as they
+// were. Later months don't matter.
 pub proof fn shortage_is_exact(told: Coverage, later: Coverage, at: Int) {
-  require told.plan == later.plan, told.sheet.first_month == later.sheet.first_month
+  require told.plan == later.plan, told.payments == later.payments
+  require told.sheet.first_month == later.sheet.first_month
   require 0 <= at < min(told.entries.size, later.entries.size)
   require every earlier in 0..at { told.sheet.hours[earlier] == later.sheet.hours[earlier] }
   require later.sheet.hours[at] >= told.sheet.hours[at]
@@ -145,7 +176,8 @@ pub proof fn shortage_is_exact(told: Coverage, later: Coverage, at: Int) {
   spec is_made_up = later.sheet.hours[at] - told.sheet.hours[at] >= told.short_by(at)
   spec standing = later.entries[at].account.standing
   claim match ledger.opening_account(told.entries, at).standing {
-    :covered | :lapsed(_) => is_made_up == later.has_paid_for(told.month_paid(at))
+    :covered | :lapsed(_) =>
+      (is_made_up or later.entries[at].bought > 0) == later.has_paid_for(told.month_paid(at))
     :qualifying => is_made_up == bank.is_covered_in(told.plan.waiting_months, standing)
     :waiting(left) => is_made_up and bank.is_covered_in(left - 1, standing)
   }

@@ -1,8 +1,8 @@
-import ./samples { month, monthly_reports, sample_plan }
+import ./samples { month, monthly_reports, payment, sample_plan, self_pay_plan }
 
 // The hours are those of each month from January 2026.
 fn coverage(hours: [Hours], this_month: Str, plan: Plan = sample_plan) -> Coverage {
-  Coverage.of(plan, monthly_reports(hours), month(this_month))
+  Coverage.of(plan, monthly_reports(hours), [], month(this_month))
 }
 
 test "work pays for the month after the lag" {
@@ -55,4 +55,25 @@ test "a gap is warned of even if later work would reinstate the worker" {
 test "a worker who isn't covered needs the hours to qualify or to be reinstated" {
   expect coverage([100, 50], "2026-02").short_by(1) == 150
   expect coverage([300, 0, 0, 0, 10], "2026-05").short_by(4) == 150
+}
+
+// April's work leaves this worker 10 hours short of June, which costs 97.50.
+fn short_of_june(paid: [Payment]) -> Coverage {
+  Coverage.of(self_pay_plan, monthly_reports([300, 0, 0, 80]), paid, month("2026-06"))
+}
+
+test "a month is bought by its own payments that came by the due day, or are excused" {
+  half = payment("2026-06", 48.75, "2026-06-10")
+  late = payment("2026-06", 48.75, each("2026-06-11", "2026-07-01"))
+  expect short_of_june([half, half]).bought() == 10
+  expect short_of_june([half, payment("2026-06", 48.75, "2026-05-31")]).bought() == 10
+  expect short_of_june([half, Payment { ..late, is_excused: true }]).bought() == 10
+  expect short_of_june([half, late]).bought() == 0
+  expect short_of_june([half, payment(each("2026-05", "2026-07"), 5000, "2026-05-01")]).bought()
+    == 0
+}
+
+test "a bought month needs no hours, and any other needs them all, whatever was paid" {
+  expect short_of_june([payment("2026-06", 97.50, "2026-06-01")]).short_by(3) == 0
+  expect short_of_june([payment("2026-06", 97.49, "2026-06-01")]).short_by(3) == 10
 }

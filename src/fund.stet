@@ -1,10 +1,11 @@
-// Every worker's coverage, from the reports that the fund had received by a given day.
+// Every worker's coverage, from the reports and payments that the fund had received by a given day.
 import time
 import ./coverage { Coverage }
 import ./intake { Arrival, Refused }
 import ./ledger
 import ./months
 import ./overlaps
+import ./payments { Payment }
 import ./plan { Plan }
 import ./replay { Change }
 import ./reports { Report }
@@ -18,6 +19,14 @@ pub spec fn is_unambiguous(by_worker: Map<Text, List<Arrival>>) -> Bool {
 
 pub spec fn reports_by(arrivals: [Arrival], as_of: time.Date) -> List<Report> {
   arrivals.filter(arrival => arrival.received <= as_of).map(arrival => arrival.report)
+}
+
+pub spec fn payments_by(
+  paid: Map<Text, List<Payment>>,
+  name: Text,
+  as_of: time.Date,
+) -> List<Payment> {
+  (paid.get(name) else []).filter(payment => payment.received <= as_of)
 }
 
 // The account runs under this plan up to this day's month, on the highest revision of each report
@@ -35,7 +44,12 @@ pub spec fn is_built_from(
 }
 
 // Returns the workers in order of name, leaving out any who had no report yet.
-pub fn workers(plan: Plan, by_worker: Map<Text, List<Arrival>>, as_of: time.Date) -> List<Worker> {
+pub fn workers(
+  plan: Plan,
+  by_worker: Map<Text, List<Arrival>>,
+  paid: Map<Text, List<Payment>>,
+  as_of: time.Date,
+) -> List<Worker> {
   proved require is_unambiguous(by_worker)
 
   claim if succeeds {
@@ -47,6 +61,13 @@ pub fn workers(plan: Plan, by_worker: Map<Text, List<Arrival>>, as_of: time.Date
 
   claim if succeeds {
     every worker in result { not overlaps.has_overlap(worker.coverage.sheet) }
+  }
+
+  // An account has just the worker's own payments that had been received by the day.
+  claim if succeeds {
+    every worker in result {
+      worker.coverage.payments == payments_by(paid, worker.name, as_of)
+    }
   }
 
   // The reports are only refused if some worker's periods overlap.
@@ -79,6 +100,10 @@ pub fn workers(plan: Plan, by_worker: Map<Text, List<Arrival>>, as_of: time.Date
         and any arrival in arrivals { arrival.received <= as_of }
     }
 
+    invariant every worker in all {
+      worker.coverage.payments == payments_by(paid, worker.name, as_of)
+    }
+
     invariant if problems.is_empty() {
       every worker in all { not overlaps.has_overlap(worker.coverage.sheet) }
     } else {
@@ -97,9 +122,10 @@ pub fn workers(plan: Plan, by_worker: Map<Text, List<Arrival>>, as_of: time.Date
     known = by_worker[name].filter(arrival => arrival.received <= as_of)
     if known.is_empty() { continue }
 
-    coverage = Coverage.of(plan, known.map(arrival => arrival.report), months.of(as_of))
+    own = payments.received_by(paid.get(name) else [], as_of)
+    coverage = Coverage.of(plan, known.map(arrival => arrival.report), own, months.of(as_of))
     problems.append(overlaps.find(known, coverage.sheet))
-    all.push(Worker { name, coverage, changes: replay.changes(plan, known, months.of(as_of)) })
+    all.push(Worker { name, coverage, changes: replay.changes(plan, known, own, months.of(as_of)) })
   }
 
   if not problems.is_empty() { fail Refused { problems } }
@@ -134,11 +160,13 @@ pub fn all_left_out(by_worker: Map<Text, List<Arrival>>, as_of: time.Date) -> Li
 }
 
 // If the same reports for a worker have come by the day, it doesn't matter when, in what order or
-// how often they came, or what came later or for anyone else. Every month's account is the same.
+// how often they came, or what came later or for anyone else. With the same payments, every
+// month's account is the same.
 pub proof fn lateness_is_ignored(
   plan: Plan,
   late: Map<Text, List<Arrival>>,
   on_time: Map<Text, List<Arrival>>,
+  paid: Map<Text, List<Payment>>,
   as_of: time.Date,
   name: Text,
 ) {
@@ -151,8 +179,8 @@ pub proof fn lateness_is_ignored(
     reports_by(late[name], as_of).has(report)
   }
 
-  claim if workers(plan, late, as_of) returns ones
-      and workers(plan, on_time, as_of) returns others {
+  claim if workers(plan, late, paid, as_of) returns ones
+      and workers(plan, on_time, paid, as_of) returns others {
     every one in ones {
       every other in others {
         if one.name == name and other.name == name { is_same_account(one.coverage, other.coverage) }
@@ -163,7 +191,8 @@ pub proof fn lateness_is_ignored(
   prove every one: Coverage {
     every other: Coverage {
       if is_built_from(one, plan, late[name], as_of)
-          and is_built_from(other, plan, on_time[name], as_of) {
+          and is_built_from(other, plan, on_time[name], as_of)
+          and one.payments == other.payments {
         is_same_account(one, other)
       }
     }

@@ -10,7 +10,7 @@ fn problems_with(rows: [(Str, Int, Int, Int, Int)]) -> List<Text> {
   }
 
   by_worker = intake.read([Source { name: "in", text }])
-  _ = workers(sample_plan, by_worker, date("2026-02-01")) catch e { return e.problems }
+  _ = workers(sample_plan, by_worker, Map(), date("2026-02-01")) catch e { return e.problems }
   []
 }
 

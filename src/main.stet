@@ -50,7 +50,7 @@ fn today() -> time.Date {
 
 fn run(options: Options) {
   // The accounts come from the plan and the reports that were read, on the day that was asked for.
-  claim before fund.workers(terms, arrivals, day) {
+  claim before fund.workers(terms, arrivals, _, day) {
     (options.as_of is none or options.as_of == day)
       and (last Plan.read returned read_plan and read_plan == terms)
       and (last intake.read returned read_arrivals and identical(read_arrivals, arrivals))
@@ -100,7 +100,7 @@ fn run(options: Options) {
     }
   }
 
-  workers = fund.workers(plan, by_worker, as_of) catch refused {
+  workers = fund.workers(plan, by_worker, Map(), as_of) catch refused {
     fail Failure { cause: :bad_input, messages: refused.problems }
   }
 

@@ -131,7 +131,7 @@ fn read(all: [Sent]) -> Map<Text, List<intake.Arrival>> {
 }
 
 fn run(plan: Plan, all: [Sent], today: Int) -> List<Worker> {
-  fund.workers(plan, read(all), day(today))
+  fund.workers(plan, read(all), Map(), day(today))
 }
 
 // Returns the first copy of the highest revision of each report.
@@ -386,7 +386,7 @@ fn printed_rows(printed: Str) -> List<List<Text>> {
 
 fn expect_model_statements(plan: Plan, all: [Sent], today: Int) {
   by_worker = read(all)
-  workers = fund.workers(plan, by_worker, day(today))
+  workers = fund.workers(plan, by_worker, Map(), day(today))
   var summary = List<Text>(), warnings = List<Text>(), changes = List<Text>()
   for name in Name.all {
     known = all.filter(sent => sent.name == name and sent.received() <= today)

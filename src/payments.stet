@@ -1,14 +1,66 @@
-// What workers pay for missing hours, read from CSV.
+// What workers pay for missing hours, read from CSV, and which of it counts for each month.
 import csv
 import time
 import unicode
 import ./csv_file { BadRow, Source }
 import ./intake { Arrival, Refused }
 import ./months { Month }
-import ./plan { Amount, Dollars }
+import ./plan { Amount, Dollars, Plan }
 
 // `month` is the month to be covered.
 pub data Payment { month: Month, amount: Amount, received: time.Date, is_excused: Bool }
+
+// Whether this day is no later than the one on which the price of this month is due.
+pub fn is_by_due_day(plan: Plan, month: Month, day: time.Date) -> Bool {
+  claim result
+    == (plan.self_pay_day is some(last)
+      and (months.of(day) < month or (months.of(day) == month and day.day <= last)))
+
+  due_day = plan.self_pay_day else return false
+  (months.of(day), Int(day.day)) <= (month, Int(due_day))
+}
+
+pub fn Payment.is_in_time(self, plan: Plan) -> Bool {
+  @is_excused or is_by_due_day(plan, @month, @received)
+}
+
+// The money that counts toward buying this month.
+pub spec fn paid_in_time(plan: Plan, payments: [Payment], month: Int) -> Dollars {
+  payments.sum(payment => if payment.month == month and payment.is_in_time(plan) {
+    Dollars(payment.amount)
+  } else {
+    0
+  })
+}
+
+// Returns that money for each of `count` months of coverage.
+pub fn in_time_by_month(
+  plan: Plan,
+  payments: [Payment],
+  first_month: Month,
+  count: Int,
+) -> List<Dollars> {
+  require count >= 0
+
+  claim result.size == count
+  claim every at, paid in result { paid == paid_in_time(plan, payments, first_month + at) }
+
+  var totals = List.filled(count, Dollars(0))
+  for done, payment in payments {
+    invariant every at, paid in totals {
+      paid == paid_in_time(plan, payments[..done], first_month + at)
+    }
+
+    at = payment.month - first_month
+    if 0 <= at < count and payment.is_in_time(plan) { totals[at] += payment.amount }
+  }
+
+  totals
+}
+
+pub fn received_by(payments: [Payment], day: time.Date) -> List<Payment> {
+  payments.filter(payment => payment.received <= day)
+}
 
 type Excuse = yes
 

@@ -4,7 +4,8 @@ import time
 import ./intake { Arrival }
 import ./ledger
 import ./months { Month }
-import ./plan { Dollars, Plan }
+import ./payments { Payment, in_time_by_month, received_by }
+import ./plan { Plan }
 import ./timesheet { Timesheet }
 import ./turns
 
@@ -15,7 +16,12 @@ pub data Change {
   lost: List<Month>,
 }
 
-pub fn changes(plan: Plan, arrivals: [Arrival], this_month: Month) -> List<Change> {
+pub fn changes(
+  plan: Plan,
+  arrivals: [Arrival],
+  payments: [Payment],
+  this_month: Month,
+) -> List<Change> {
   proved require every arrival in arrivals { arrival.report.ends_by(this_month) }
 
   var sheet = Timesheet.blank(arrivals.map(arrival => arrival.report), this_month)
@@ -38,7 +44,9 @@ pub fn changes(plan: Plan, arrivals: [Arrival], this_month: Month) -> List<Chang
 
     if employers.is_empty() { continue }
 
-    paid = List.filled(closed_count, Dollars(0))
+    // Before and after have the same payments, so that a payment is never itself a change.
+    first_paid = plan.month_paid_by(sheet.first_month)
+    paid = in_time_by_month(plan, received_by(payments, received), first_paid, closed_count)
     before = ledger.entries_for(plan, hours_before, paid)
     var change = Change { received, employers: employers.keys().sorted(), gained: [], lost: [] }
     for at, entry in ledger.entries_for(plan, sheet.hours[..closed_count], paid) {

@@ -1,15 +1,15 @@
 import ./csv_file { Source }
 import ./intake
-import ./samples { date, month, sample_plan }
+import ./samples { date, month, payment, sample_plan, self_pay_plan }
 
 // By themselves, January's hours cover April and May, and leave 40 saved.
 const january = "acme,2026-01-01,2026-01-31,300,2026-02-10,0"
 
-fn replayed(rows: [Str]) -> List<Text> {
+fn replayed(rows: [Str], plan: Plan = sample_plan, paid: [Payment] = []) -> List<Text> {
   text =
     "worker,employer,start,end,hours,received,revision\n" + rows.map(row => "ann,{row}\n").join("")
   arrivals = intake.read([Source { name: "in", text }])["ann"]
-  changes(sample_plan, arrivals, month("2026-12")).map(change => {
+  changes(plan, arrivals, paid, month("2026-12")).map(change => {
     employers = change.employers.join(" ")
     "{change.received} {employers} +{months.list(change.gained)} -{months.list(change.lost)}"
   })
@@ -82,6 +82,27 @@ test "a report that overlaps takes effect on the day that the other is withdrawn
     "acme,2026-01-01,2026-01-31,0,2026-09-01,1",
     "bolt,2026-05-01,2026-05-31,40,2026-06-10,0",
   ]) == ["2026-06-01 bolt +2026-06 -none", "2026-09-01 acme +2026-07 -none"]
+}
+
+test "a change is judged on the payments received by its day" {
+  rows = [
+    january,
+    "acme,2026-04-01,2026-04-30,80,2026-05-08,0",
+    "acme,2026-04-01,2026-04-30,78,2026-06-05,1",
+  ]
+  first = payment("2026-06", 97.50, "2026-06-01")
+  expect replayed(rows, self_pay_plan, [first, payment("2026-06", 19.50, "2026-06-05")]).is_empty()
+  expect replayed(rows, self_pay_plan, [first, payment("2026-06", 19.50, "2026-06-06")])
+    == ["2026-06-05 acme +none -2026-06"]
+}
+
+test "a payment isn't a change, even on the day of a late report" {
+  rows = [january, "bolt,2026-04-01,2026-04-30,10,2026-06-05,0"]
+  expect replayed(rows, self_pay_plan, [payment("2026-06", 877.50, "2026-06-05")]).is_empty()
+
+  // This buys June only once the late hours have lowered its price.
+  expect replayed(rows, self_pay_plan, [payment("2026-06", 780, "2026-06-05")])
+    == ["2026-06-05 bolt +2026-06 -none"]
 }
 
 type Worked = Int where 0 <= it <= 400

@@ -2,8 +2,9 @@
 import time
 import ./months { Month }
 import ./pay_calendar { Dates }
+import ./payments { Payment }
 import ./periods
-import ./plan { Hours, Plan }
+import ./plan { Amount, Hours, Plan }
 import ./reports { Report }
 
 pub const sample_plan = Plan {
@@ -42,4 +43,8 @@ pub fn monthly_reports(hours: [Hours]) -> List<Report> {
   }
 
   all
+}
+
+pub fn payment(month_name: Str, amount: Amount, received: Str) -> Payment {
+  Payment { month: month(month_name), amount, received: date(received), is_excused: false }
 }
