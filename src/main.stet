@@ -1,6 +1,6 @@
-// hourbank PLAN REPORTS... [--as-of DATE] [--worker NAME]
+// hourbank PLAN REPORTS... [--payments FILE] [--as-of DATE] [--worker NAME]
 //
-// Reads a plan and employers' reports, and prints each worker's coverage.
+// Reads a plan, employers' reports and workers' payments, and prints each worker's coverage.
 import cli
 import io
 import system
@@ -9,23 +9,29 @@ import unicode
 import zone
 import ./csv_file { Source }
 import ./fund
-import ./intake
+import ./intake { Arrival }
+import ./payments { Payment }
 import ./periods
 import ./plan { Plan }
 import ./statement
 
 // Turns reported hours into months of benefit coverage.
 data Options {
-  plan: cli.File,     // the plan's thresholds, in JSON
-  reports: Files,     // employers' reports, in CSV
-  as_of: time.Date?,  // use the reports received by this day, instead of by today
-  worker: Text?,      // show this worker's account, month by month
+  plan: cli.File,       // the plan's thresholds, in JSON
+  reports: Files,       // employers' reports, in CSV
+  payments: cli.File?,  // what workers paid for missing hours, in CSV
+  as_of: time.Date?,    // use the rows received by this day, instead of by today
+  worker: Text?,        // show this worker's account, month by month
 }
 
 type Files = List<cli.File> where it.size > 0
 
 Options is cli.Cli {
-  plan as "PLAN", reports as "REPORTS", as_of as "--as-of DATE", worker as "--worker NAME"
+  plan as "PLAN",
+  reports as "REPORTS",
+  payments as "--payments FILE",
+  as_of as "--as-of DATE",
+  worker as "--worker NAME"
 }
 
 table Cause     | exit_code: u8 {
@@ -40,6 +46,22 @@ fn read_text(file: cli.File) -> Text {
   io.read_text(file.path()) catch e { fail Failure { cause: :cannot_start, messages: ["{e}"] } }
 }
 
+fn read_source(file: cli.File) -> Source { Source { name: file.text(), text: read_text(file) } }
+
+fn read_payments(source: Source?, reports: Map<Text, List<Arrival>>) -> Map<Text, List<Payment>> {
+  claim if succeeds {
+    if source is none {
+      result.is_empty()
+    } else {
+      last payments.read returned filed and identical(filed, result)
+    }
+  }
+
+  payments.read(source else return Map(), reports) catch refused {
+    fail Failure { cause: :bad_input, messages: refused.problems }
+  }
+}
+
 fn today() -> time.Date {
   local = zone.local(system.time_zone()) catch e {
     fail Failure { cause: :cannot_start, messages: ["{e}"] }
@@ -49,16 +71,17 @@ fn today() -> time.Date {
 }
 
 fn run(options: Options) {
-  // The accounts come from the plan and the reports that were read, on the day that was asked for.
-  claim before fund.workers(terms, arrivals, _, day) {
+  // The accounts come from the plan and the rows that were read, on the day that was asked for.
+  claim before fund.workers(terms, arrivals, paid, day) {
     (options.as_of is none or options.as_of == day)
       and (last Plan.read returned read_plan and read_plan == terms)
       and (last intake.read returned read_arrivals and identical(read_arrivals, arrivals))
+      and (last read_payments returned read_paid and identical(read_paid, paid))
   }
 
   // The statement is of those accounts.
-  claim before statement.of_fund(listed, _, day) {
-    last fund.workers(as_of: day) returned found and identical(found, listed)
+  claim before statement.of_fund(terms, listed, _, day) {
+    last fund.workers(plan: terms, as_of: day) returned found and identical(found, listed)
   }
 
   claim before statement.of_worker(shown, _, day) {
@@ -68,15 +91,24 @@ fn run(options: Options) {
   }
 
   // It's told of the rows that those accounts leave out: all of them, or the one worker's.
-  claim before statement.of_fund(_, days, day) {
+  claim before statement.of_fund(_, _, days, day) {
     (last intake.read returned filed)
-      and (last fund.all_left_out(by_worker: filed, as_of: day) returned found and found == days)
+      and (last read_payments returned read_paid)
+      and (last fund.all_left_out(by_worker: filed, as_of: day) returned reports)
+      and (last payments.all_left_out(paid: read_paid, as_of: day) returned others)
+      and days == reports + others
   }
 
   claim before statement.of_worker(shown, days, day) {
     (last intake.read returned filed)
       and filed.get(shown.name) is some(own)
-      and (last fund.left_out(arrivals: own, as_of: day) returned found and found == days)
+      and (last read_payments returned read_paid)
+      and (last fund.left_out(arrivals: own, as_of: day) returned reports)
+      and (last payments.left_out(
+        payments: read_paid.get(shown.name) else [],
+        as_of: day,
+      ) returned others)
+      and days == reports + others
   }
 
   as_of = options.as_of else today()
@@ -85,10 +117,19 @@ fn run(options: Options) {
     fail Failure { cause: :bad_input, messages: ["{options.plan.text()}: {e}"] }
   }
 
-  sources = options.reports.map(file => Source { name: file.text(), text: read_text(file) })
+  if options.payments is not none and not plan.has_self_pay() {
+    message = "{options.plan.text()}: --payments needs a plan with self-pay"
+    fail Failure { cause: :bad_input, messages: [message] }
+  }
+
+  sources = options.reports.map(file => read_source(file))
+  payment_source = options.payments.map(file => read_source(file))
   by_worker = intake.read(sources) catch e {
     fail match e {
-      intake.Refused(refused) => Failure { cause: :bad_input, messages: refused.problems }
+      intake.Refused(refused) => Failure {
+        cause: :bad_input,
+        messages: refused.problems + (payment_source.map(payments.problems_in) else []),
+      }
       periods.WrongAnswer(_) => Failure {
         cause: :cannot_finish,
         messages: ["Python divided a pay period wrongly"],
@@ -100,7 +141,8 @@ fn run(options: Options) {
     }
   }
 
-  workers = fund.workers(plan, by_worker, Map(), as_of) catch refused {
+  paid = read_payments(payment_source, by_worker)
+  workers = fund.workers(plan, by_worker, paid, as_of) catch refused {
     fail Failure { cause: :bad_input, messages: refused.problems }
   }
 
@@ -108,9 +150,12 @@ fn run(options: Options) {
     name = unicode.trim(typed)
     worker = workers.first_where(worker => worker.name == name)
       else fail Failure { cause: :bad_input, messages: ["there's no report for {name} by {as_of}"] }
-    statement.of_worker(worker, fund.left_out(by_worker[name], as_of), as_of)
+    left_out =
+      fund.left_out(by_worker[name], as_of) + payments.left_out(paid.get(name) else [], as_of)
+    statement.of_worker(worker, left_out, as_of)
   } else {
-    statement.of_fund(workers, fund.all_left_out(by_worker, as_of), as_of)
+    left_out = fund.all_left_out(by_worker, as_of) + payments.all_left_out(paid, as_of)
+    statement.of_fund(plan, workers, left_out, as_of)
   }
 
   io.with_stdout(add => add(output)) catch e {

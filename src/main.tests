@@ -7,11 +7,13 @@ import ./samples { date }
 const plan_file: [u8] = embed "../example/plan.json"
 const reports_file: [u8] = embed "../example/reports.csv"
 const statement_file: [u8] = embed "../example/statement.txt"
+const self_pay_file: [u8] = embed "../example/self_pay_plan.json"
 const header = "employer,worker,start,end,hours,received,revision\n"
 
 fn with_tool(scene: fn()) {
   scenarios.run(main, autostart: false, () => {
     write_file("plan", plan_file)
+    write_file("self_pay", self_pay_file)
     write_file("reports", reports_file)
     scene()
   })
@@ -357,5 +359,74 @@ test "a reader that goes away ends the tool with 141" with scenarios {
     process = start_command("plan reports")
     process.close_output()
     expect process.wait_for_exit(1m) == 141
+  })
+}
+
+const payment_header = "worker,month,amount,received\n"
+
+// By itself, this leaves ann 90 hours short of June, which costs 877.50.
+const ann_january = "{header}acme,ann,2026-01-01,2026-01-31,300,2026-02-08,\n"
+
+fn run_with_payments(reports: Str, paid: Str, options: Str) -> CommandResult {
+  write_file("reports.csv", reports)
+  write_file("payments.csv", paid)
+  run_command("self_pay reports.csv --payments payments.csv {options}")
+}
+
+test "both statements show the hours bought, and count the payments left out" with scenarios {
+  with_tool(() => {
+    reports = "{ann_january}acme,bob,2026-01-01,2026-01-31,1,2026-07-08,\n"
+    paid = """
+      {payment_header}ann,2026-06,877.50,2026-06-10
+      ann,2026-07,5,2026-06-11
+      ann,2026-07,5,2026-06-11
+      bob,2026-07,5,2026-07-09
+      """
+
+    fund_statement = run_with_payments(reports, paid, "--as-of 2026-06-10").stdout
+    expect fund_statement.contains("Worker  Now      Reported   Spent  Bought  Saved  Forfeited")
+    expect fund_statement.contains("ann     covered    300.00  300.00   90.00   0.00       0.00")
+    expect fund_statement.ends_with("Rows left out: 4, the latest received on 2026-07-09\n")
+
+    own = run_with_payments(reports, paid, "--as-of 2026-06-10 --worker ann").stdout
+    expect own.contains("Worked in  Reported   Spent  Bought  Forfeited   Saved  Short by")
+    expect own.contains("2026-04        0.00   40.00   90.00       0.00    0.00      0.00")
+    expect own.ends_with("Rows left out: 2, the latest received on 2026-06-11\n")
+  })
+}
+
+test "a payment from Ann isn't taken for ann's, even after the day" with scenarios {
+  with_tool(() => {
+    paid = "{payment_header}ann,2026-06,877.50,2026-06-01\nAnn,2026-07,10,2026-07-01\n"
+    expect run_with_payments(ann_january, paid, "--as-of 2026-06-20")
+      == refusal(1, "payments.csv:3: no report has the worker \"Ann\"")
+  })
+}
+
+test "bad reports don't hide bad payments" with scenarios {
+  with_tool(() => {
+    paid = "{payment_header}ann,2026-06,877.50,2026-06-01\nann,2026-07,0,2026-07-01\n"
+    expect run_with_payments(ann_january.replace("300", "-1"), paid, "--as-of 2026-06-20")
+      == refusal(
+        1,
+        "reports.csv:2: the hours are negative\nhourbank: payments.csv:3: amount: must be above 0",
+      )
+  })
+}
+
+test "--payments needs a plan with all the terms of self-pay, and a file" with scenarios {
+  with_tool(() => {
+    write_file("reports.csv", ann_january)
+    write_file("payments.csv", "{payment_header}ann,2026-06,877.50,2026-06-01\n")
+    expect run_command("plan reports.csv --payments payments.csv --as-of 2026-06-20")
+      == refusal(1, "plan: --payments needs a plan with self-pay")
+
+    write_file("part", self_pay_file.replace(",\n  \"self_pay_day\": 10", ""))
+    expect run_command("part reports.csv --as-of 2026-06-20")
+      == refusal(1, "part: self_pay_rate, self_pay_months and self_pay_day must be given together")
+
+    expect run_command("self_pay reports.csv --payments x")
+      == refusal(2, "\"x\": no such file or folder")
+    expect run_command("self_pay reports.csv --payments payments.csv --payments x").exit_code == 2
   })
 }

@@ -407,7 +407,7 @@ fn expect_model_statements(plan: Plan, all: [Sent], today: Int) {
   }
 
   left_out = fund.all_left_out(by_worker, day(today))
-  expect printed_rows(statement.of_fund(workers, left_out, day(today)))
+  expect printed_rows(statement.of_fund(plan, workers, left_out, day(today)))
     == [summary, with_caution(warnings), changes] + ending(all, today)
 }
 

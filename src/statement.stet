@@ -5,10 +5,11 @@ import ./bank { Standing }
 import ./coverage { Coverage }
 import ./fund { Worker }
 import ./months
+import ./plan { Plan }
 
 // `left_out` has the day received of each row that came after `as_of`.
-pub fn of_fund(workers: [Worker], left_out: [time.Date], as_of: time.Date) -> Text {
-  with_details(as_of, summary(workers), workers) + ending(left_out)
+pub fn of_fund(plan: Plan, workers: [Worker], left_out: [time.Date], as_of: time.Date) -> Text {
+  with_details(as_of, summary(plan, workers), workers) + ending(left_out)
 }
 
 pub fn of_worker(worker: Worker, left_out: [time.Date], as_of: time.Date) -> Text {
@@ -28,7 +29,7 @@ fn ending(left_out: [time.Date]) -> Text {
   "\nRows left out: {left_out.size}, the latest received on {latest}\n"
 }
 
-fn summary(workers: [Worker]) -> Text {
+fn summary(plan: Plan, workers: [Worker]) -> Text {
   rows: List<List<Text>> = workers.map(worker => {
     coverage = worker.coverage
     [
@@ -36,6 +37,7 @@ fn summary(workers: [Worker]) -> Text {
       standing_name(coverage.standing_now()),
       "{coverage.reported()}",
       "{coverage.spent()}",
+      "{coverage.bought()}",
       "{coverage.saved()}",
       "{coverage.forfeited()}",
       next_need(coverage),
@@ -43,9 +45,13 @@ fn summary(workers: [Worker]) -> Text {
     ]
   })
 
-  tabulate(
-    ["Worker", "Now", "Reported", "Spent", "Saved", "Forfeited", "Needs", "Covered months"],
-    [:left, :left, :right, :right, :right, :right, :right],
+  tabulate_hours(
+    plan,
+    [
+      "Worker", "Now", "Reported", "Spent", "Bought", "Saved", "Forfeited", "Needs",
+      "Covered months",
+    ],
+    [:left, :left, :right, :right, :right, :right, :right, :right],
     rows,
   )
 }
@@ -63,6 +69,7 @@ fn month_by_month(coverage: Coverage) -> Text {
       months.name(coverage.work_month(at)),
       "{entry.worked}",
       "{entry.spent}",
+      "{entry.bought}",
       "{entry.forfeited}",
       "{entry.account.saved}",
       "{coverage.short_by(at)}",
@@ -71,9 +78,13 @@ fn month_by_month(coverage: Coverage) -> Text {
     ])
   }
 
-  tabulate(
-    ["Worked in", "Reported", "Spent", "Forfeited", "Saved", "Short by", "Pays for", "Standing"],
-    [:left, :right, :right, :right, :right, :right],
+  tabulate_hours(
+    coverage.plan,
+    [
+      "Worked in", "Reported", "Spent", "Bought", "Forfeited", "Saved", "Short by", "Pays for",
+      "Standing",
+    ],
+    [:left, :right, :right, :right, :right, :right, :right],
     rows,
   )
 }
@@ -120,6 +131,23 @@ table standing_name(standing: Standing) -> Str {
   :waiting(_) => "waiting"
   :covered    => "covered"
   :lapsed(_)  => "lapsed"
+}
+
+// Only a plan with self-pay shows the Bought column.
+fn tabulate_hours(
+  plan: Plan,
+  take header: List<Text>,
+  take alignments: List<Align>,
+  take rows: List<List<Text>>,
+) -> Text {
+  if not plan.has_self_pay() {
+    column = header.find("Bought") else panic("a table of hours has that column")
+    _ = header.remove(column)
+    _ = alignments.remove(column)
+    for edit row in rows { _ = row.remove(column) }
+  }
+
+  tabulate(header, alignments, rows)
 }
 
 fn tabulate(take header: List<Text>, alignments: [Align], take rows: List<List<Text>>) -> Text {
