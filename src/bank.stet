@@ -62,6 +62,11 @@ pub spec fn pays_for(plan: Plan, money: Dollars, hours: Hours) -> Bool {
   plan.self_pay_rate is some(rate) and money.units * 100 >= hours.units * rate.units
 }
 
+// The price is the hours times the rate, rounded up to a cent.
+pub spec fn is_price_of(plan: Plan, price: Dollars, hours: Hours) -> Bool {
+  pays_for(plan, price, hours) and not pays_for(plan, price - 0.01, hours)
+}
+
 // A new worker starts to wait on reaching the threshold, and the wait counts down to coverage.
 pub spec fn keeps_wait(plan: Plan, before: Account, entry: Entry) -> Bool {
   match before.standing {
@@ -128,12 +133,8 @@ pub fn price(plan: Plan, before: Account, worked: Hours) -> Dollars? {
   proved require is_sound(plan, before) and worked >= 0
 
   claim (result is not none) == can_buy(plan, before, worked)
-
-  // It's the missing hours times the rate, rounded up to a cent.
-  claim if result is some(least) {
-    least > 0 and every money: Dollars {
-      (money >= least) == pays_for(plan, money, plan.hours_per_month - before.saved - worked)
-    }
+  claim if result is some(asked) {
+    asked > 0 and is_price_of(plan, asked, plan.hours_per_month - before.saved - worked)
   }
 
   (some(rate), some(limit)) = (plan.self_pay_rate, plan.self_pay_months) else return none

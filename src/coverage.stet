@@ -4,7 +4,7 @@ import ./bank { Entry, Standing }
 import ./ledger
 import ./months { Month }
 import ./payments { Payment, in_time_by_month, paid_in_time }
-import ./plan { Hours, Plan }
+import ./plan { Dollars, Hours, Plan }
 import ./reports { Report }
 import ./timesheet { Timesheet }
 
@@ -141,6 +141,30 @@ pub fn Coverage.covered_months(self) -> List<Month> {
   }
 
   covered
+}
+
+// Only a month whose work has begun has an entry, so no other can be bought.
+pub spec fn Coverage.can_buy(self, month: Int) -> Bool {
+  at = @payer_of(month)
+  0 <= at < @entries.size
+    and bank.can_buy(@plan, ledger.opening_account(@entries, at), @entries[at].worked)
+}
+
+// By how much the saved and worked hours fall short of this month of coverage.
+pub spec fn Coverage.missing_for(self, month: Int) -> Hours {
+  at = @payer_of(month)
+  if at < 0 or at >= @entries.size { return 0 }
+  @plan.hours_per_month - ledger.opening_account(@entries, at).saved - @entries[at].worked
+}
+
+// Returns the price of this month of coverage, bought or not, or none if it can't be bought.
+pub fn Coverage.price_of(self, month: Month) -> Dollars? {
+  claim (result is not none) == @can_buy(month)
+  claim if result is some(price) { bank.is_price_of(@plan, price, @missing_for(month)) }
+
+  at = month - @month_paid(0)
+  entry = try @entries.get(at)
+  bank.price(@plan, ledger.opening_account(@entries, at), entry.worked)
 }
 
 // How many more hours this entry's month of work needs for the worker to be covered, or waiting.

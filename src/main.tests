@@ -430,3 +430,27 @@ test "--payments needs a plan with all the terms of self-pay, and a file" with s
     expect run_command("self_pay reports.csv --payments payments.csv --payments x").exit_code == 2
   })
 }
+
+test "a worker who pays their bill on its due day is covered, but not for a cent less"
+    with scenarios {
+  with_tool(() => {
+    part = "{payment_header}ann,2026-06,800,2026-05-01\n"
+    expect run_with_payments(ann_january, part, "--as-of 2026-05-20").stdout.contains("""
+      Self-pay bills
+      Worker  Month    Hours  To pay  Due
+      ann     2026-06  90.00   77.50  2026-06-10
+
+      """)
+
+    expect run_with_payments(
+      ann_january,
+      "{part}ann,2026-06,77.50,2026-06-10",
+      "--as-of 2026-06-20",
+    ).stdout.contains("2026-04 to 2026-06\n")
+    expect run_with_payments(
+      ann_january,
+      "{part}ann,2026-06,77.49,2026-06-10",
+      "--as-of 2026-06-20",
+    ).stdout.contains("2026-04 to 2026-05\n")
+  })
+}

@@ -2,6 +2,7 @@
 import time
 import unicode { Align }
 import ./bank { Standing }
+import ./bills
 import ./coverage { Coverage }
 import ./fund { Worker }
 import ./months
@@ -9,19 +10,25 @@ import ./plan { Plan }
 
 // `left_out` has the day received of each row that came after `as_of`.
 pub fn of_fund(plan: Plan, workers: [Worker], left_out: [time.Date], as_of: time.Date) -> Text {
-  with_details(as_of, summary(plan, workers), workers) + ending(left_out)
+  with_details(plan, as_of, summary(plan, workers), workers) + ending(left_out)
 }
 
 pub fn of_worker(worker: Worker, left_out: [time.Date], as_of: time.Date) -> Text {
-  with_details(as_of, month_by_month(worker.coverage), [worker]) + ending(left_out)
+  with_details(worker.coverage.plan, as_of, month_by_month(worker.coverage), [worker])
+    + ending(left_out)
 }
 
-fn with_details(as_of: time.Date, main_table: Str, workers: [Worker]) -> Text {
-  [
+fn with_details(plan: Plan, as_of: time.Date, main_table: Str, workers: [Worker]) -> Text {
+  var sections: List<Text> = [
     "Coverage on {as_of}, if no more hours are reported\n{main_table}",
     "About to fall short\n{shortfalls(workers)}",
-    "Changed by late reports and corrections\n{changes(workers)}",
-  ].join("\n")
+  ]
+  if plan.has_self_pay() {
+    sections.push("Self-pay bills\n{open_bills(workers, as_of)}")
+  }
+
+  sections.push("Changed by late reports and corrections\n{changes(workers)}")
+  sections.join("\n")
 }
 
 fn ending(left_out: [time.Date]) -> Text {
@@ -107,6 +114,18 @@ fn shortfalls(workers: [Worker]) -> Text {
 
   warning = if rows.is_empty() { "" } else { "{part_period_warning}\n" }
   tabulate(["Worker", "Short by", "Worked in", "Would lose"], [:left, :right], rows) + warning
+}
+
+fn open_bills(workers: [Worker], as_of: time.Date) -> Text {
+  var rows = List<List<Text>>()
+  for worker in workers {
+    bill = bills.of(worker.coverage, as_of) else continue
+    month = months.name(bill.month)
+    due = "{month}-{bill.due_day.zero_pad(2)}"
+    rows.push([worker.name, month, "{bill.hours}", "{bill.to_pay}", due])
+  }
+
+  tabulate(["Worker", "Month", "Hours", "To pay", "Due"], [:left, :left, :right, :right], rows)
 }
 
 fn changes(workers: [Worker]) -> Text {
