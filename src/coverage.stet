@@ -167,6 +167,12 @@ pub fn Coverage.price_of(self, month: Month) -> Dollars? {
   bank.price(@plan, ledger.opening_account(@entries, at), entry.worked)
 }
 
+pub fn Coverage.has_bought(self, month: Month) -> Bool {
+  claim result == (@can_buy(month) and @has_paid_for(month))
+
+  @entries.get(month - @month_paid(0)) is some(entry) and entry.bought > 0
+}
+
 // How many more hours this entry's month of work needs for the worker to be covered, or waiting.
 // A month that was bought needs none. For any other, its payments are ignored.
 pub fn Coverage.short_by(self, at: Int) -> Hours {

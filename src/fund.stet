@@ -9,9 +9,11 @@ import ./payments { Payment }
 import ./plan { Plan }
 import ./replay { Change }
 import ./reports { Report }
+import ./settlements { Settlement }
 import ./timesheet { Timesheet }
 
 pub data Worker { name: Text, coverage: Coverage, changes: List<Change> }
+pub data Payer { name: Text, settlements: List<Settlement> }
 
 pub spec fn is_unambiguous(by_worker: Map<Text, List<Arrival>>) -> Bool {
   every _, arrivals in by_worker { intake.has_one_version(arrivals) }
@@ -130,6 +132,49 @@ pub fn workers(
 
   if not problems.is_empty() { fail Refused { problems } }
   all
+}
+
+// Returns everyone in the payments, in order of name, including those who aren't listed yet.
+pub fn payers(
+  plan: Plan,
+  listed: [Worker],
+  paid: Map<Text, List<Payment>>,
+  as_of: time.Date,
+) -> List<Payer> {
+  proved require every at in 1..listed.size { listed[at - 1].name < listed[at].name }
+  proved require every worker in listed {
+    worker.coverage.plan == plan
+      and worker.coverage.payments == payments_by(paid, worker.name, as_of)
+  }
+
+  claim result.map(payer => payer.name) == paid.keys().sorted()
+  claim every payer in result {
+    settlements.are_right(
+      payer.settlements,
+      plan,
+      account_of(listed, payer.name),
+      payments_by(paid, payer.name, as_of),
+      as_of,
+    )
+  }
+
+  paid.keys().sorted().map(name => {
+    own = payments.received_by(paid[name], as_of)
+    Payer { name, settlements: settlements.of(plan, account_of(listed, name), own, as_of) }
+  })
+}
+
+fn account_of(listed: [Worker], name: Text) -> Coverage? {
+  proved require every at in 1..listed.size { listed[at - 1].name < listed[at].name }
+
+  claim if result is some(coverage) {
+    any worker in listed { worker.name == name and identical(worker.coverage, coverage) }
+  } else {
+    every worker in listed { worker.name != name }
+  }
+
+  worker = try listed.get(listed.partition_point(worker => worker.name < name))
+  if worker.name == name { worker.coverage } else { none }
 }
 
 // Returns the day received of each of these rows that an account on this day leaves out.

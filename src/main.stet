@@ -80,18 +80,32 @@ fn run(options: Options) {
   }
 
   // The statement is of those accounts.
-  claim before statement.of_fund(terms, listed, _, day) {
+  claim before statement.of_fund(terms, listed, _, _, day) {
     last fund.workers(plan: terms, as_of: day) returned found and identical(found, listed)
   }
 
-  claim before statement.of_worker(shown, _, day) {
+  claim before statement.of_worker(shown, _, _, day) {
     (options.worker is some(asked) and unicode.trim(asked) == shown.name)
       and (last fund.workers(as_of: day) returned found
         and any each in found { identical(each, shown) })
   }
 
+  // The money that it shows is the money that was read, settled against the same accounts.
+  claim before fund.payers(terms, listed, given, day) {
+    last fund.workers(plan: terms, paid: given, as_of: day) returned found
+      and identical(found, listed)
+  }
+
+  claim before statement.of_fund(_, _, settled, _, day) {
+    last fund.payers(as_of: day) returned found and found == settled
+  }
+
+  claim before statement.of_worker(_, settled, _, day) {
+    last fund.payers(as_of: day) returned found and found == settled
+  }
+
   // It's told of the rows that those accounts leave out: all of them, or the one worker's.
-  claim before statement.of_fund(_, _, days, day) {
+  claim before statement.of_fund(_, _, _, days, day) {
     (last intake.read returned filed)
       and (last read_payments returned read_paid)
       and (last fund.all_left_out(by_worker: filed, as_of: day) returned reports)
@@ -99,7 +113,7 @@ fn run(options: Options) {
       and days == reports + others
   }
 
-  claim before statement.of_worker(shown, days, day) {
+  claim before statement.of_worker(shown, _, days, day) {
     (last intake.read returned filed)
       and filed.get(shown.name) is some(own)
       and (last read_payments returned read_paid)
@@ -146,16 +160,17 @@ fn run(options: Options) {
     fail Failure { cause: :bad_input, messages: refused.problems }
   }
 
+  payers = fund.payers(plan, workers, paid, as_of)
   output = if options.worker is some(typed) {
     name = unicode.trim(typed)
     worker = workers.first_where(worker => worker.name == name)
       else fail Failure { cause: :bad_input, messages: ["there's no report for {name} by {as_of}"] }
     left_out =
       fund.left_out(by_worker[name], as_of) + payments.left_out(paid.get(name) else [], as_of)
-    statement.of_worker(worker, left_out, as_of)
+    statement.of_worker(worker, payers, left_out, as_of)
   } else {
     left_out = fund.all_left_out(by_worker, as_of) + payments.all_left_out(paid, as_of)
-    statement.of_fund(plan, workers, left_out, as_of)
+    statement.of_fund(plan, workers, payers, left_out, as_of)
   }
 
   io.with_stdout(add => add(output)) catch e {

@@ -454,3 +454,20 @@ test "a worker who pays their bill on its due day is covered, but not for a cent
     ).stdout.contains("2026-04 to 2026-05\n")
   })
 }
+
+test "a worker who isn't listed yet has their payments shown, but not with --worker"
+    with scenarios {
+  with_tool(() => {
+    reports = "{ann_january}acme,al,2026-01-01,2026-01-31,1,2026-07-08,\n"
+    paid = "{payment_header}ann,2026-06,900,2026-06-10\nal,2026-05,5,2026-05-01\n"
+    expect run_with_payments(reports, paid, "--as-of 2026-06-10").stdout.contains("""
+      Self-payments
+      Worker  Month     Price    Paid    Used   Held  Refund
+      al      2026-05    none    5.00    0.00   0.00    5.00
+      ann     2026-06  877.50  900.00  877.50  22.50    0.00
+
+      """)
+    expect run_with_payments(reports, paid, "--as-of 2026-06-10 --worker al")
+      == refusal(1, "there's no report for al by 2026-06-10")
+  })
+}

@@ -397,7 +397,7 @@ fn expect_model_statements(plan: Plan, all: [Sent], today: Int) {
     own_changes = change_rows(plan, name, known)
     worker = workers.first_where(worker => worker.name == name.name) else panic("they're listed")
     own_left_out = fund.left_out(by_worker[name.name], day(today))
-    expect printed_rows(statement.of_worker(worker, own_left_out, day(today)))
+    expect printed_rows(statement.of_worker(worker, [], own_left_out, day(today)))
       == [month_rows(plan, known, hours), with_caution(own_warnings), own_changes]
         + ending(all.filter(sent => sent.name == name), today)
 
@@ -407,7 +407,7 @@ fn expect_model_statements(plan: Plan, all: [Sent], today: Int) {
   }
 
   left_out = fund.all_left_out(by_worker, day(today))
-  expect printed_rows(statement.of_fund(plan, workers, left_out, day(today)))
+  expect printed_rows(statement.of_fund(plan, workers, [], left_out, day(today)))
     == [summary, with_caution(warnings), changes] + ending(all, today)
 }
 

@@ -24,7 +24,11 @@ pub fn Payment.is_in_time(self, plan: Plan) -> Bool {
   @is_excused or is_by_due_day(plan, @month, @received)
 }
 
-// The money that counts toward buying this month.
+pub spec fn paid_for(payments: [Payment], month: Int) -> Dollars {
+  payments.sum(payment => if payment.month == month { Dollars(payment.amount) } else { 0 })
+}
+
+// The part of that which counts toward buying the month.
 pub spec fn paid_in_time(plan: Plan, payments: [Payment], month: Int) -> Dollars {
   payments.sum(payment => if payment.month == month and payment.is_in_time(plan) {
     Dollars(payment.amount)

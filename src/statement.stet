@@ -4,27 +4,41 @@ import unicode { Align }
 import ./bank { Standing }
 import ./bills
 import ./coverage { Coverage }
-import ./fund { Worker }
+import ./fund { Payer, Worker }
 import ./months
 import ./plan { Plan }
 
 // `left_out` has the day received of each row that came after `as_of`.
-pub fn of_fund(plan: Plan, workers: [Worker], left_out: [time.Date], as_of: time.Date) -> Text {
-  with_details(plan, as_of, summary(plan, workers), workers) + ending(left_out)
+pub fn of_fund(
+  plan: Plan,
+  workers: [Worker],
+  payers: [Payer],
+  left_out: [time.Date],
+  as_of: time.Date,
+) -> Text {
+  with_details(plan, as_of, summary(plan, workers), workers, payers) + ending(left_out)
 }
 
-pub fn of_worker(worker: Worker, left_out: [time.Date], as_of: time.Date) -> Text {
-  with_details(worker.coverage.plan, as_of, month_by_month(worker.coverage), [worker])
+pub fn of_worker(worker: Worker, payers: [Payer], left_out: [time.Date], as_of: time.Date) -> Text {
+  own = payers.filter(payer => payer.name == worker.name)
+  with_details(worker.coverage.plan, as_of, month_by_month(worker.coverage), [worker], own)
     + ending(left_out)
 }
 
-fn with_details(plan: Plan, as_of: time.Date, main_table: Str, workers: [Worker]) -> Text {
+fn with_details(
+  plan: Plan,
+  as_of: time.Date,
+  main_table: Str,
+  workers: [Worker],
+  payers: [Payer],
+) -> Text {
   var sections: List<Text> = [
     "Coverage on {as_of}, if no more hours are reported\n{main_table}",
     "About to fall short\n{shortfalls(workers)}",
   ]
   if plan.has_self_pay() {
     sections.push("Self-pay bills\n{open_bills(workers, as_of)}")
+    sections.push("Self-payments\n{self_payments(payers)}")
   }
 
   sections.push("Changed by late reports and corrections\n{changes(workers)}")
@@ -126,6 +140,29 @@ fn open_bills(workers: [Worker], as_of: time.Date) -> Text {
   }
 
   tabulate(["Worker", "Month", "Hours", "To pay", "Due"], [:left, :left, :right, :right], rows)
+}
+
+fn self_payments(payers: [Payer]) -> Text {
+  var rows = List<List<Text>>()
+  for payer in payers {
+    for settlement in payer.settlements {
+      rows.push([
+        payer.name,
+        months.name(settlement.month),
+        if settlement.price is some(price) { "{price}" } else { "none" },
+        "{settlement.paid}",
+        "{settlement.used}",
+        "{settlement.held}",
+        "{settlement.refund}",
+      ])
+    }
+  }
+
+  tabulate(
+    ["Worker", "Month", "Price", "Paid", "Used", "Held", "Refund"],
+    [:left, :left, :right, :right, :right, :right, :right],
+    rows,
+  )
 }
 
 fn changes(workers: [Worker]) -> Text {

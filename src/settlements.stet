@@ -1,0 +1,106 @@
+// What became of the money that a worker paid for each month.
+import time
+import ./bank
+import ./coverage { Coverage }
+import ./months { Month }
+import ./payments { Payment, is_by_due_day, paid_for }
+import ./plan { Dollars, Plan }
+
+pub type Settlement {
+  pub readonly month: Month,
+  pub readonly price: Dollars?,  // none if the month can't be bought
+  pub readonly paid: Dollars,
+  pub readonly used: Dollars,
+  pub readonly held: Dollars,
+  pub readonly refund: Dollars,
+}
+  // Every cent is used, held or owed back, and nobody is charged more than the price.
+  claim @paid == @used + @held + @refund and @used >= 0 and @held >= 0 and @refund >= 0
+  claim @used == 0 or @price == @used
+
+// Money is used just if it bought the month. The rest is held through the due day, and then owed.
+pub spec fn Settlement.is_right(self, plan: Plan, account: Coverage?, as_of: time.Date) -> Bool {
+  (if is_by_due_day(plan, @month, as_of) { @refund == 0 } else { @held == 0 })
+    and if account is some(coverage) and coverage.can_buy(@month) {
+      @price is some(price)
+        and bank.is_price_of(plan, price, coverage.missing_for(@month))
+        and (@used > 0) == coverage.has_paid_for(@month)
+    } else {
+      @price is none
+    }
+}
+
+// There's one settlement for each month with a payment, in order, and it has that month's money.
+pub spec fn are_right(
+  all: [Settlement],
+  plan: Plan,
+  account: Coverage?,
+  payments: [Payment],
+  as_of: time.Date,
+) -> Bool {
+  (every each in all {
+    each.paid == paid_for(payments, each.month)
+      and each.paid > 0
+      and each.is_right(plan, account, as_of)
+  })
+    and (every payment in payments {
+      any each in all { each.month == payment.month }
+    })
+    and every at in 1..all.size { all[at - 1].month < all[at].month }
+}
+
+// A worker who has had no report yet has no account.
+pub fn of(
+  plan: Plan,
+  account: Coverage?,
+  payments: [Payment],
+  as_of: time.Date,
+) -> List<Settlement> {
+  proved require account is not some(coverage)
+    or (coverage.plan == plan and coverage.payments == payments)
+
+  claim are_right(result, plan, account, payments, as_of)
+
+  totals = total_by_month(payments)
+  totals.keys().sorted().map(month => settle(plan, account, month, totals[month], as_of))
+}
+
+fn total_by_month(payments: [Payment]) -> Map<Month, Dollars> {
+  claim every month: Month { (result.get(month) else 0) == paid_for(payments, month) }
+  claim every payment in payments { result.has(payment.month) }
+  claim every _, total in result { total > 0 }
+
+  var totals = Map<Month, Dollars>()
+  for done, payment in payments {
+    invariant every month: Month {
+      (totals.get(month) else 0) == paid_for(payments[..done], month)
+    }
+
+    totals.get_or_insert(payment.month, 0) += payment.amount
+  }
+
+  totals
+}
+
+fn settle(
+  plan: Plan,
+  account: Coverage?,
+  month: Month,
+  paid: Dollars,
+  as_of: time.Date,
+) -> Settlement {
+  proved require paid > 0
+  proved require account is not some(coverage)
+    or (coverage.plan == plan and paid == paid_for(coverage.payments, month))
+
+  claim result.month == month and result.paid == paid and result.is_right(plan, account, as_of)
+
+  var price: Dollars? = none, used = Dollars(0)
+  if account is some(coverage) and coverage.price_of(month) is some(asked) {
+    price = asked
+    if coverage.has_bought(month) { used = asked }
+  }
+
+  held: Dollars = if is_by_due_day(plan, month, as_of) { paid - used } else { 0 }
+  Settlement { month, price, paid, used, held, refund: paid - used - held }
+}
