@@ -5,7 +5,9 @@ import time
 import ./csv_file { Source }
 import ./fund { Worker }
 import ./intake
-import ./plan { Hours, Plan }
+import ./months
+import ./payments { Payment }
+import ./plan { Dollars, DueDay, Hours, Plan }
 import ./statement
 
 type Small = Int where 0 <= it <= 3
@@ -38,6 +40,30 @@ data Sent {
 }
 
 data Terms { qualify: Small, wait: Small, cap: Small, reinstate: Small, window: Small, lag: Small }
+
+table Rate | cents: Int {
+  usual    | 975
+  least    | 1
+  whole    | 100
+}
+
+data SelfPay { rate: Rate, limit: Small, due_day: DueDay }
+
+// `month` is the index of the month to be covered, and `received` is the number of a day.
+data Paid { name: Name, month: Int, cents: Int, received: Int, is_excused: Bool }
+
+type FirstMonth = Int where 0 <= it <= 20
+type Lateness = Int where -60 <= it <= 20
+
+// A worker pays the same for several months in a row, so that they often reach the plan's limit.
+data Habit {
+  name: Name,
+  first_month: FirstMonth,
+  more_months: Slot,
+  tens: Tens,
+  lateness: Lateness,
+  is_excused: Bool,
+}
 
 const first_day = time.Date { year: 2027, month: 11, day: 20 }
 
@@ -120,6 +146,46 @@ fn Terms.plan(self) -> Plan {
   }
 }
 
+fn SelfPay.plan(self, terms: Terms) -> Plan {
+  Plan {
+    ..terms.plan(),
+    self_pay_rate: Dollars.units(@rate.cents),
+    self_pay_months: @limit + 1,
+    self_pay_day: @due_day,
+  }
+}
+
+fn due_day(plan: Plan, month: Int) -> Int {
+  date = first_day.plus_months(month) else panic("that's in range")
+  time.days_between(first_day, date.with_day(plan.self_pay_day else panic("it has self-pay")))
+}
+
+// The program refuses a payment from someone who is in no report.
+fn payments_from(plan: Plan, habits: [Habit], all: [Sent]) -> List<Paid> {
+  habits.filter(habit => all.any(sent => sent.name == habit.name)).flat_map(habit => {
+    List.filled_by(habit.more_months + 1, later => Paid {
+      name: habit.name,
+      month: habit.first_month + later,
+      cents: max(habit.tens * 1000, 1),
+      received: due_day(plan, habit.first_month + later) + habit.lateness,
+      is_excused: habit.is_excused,
+    })
+  })
+}
+
+fn read_payments(
+  paid: [Paid],
+  reports: Map<Text, List<intake.Arrival>>,
+) -> Map<Text, List<Payment>> {
+  var text = "worker,month,amount,received,excused\n"
+  for each in paid {
+    text.add("{each.name.name},{month_name(each.month)},{amount(each.cents)},{day(each.received)},")
+    text.add(if each.is_excused { "yes\n" } else { "\n" })
+  }
+
+  payments.read(Source { name: "paid", text }, reports)
+}
+
 fn read(all: [Sent]) -> Map<Text, List<intake.Arrival>> {
   var text = "employer,worker,start,end,hours,received,revision\n"
   for sent in all {
@@ -130,8 +196,9 @@ fn read(all: [Sent]) -> Map<Text, List<intake.Arrival>> {
   intake.read([Source { name: "in", text }])
 }
 
-fn run(plan: Plan, all: [Sent], today: Int) -> List<Worker> {
-  fund.workers(plan, read(all), Map(), day(today))
+fn run(plan: Plan, all: [Sent], today: Int, paid: [Paid] = []) -> List<Worker> {
+  by_worker = read(all)
+  fund.workers(plan, by_worker, read_payments(paid, by_worker), day(today))
 }
 
 // Returns the first copy of the highest revision of each report.
@@ -169,16 +236,34 @@ fn monthly_hours(known: [Sent], today: Int) -> List<Int> {
 }
 
 // What one month of work led to.
-data Outcome { standing: Text, spent: Int, saved: Int, forfeited: Int }
+data Outcome { standing: Text, spent: Int, bought: Int, saved: Int, forfeited: Int, price: Int? }
 
-fn outcomes(plan: Plan, hours: [Int]) -> List<Outcome> {
+fn cents_in_time(plan: Plan, paid: [Paid], month: Int) -> Int {
+  paid
+    .filter(
+      each => each.month == month and (each.is_excused or each.received <= due_day(plan, month))
+    )
+    .sum(each => each.cents)
+}
+
+fn outcomes(plan: Plan, hours: [Int], paid: [Paid]) -> List<Outcome> {
   var all = List<Outcome>(), saved = 0, starts_in: Int? = none, last_paid: Int? = none
   for month, worked in hours {
     saved += worked
-    var pays = false, forfeited = 0
+    var pays = false, forfeited = 0, bought = 0, price: Int? = none
+    missing = plan.hours_per_month.units - saved
+    if (plan.self_pay_rate, plan.self_pay_months) is (some(rate), some(limit))
+        and last_paid == month - 1
+        and missing > 0
+        and all.last_items(limit).count(outcome => outcome.bought > 0) < limit {
+      cents = (missing * rate.units + 99) / 100
+      price = cents
+      if cents_in_time(plan, paid, month + 1 + plan.lag_months) >= cents { bought = missing }
+    }
+
     if last_paid is some(last) {
       threshold = if last == month - 1 { plan.hours_per_month } else { plan.hours_to_reinstate }
-      pays = saved >= threshold.units
+      pays = saved >= threshold.units or bought > 0
       if not pays and month - last > plan.reinstatement_months {
         forfeited += saved - worked
         saved = worked
@@ -193,7 +278,7 @@ fn outcomes(plan: Plan, hours: [Int]) -> List<Outcome> {
       pays = starts_in == month
     }
 
-    spent = if pays { plan.hours_per_month.units } else { 0 }
+    spent = if pays { plan.hours_per_month.units - bought } else { 0 }
     saved -= spent
     if pays { last_paid = month }
     if saved > plan.savings_cap.units {
@@ -211,29 +296,33 @@ fn outcomes(plan: Plan, hours: [Int]) -> List<Outcome> {
       "qualifying"
     }
 
-    all.push(Outcome { standing, spent, saved, forfeited })
+    all.push(Outcome { standing, spent, bought, saved, forfeited, price })
   }
 
   all
 }
 
-fn covered_months(plan: Plan, hours: [Int]) -> List<Int> {
+fn covered_months(plan: Plan, hours: [Int], paid: [Paid]) -> List<Int> {
   var covered = List<Int>()
-  for month, outcome in outcomes(plan, hours) {
-    if outcome.spent > 0 { covered.push(month + 1 + plan.lag_months) }
+  for month, outcome in outcomes(plan, hours, paid) {
+    if outcome.standing == "covered" { covered.push(month + 1 + plan.lag_months) }
   }
 
   covered
 }
 
 // The fewest hundredths that, added to this month, leave the worker covered or waiting.
-fn short_by(plan: Plan, hours: [Int], month: Int) -> Int {
+// Unless the month was bought, that's without its payments.
+fn short_by(plan: Plan, hours: [Int], paid: [Paid], month: Int) -> Int {
+  if outcomes(plan, hours, paid)[month].bought > 0 { return 0 }
+
+  others = paid.filter(each => each.month != month + 1 + plan.lag_months)
   var low = 0, high = 100_000
   while low < high {
     middle = (low + high) / 2
     var more = copy hours[..month + 1]
     more[month] += middle
-    standing = outcomes(plan, more)[month].standing
+    standing = outcomes(plan, more, others)[month].standing
     if standing == "covered" or standing == "waiting" { high = middle } else { low = middle + 1 }
   }
 
@@ -241,8 +330,8 @@ fn short_by(plan: Plan, hours: [Int], month: Int) -> Int {
 }
 
 // The month of work that would first cost the worker a month that hasn't begun.
-fn shortfall(plan: Plan, hours: [Int]) -> Int? {
-  covered = covered_months(plan, hours)
+fn shortfall(plan: Plan, hours: [Int], paid: [Paid]) -> Int? {
+  covered = covered_months(plan, hours, paid)
   this_month = hours.size - 1
   last_covered = try covered.first_where(
     month => this_month <= month <= this_month + plan.lag_months and not covered.has(month + 1)
@@ -250,9 +339,10 @@ fn shortfall(plan: Plan, hours: [Int]) -> Int? {
   last_covered - plan.lag_months
 }
 
-// The covered months that had begun by `today`, going by these reports.
-fn begun_months(plan: Plan, counted: [Sent], today: Int) -> List<Int> {
-  covered_months(plan, monthly_hours(counted, today)).filter(month => month <= month_index(today))
+// The covered months that had begun by `today`, going by these reports and the payments by then.
+fn begun_months(plan: Plan, counted: [Sent], paid: [Paid], today: Int) -> List<Int> {
+  covered_months(plan, monthly_hours(counted, today), paid.filter(each => each.received <= today))
+    .filter(month => month <= month_index(today))
 }
 
 // The reports that count on a day. No two of those with hours share a day. A period that counted
@@ -288,44 +378,51 @@ fn month_list(months: [Int]) -> Text {
   if runs.is_empty() { "none" } else { runs.join(", ") }
 }
 
-fn summary_row(plan: Plan, name: Name, hours: [Int]) -> Text {
-  all = outcomes(plan, hours)
+fn spent_cells(plan: Plan, all: [Outcome]) -> Text {
+  spent = amount(all.sum(outcome => outcome.spent))
+  if plan.self_pay_rate is none { return spent }
+  row([spent, amount(all.sum(outcome => outcome.bought))])
+}
+
+fn summary_row(plan: Plan, name: Name, hours: [Int], paid: [Paid]) -> Text {
+  all = outcomes(plan, hours, paid)
   this_month = hours.size - 1
-  needy_month = shortfall(plan, hours) else this_month
+  needy_month = shortfall(plan, hours, paid) else this_month
   row([
     name.name,
     all.get(this_month - 1 - plan.lag_months)?.standing else "qualifying",
     amount(hours.sum()),
-    amount(all.sum(outcome => outcome.spent)),
+    spent_cells(plan, all),
     amount(all[this_month].saved),
     amount(all.sum(outcome => outcome.forfeited)),
-    "{amount(short_by(plan, hours, needy_month))} in {month_name(needy_month)}",
-    month_list(covered_months(plan, hours)),
+    "{amount(short_by(plan, hours, paid, needy_month))} in {month_name(needy_month)}",
+    month_list(covered_months(plan, hours, paid)),
   ])
 }
 
-fn month_rows(plan: Plan, known: [Sent], hours: [Int]) -> List<Text> {
+fn month_rows(plan: Plan, known: [Sent], hours: [Int], paid: [Paid]) -> List<Text> {
   var rows = List<Text>()
-  for month, outcome in outcomes(plan, hours) {
+  for month, outcome in outcomes(plan, hours, paid) {
     if known.all(sent => month < month_index(sent.start())) { continue }
-    amounts = [
-      hours[month],
-      outcome.spent,
-      outcome.forfeited,
-      outcome.saved,
-      short_by(plan, hours, month),
-    ]
-    month_paid = month_name(month + 1 + plan.lag_months)
-    rows.push(row([month_name(month), row(amounts.map(amount)), month_paid, outcome.standing]))
+    rows.push(row([
+      month_name(month),
+      amount(hours[month]),
+      spent_cells(plan, [outcome]),
+      amount(outcome.forfeited),
+      amount(outcome.saved),
+      amount(short_by(plan, hours, paid, month)),
+      month_name(month + 1 + plan.lag_months),
+      outcome.standing,
+    ]))
   }
 
   rows
 }
 
-fn warning_rows(plan: Plan, name: Name, hours: [Int]) -> List<Text> {
-  month = shortfall(plan, hours) else return []
+fn warning_rows(plan: Plan, name: Name, hours: [Int], paid: [Paid]) -> List<Text> {
+  month = shortfall(plan, hours, paid) else return []
   month_lost = month_name(month + 1 + plan.lag_months)
-  [row([name.name, amount(short_by(plan, hours, month)), month_name(month), month_lost])]
+  [row([name.name, amount(short_by(plan, hours, paid, month)), month_name(month), month_lost])]
 }
 
 fn with_caution(warnings: [Text]) -> List<Text> {
@@ -334,13 +431,53 @@ fn with_caution(warnings: [Text]) -> List<Text> {
     + ["A pay period that crosses the month's start or end counts only in part, by calendar days."]
 }
 
-fn change_rows(plan: Plan, name: Name, known: [Sent]) -> List<Text> {
+// The bill that a worker has, as the payment that would settle it on its due day.
+fn bill(plan: Plan, name: Name, hours: [Int], paid: [Paid], today: Int) -> Paid? {
+  for worked_in, outcome in outcomes(plan, hours, paid)[..month_index(today)] {
+    price = outcome.price else continue
+    month = worked_in + 1 + plan.lag_months
+    if outcome.bought > 0 or today > due_day(plan, month) { continue }
+
+    cents = price - paid.filter(each => each.month == month).sum(each => each.cents)
+    return Paid { name, month, cents, received: due_day(plan, month), is_excused: false }
+  }
+
+  none
+}
+
+fn bill_rows(plan: Plan, name: Name, hours: [Int], paid: [Paid], today: Int) -> List<Text> {
+  owed = bill(plan, name, hours, paid, today) else return []
+  missing = short_by(plan, hours, paid, owed.month - 1 - plan.lag_months)
+  [
+    row([
+      name.name,
+      month_name(owed.month),
+      amount(missing),
+      amount(owed.cents),
+      "{day(owed.received)}",
+    ]),
+  ]
+}
+
+fn payment_rows(plan: Plan, name: Name, hours: [Int], paid: [Paid], today: Int) -> List<Text> {
+  all = outcomes(plan, hours, paid)
+  Set.of(paid.map(each => each.month)).keys().sorted().map(month => {
+    outcome = all.get(month - 1 - plan.lag_months)
+    total = paid.filter(each => each.month == month).sum(each => each.cents)
+    used = if outcome is some(it) and it.bought > 0 { it.price else panic("it had one") } else { 0 }
+    rest = if today <= due_day(plan, month) { [total - used, 0] } else { [0, total - used] }
+    price = outcome?.price.map(amount) else "none"
+    row([name.name, month_name(month), price, amount(total), amount(used), row(rest.map(amount))])
+  })
+}
+
+fn change_rows(plan: Plan, name: Name, known: [Sent], paid: [Paid]) -> List<Text> {
   var rows = List<Text>(), counted = List<Sent>()
   for received in Set.of(known.map(sent => sent.received())).keys().sorted() {
     day_before = counted
     counted = counted_on(received, known, day_before)
-    before = begun_months(plan, day_before, received)
-    after = begun_months(plan, counted, received)
+    before = begun_months(plan, day_before, paid, received)
+    after = begun_months(plan, counted, paid, received)
     if before == after { continue }
 
     late = counted.filter(
@@ -360,20 +497,21 @@ fn change_rows(plan: Plan, name: Name, known: [Sent]) -> List<Text> {
 }
 
 // Every row that isn't known by today is counted, in a section of its own.
-fn ending(all: [Sent], today: Int) -> List<List<Text>> {
-  known_count = all.count(sent => sent.received() <= today)
-  if known_count == all.size { return [] }
-  latest = all.sorted_by(Sent.received)[all.size - 1].received()
-  [["Rows left out: {all.size - known_count}, the latest received on {day(latest)}"]]
+fn ending(all: [Sent], paid: [Paid], today: Int) -> List<List<Text>> {
+  days = (all.map(Sent.received) + paid.map(each => each.received)).sorted()
+  known_count = days.count(received => received <= today)
+  if known_count == days.size { return [] }
+  latest = days[days.size - 1]
+  [["Rows left out: {days.size - known_count}, the latest received on {day(latest)}"]]
 }
 
-// Returns the rows of each of a statement's sections, without its three tables' titles and
-// headings.
-fn printed_rows(printed: Str) -> List<List<Text>> {
+// Returns the rows of each of a statement's sections, without its tables' titles and headings.
+fn printed_rows(plan: Plan, printed: Str) -> List<List<Text>> {
+  table_count = if plan.self_pay_rate is none { 3 } else { 5 }
   var sections = List<List<Text>>()
   for at, section in printed.split_text("\n\n").list() {
     sections.push(
-      section.lines()[if at < 3 { 2 } else { 0 }..].map(
+      section.lines()[if at < table_count { 2 } else { 0 }..].map(
         line => row(
           line.split_text("  ").filter(cell => not cell.is_blank()).map(cell => "{cell.trim()}")
         )
@@ -384,31 +522,54 @@ fn printed_rows(printed: Str) -> List<List<Text>> {
   sections
 }
 
-fn expect_model_statements(plan: Plan, all: [Sent], today: Int) {
+fn self_pay_sections(plan: Plan, bills: List<Text>, settled: List<Text>) -> List<List<Text>> {
+  if plan.self_pay_rate is none { [] } else { [bills, settled] }
+}
+
+fn expect_model_statements(plan: Plan, all: [Sent], today: Int, all_paid: [Paid] = []) {
+  as_of = day(today)
   by_worker = read(all)
-  workers = fund.workers(plan, by_worker, Map(), day(today))
+  filed = read_payments(all_paid, by_worker)
+  workers = fund.workers(plan, by_worker, filed, as_of)
+  payers = fund.payers(plan, workers, filed, as_of)
   var summary = List<Text>(), warnings = List<Text>(), changes = List<Text>()
+  var bills = List<Text>(), settled = List<Text>()
   for name in Name.all {
     known = all.filter(sent => sent.name == name and sent.received() <= today)
+    paid = all_paid.filter(each => each.name == name and each.received <= today)
+    hours = monthly_hours(known, today)
+    own_settled = payment_rows(plan, name, hours, paid, today)
+    settled.append(own_settled)
     if known.is_empty() { continue }
 
-    hours = monthly_hours(known, today)
-    own_warnings = warning_rows(plan, name, hours)
-    own_changes = change_rows(plan, name, known)
+    own_warnings = warning_rows(plan, name, hours, paid)
+    own_bills = bill_rows(plan, name, hours, paid, today)
+    own_changes = change_rows(plan, name, known, paid)
     worker = workers.first_where(worker => worker.name == name.name) else panic("they're listed")
-    own_left_out = fund.left_out(by_worker[name.name], day(today))
-    expect printed_rows(statement.of_worker(worker, [], own_left_out, day(today)))
-      == [month_rows(plan, known, hours), with_caution(own_warnings), own_changes]
-        + ending(all.filter(sent => sent.name == name), today)
+    own_left_out = fund.left_out(by_worker[name.name], as_of)
+      + payments.left_out(filed.get(name.name) else [], as_of)
+    expect printed_rows(plan, statement.of_worker(worker, payers, own_left_out, as_of))
+      == [month_rows(plan, known, hours, paid), with_caution(own_warnings)]
+        + self_pay_sections(plan, own_bills, own_settled)
+        + [own_changes]
+        + ending(
+          all.filter(sent => sent.name == name),
+          all_paid.filter(each => each.name == name),
+          today,
+        )
 
-    summary.push(summary_row(plan, name, hours))
+    summary.push(summary_row(plan, name, hours, paid))
     warnings.append(own_warnings)
+    bills.append(own_bills)
     changes.append(own_changes)
   }
 
-  left_out = fund.all_left_out(by_worker, day(today))
-  expect printed_rows(statement.of_fund(plan, workers, [], left_out, day(today)))
-    == [summary, with_caution(warnings), changes] + ending(all, today)
+  left_out = fund.all_left_out(by_worker, as_of) + payments.all_left_out(filed, as_of)
+  expect printed_rows(plan, statement.of_fund(plan, workers, payers, left_out, as_of))
+    == [summary, with_caution(warnings)]
+      + self_pay_sections(plan, bills, settled)
+      + [changes]
+      + ending(all, all_paid, today)
 }
 
 type Today = Int where 0 <= it <= 600
@@ -444,6 +605,64 @@ test "late reports end with the same accounts as ones on time" (terms: Terms, dr
   on_time = late.reversed().map(sent => Sent { ..sent, delay: 0 })
   expect run(terms.plan(), late, 600).map(worker => (worker.name, worker.coverage.entries))
     == run(terms.plan(), on_time, 600).map(worker => (worker.name, worker.coverage.entries))
+}
+
+test "with payments, both statements match the model" (
+  terms: Terms,
+  self_pay: SelfPay,
+  drawn: List<Sent>,
+  habits: List<Habit>,
+  today: Today,
+) {
+  plan = self_pay.plan(terms)
+  all = without_conflicts(without_overlaps(drawn))
+  expect_model_statements(plan, all, today, payments_from(plan, habits, all))
+}
+
+// Each round pays the bill that the last one left, so these payments often just meet a price.
+test "a worker who pays each bill on its due day is covered, but not for a cent less" (
+  terms: Terms,
+  self_pay: SelfPay,
+  drawn: List<Sent>,
+) {
+  plan = self_pay.plan(terms)
+  all = without_conflicts(without_overlaps(drawn.map(sent => Sent { ..sent, name: :ann })))
+  var paid = List<Paid>(), today = 0
+  while today < 600 {
+    known = all.filter(sent => sent.received() <= today)
+    owed = bill(plan, :ann, monthly_hours(known, today), paid, today) else {
+      today += 15
+      continue
+    }
+
+    for cents in max(owed.cents - 1, 1)..=owed.cents {
+      [worker] =
+        run(plan, known, owed.received, paid + [Paid { ..owed, cents }]) else panic("it's ann")
+      expect worker.coverage.covered_months().map(months.name).has(month_name(owed.month))
+        == (cents == owed.cents)
+    }
+
+    paid.push(owed)
+    today = owed.received
+  }
+
+  // By now, late reports and corrections have repriced some of those months.
+  expect_model_statements(plan, all, 600, paid)
+}
+
+test "with the same payments, late reports end with the same accounts as ones on time" (
+  terms: Terms,
+  self_pay: SelfPay,
+  drawn: List<Sent>,
+  habits: List<Habit>,
+) {
+  plan = self_pay.plan(terms)
+  late = without_conflicts(without_overlaps(drawn))
+  on_time = late.reversed().map(sent => Sent { ..sent, delay: 0 })
+  paid = payments_from(plan, habits, late)
+  expect run(plan, late, 600, paid).map(worker => (worker.name, worker.coverage.entries))
+    == run(plan, on_time, 600, paid.reversed())
+      .map(worker => (worker.name, worker.coverage.entries))
 }
 
 // Returns the line of each row that the program refuses, in order.
