@@ -642,6 +642,13 @@ test "a worker who pays each bill on its due day is covered, but not for a cent 
         == (cents == owed.cents)
     }
 
+    // Half of the first bill leaves a bill for the rest.
+    if paid.is_empty() {
+      expect_model_statements(plan, all, owed.received, [
+        Paid { ..owed, cents: owed.cents.ceil_div(2) },
+      ])
+    }
+
     paid.push(owed)
     today = owed.received
   }
