@@ -218,3 +218,11 @@ pub proof fn hours_needed_are_exact(plan: Plan, before: Account, worked: Hours) 
 
   claim (worked >= hours_needed(plan, before)) == is_enough(plan, before, worked)
 }
+
+// Money that bought a month is still enough if more hours are reported for it.
+pub proof fn more_hours_keep_a_bought_month(plan: Plan, before: Account, one: Entry, more: Entry) {
+  require keeps_rules(plan, before, one), keeps_rules(plan, before, more)
+  require one.bought > 0, more.worked >= one.worked, more.paid == one.paid
+
+  claim more.account.standing is :covered
+}

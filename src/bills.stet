@@ -1,5 +1,6 @@
 // What a worker can still pay to keep their coverage.
 import time
+import ./bank
 import ./coverage { Coverage }
 import ./ledger
 import ./months { Month }
@@ -17,20 +18,23 @@ spec fn is_billable(coverage: Coverage, month: Int, as_of: time.Date) -> Bool {
     and payments.is_by_due_day(coverage.plan, month, as_of)
 }
 
+// A bill is for the missing hours, and asks for their price less what's been paid.
+pub spec fn Bill.is_right(self, coverage: Coverage, as_of: time.Date) -> Bool {
+  paid = payments.paid_in_time(coverage.plan, coverage.payments, @month)
+  is_billable(coverage, @month, as_of)
+    and coverage.plan.self_pay_day == @due_day
+    and @hours == coverage.missing_for(@month)
+    and @to_pay > 0
+    and bank.is_price_of(coverage.plan, paid + @to_pay, @hours)
+}
+
 // Returns the bill for the first month that can have one.
 pub fn of(coverage: Coverage, as_of: time.Date) -> Bill? {
   claim every month: Month {
     if is_billable(coverage, month, as_of) { result is some(bill) and bill.month <= month }
   }
 
-  claim if result is some(bill) {
-    is_billable(coverage, bill.month, as_of)
-      and coverage.plan.self_pay_day == bill.due_day
-      and bill.hours == coverage.missing_for(bill.month)
-      and bill.to_pay > 0
-      and coverage.price_of(bill.month) is some(price)
-      and bill.to_pay == price - payments.paid_in_time(coverage.plan, coverage.payments, bill.month)
-  }
+  claim if result is some(bill) { bill.is_right(coverage, as_of) }
 
   due_day = try coverage.plan.self_pay_day
   for at, entry in coverage.entries {
@@ -52,19 +56,44 @@ pub fn of(coverage: Coverage, as_of: time.Date) -> Bill? {
 
 // A worker who is billed, and then makes these payments by the due day, is covered in that month
 // exactly if they add up to the bill. The hours up to its month of work have to stay as they were.
-pub proof fn bill_is_exact(told: Coverage, as_of: time.Date, later: Coverage, more: [Payment]) {
+pub proof fn bill_is_exact(
+  told: Coverage,
+  as_of: time.Date,
+  bill: Bill,
+  later: Coverage,
+  more: [Payment],
+) {
+  require bill.is_right(told, as_of)
   require told.plan == later.plan, told.sheet.first_month == later.sheet.first_month
-  require is_permutation(later.payments, told.payments + more)
-
-  claim if of(told, as_of) is some(bill)
-      and told.payer_of(bill.month) < later.entries.size
-      and (every at in 0..=told.payer_of(bill.month) {
-        told.sheet.hours[at] == later.sheet.hours[at]
-      })
-      and (every payment in more {
-        payment.month == bill.month
-          and payments.is_by_due_day(told.plan, bill.month, payment.received)
-      }) {
-    later.has_paid_for(bill.month) == (more.sum(payment => Dollars(payment.amount)) >= bill.to_pay)
+  require told.entries.size <= later.entries.size
+  require every at, worked in told.sheet.hours {
+    at > told.payer_of(bill.month) or worked == later.sheet.hours[at]
   }
+
+  require is_permutation(later.payments, told.payments + more)
+  require every payment in more {
+    payment.month == bill.month and payments.is_by_due_day(told.plan, bill.month, payment.received)
+  }
+
+  claim later.has_paid_for(bill.month) == (payments.paid_for(more, bill.month) >= bill.to_pay)
+
+  spec plan = told.plan
+  spec at = told.payer_of(bill.month)
+  prove every month: Int {
+    payments.paid_in_time(plan, later.payments, month)
+      == payments.paid_in_time(plan, told.payments, month)
+        + if month == bill.month { payments.paid_for(more, month) } else { 0 }
+  } by {
+    prove payments.paid_in_time(plan, later.payments, month)
+      == payments.paid_in_time(plan, told.payments + more, month)
+    prove payments.paid_in_time(plan, more, month)
+      == if month == bill.month { payments.paid_for(more, month) } else { 0 }
+  }
+
+  ledger.hours_decide_entries(plan, told.entries, later.entries, at)
+  prove ledger.opening_account(told.entries, at) == ledger.opening_account(later.entries, at)
+  prove later.entries[at].paid == told.entries[at].paid + payments.paid_for(more, bill.month)
+  prove later.has_paid_for(bill.month)
+    == bank.pays_for(plan, later.entries[at].paid, told.missing_for(bill.month))
+  prove bank.is_price_of(plan, bill.to_pay + told.entries[at].paid, told.missing_for(bill.month))
 }

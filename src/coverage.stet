@@ -35,7 +35,8 @@ pub spec fn Coverage.payer_of(self, month: Int) -> Int {
 
 // Whether hours were taken from the worker, or bought by them, for this month of coverage.
 pub spec fn Coverage.has_paid_for(self, month: Int) -> Bool {
-  @entries.get(@payer_of(month)) is some(entry) and entry.spent + entry.bought > 0
+  at = @payer_of(month)
+  0 <= at < @entries.size and @entries[at].spent + @entries[at].bought > 0
 }
 
 pub fn Coverage.of(
@@ -204,15 +205,22 @@ pub proof fn shortage_is_exact(told: Coverage, later: Coverage, at: Int) {
   require later.sheet.hours[at] >= told.sheet.hours[at]
 
   spec is_made_up = later.sheet.hours[at] - told.sheet.hours[at] >= told.short_by(at)
+  spec month = told.sheet.first_month + at + 1 + told.plan.lag_months
   spec standing = later.entries[at].account.standing
   claim match ledger.opening_account(told.entries, at).standing {
     :covered | :lapsed(_) =>
-      (is_made_up or later.entries[at].bought > 0) == later.has_paid_for(told.month_paid(at))
+      (is_made_up or later.entries[at].bought > 0) == later.has_paid_for(month)
     :qualifying => is_made_up == bank.is_covered_in(told.plan.waiting_months, standing)
     :waiting(left) => is_made_up and bank.is_covered_in(left - 1, standing)
   }
 
   ledger.hours_decide_entries(told.plan, told.entries, later.entries, at)
+  spec before = ledger.opening_account(told.entries, at)
+  prove before == ledger.opening_account(later.entries, at)
+  prove told.entries[at].paid == later.entries[at].paid
+  prove if told.entries[at].bought > 0 { later.entries[at].account.standing is :covered } by {
+    bank.more_hours_keep_a_bought_month(told.plan, before, told.entries[at], later.entries[at])
+  }
 }
 
 fn Coverage.loses_coverage(self, at: Int) -> Bool {
