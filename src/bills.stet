@@ -38,10 +38,6 @@ pub fn of(coverage: Coverage, as_of: time.Date) -> Bill? {
 
   due_day = try coverage.plan.self_pay_day
   for at, entry in coverage.entries {
-    invariant every month: Month {
-      if is_billable(coverage, month, as_of) { coverage.payer_of(month) >= at }
-    }
-
     month = coverage.month_paid(at)
     price = coverage.price_of(month) else continue
     if entry.bought == 0

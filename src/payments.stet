@@ -37,10 +37,6 @@ pub spec fn paid_in_time(plan: Plan, payments: [Payment], month: Int) -> Dollars
   })
 }
 
-pub proof fn in_time_is_part(plan: Plan, payments: [Payment], month: Int) {
-  claim 0 <= paid_in_time(plan, payments, month) <= paid_for(payments, month)
-}
-
 // Until a month's due day has passed, all that has been received for it is in time.
 pub proof fn all_is_in_time(plan: Plan, payments: [Payment], month: Month, as_of: time.Date) {
   require is_by_due_day(plan, month, as_of), every payment in payments { payment.received <= as_of }

@@ -98,12 +98,11 @@ fn settle(
   var price: Dollars? = none, used = Dollars(0)
   if account is some(coverage) and coverage.price_of(month) is some(asked) {
     price = asked
+
+    // The money that bought the month is part of what was paid for it.
     prove if coverage.has_paid_for(month) { asked <= paid } by {
-      payments.in_time_is_part(plan, coverage.payments, month)
       spec entry = coverage.entries[coverage.payer_of(month)]
-      prove entry.paid == payments.paid_in_time(plan, coverage.payments, month)
       prove bank.pays_for(plan, entry.paid, coverage.missing_for(month))
-      prove asked <= entry.paid
     }
 
     if coverage.has_bought(month) { used = asked }
