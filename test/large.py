@@ -1,5 +1,5 @@
 #!/usr/bin/env python3
-"""Runs the built program on a whole fund's weekly reports, and on the longest possible history.
+"""Runs the built program on a whole fund's weekly reports and payments, and on the longest history.
 
 Its arguments are the number of workers and of weeks."""
 import datetime
@@ -12,15 +12,28 @@ from pathlib import Path
 
 WORKERS, WEEKS = map(int, sys.argv[1:] or [1000, 260])
 PLAN = Path(__file__).resolve().parent.parent / "example" / "plan.json"
+SELF_PAY_PLAN = PLAN.with_name("self_pay_plan.json")
 HEADER = "employer,worker,start,end,hours,received,revision\n"
+
+
+def sections(rows, as_of, plan, *options):
+    """Returns the cells of each line of each section."""
+    Path("reports.csv").write_text(HEADER + "".join(rows))
+    command = [os.environ["PROGRAM"], plan, "reports.csv", "--as-of", str(as_of), *options]
+    output = subprocess.run(command, check=True, stdout=subprocess.PIPE, text=True).stdout
+    return [[line.split() for line in part.splitlines()[2:]] for part in output.split("\n\n")]
 
 
 def summary(rows, as_of):
     """Returns the cells of each worker's line."""
-    Path("reports.csv").write_text(HEADER + "".join(rows))
-    command = [os.environ["PROGRAM"], PLAN, "reports.csv", "--as-of", str(as_of)]
-    output = subprocess.run(command, check=True, stdout=subprocess.PIPE, text=True).stdout
-    return [line.split() for line in output.split("\n\n")[0].splitlines()[2:]]
+    return sections(rows, as_of, PLAN)[0]
+
+
+def with_payments(rows, as_of, payments):
+    """Returns the cells of each worker's line, and of each line under Self-payments."""
+    Path("payments.csv").write_text("worker,month,amount,received,excused\n" + "".join(payments))
+    lines, _, _, settled, *_ = sections(rows, as_of, SELF_PAY_PLAN, "--payments", "payments.csv")
+    return lines, settled
 
 
 rng = random.Random(1)
@@ -46,6 +59,32 @@ for worker, _, *cells in lines:
     reported, spent, saved, forfeited = map(Decimal, cells[:4])
     assert reported == totals[worker] == spent + saved + forfeited, worker
 
+# Every worker pays something for every month, on a day before or after it's due.
+payments, paid = [], {}
+for worker in totals:
+    for number in range(WEEKS // 4):
+        month = f"{2020 + number // 12}-{number % 12 + 1:02}"
+        paid[worker, month] = Decimal(rng.randrange(1, 60000)) / 100
+        day, excused = rng.randrange(1, 15), rng.choice(["", "yes"])
+        payments.append(f"{worker},{month},{paid[worker, month]},{month}-{day:02},{excused}\n")
+rng.shuffle(payments)
+
+lines, settled = with_payments(late, as_of, payments)
+assert (lines, settled) == with_payments(on_time, as_of, payments), "late reports changed a price"
+assert [(worker, month) for worker, month, *_ in settled] == sorted(paid)
+used_by = dict.fromkeys(totals, 0)
+for worker, month, price, *cells in settled:
+    total, used, held, refund = map(Decimal, cells)
+    assert total == paid[worker, month] == used + held + refund, (worker, month)
+    assert used == 0 or str(used) == price, (worker, month)
+    used_by[worker] += used
+assert any(used_by.values())
+for worker, _, *cells in lines:
+    reported, spent, bought, saved, forfeited = map(Decimal, cells[:5])
+    assert reported == totals[worker] == spent + saved + forfeited, worker
+    # Each month's price is rounded up by less than a cent.
+    assert 0 <= used_by[worker] - bought * Decimal("9.75") < Decimal(WEEKS // 4) / 100, worker
+
 # Every hour of the years 1 to 9999, in periods of 100 days.
 every_hour, last_day = [], datetime.date.max.toordinal()
 for first in range(1, last_day + 1, 100):
@@ -54,3 +93,8 @@ for first in range(1, last_day + 1, 100):
     every_hour.append(f"acme,ann,{start},{end},{24 * (last - first + 1)},9999-12-31,\n")
 [line] = summary(every_hour, "9999-12-31")
 assert line[2] == "87649416.00" and line[-3:] == ["0001-04", "to", "10000-02"], line
+
+# The same worker pays for every month there is, and needs none of them.
+every_month = [f"ann,{n // 12:04}-{n % 12 + 1:02},1,9999-12-31,yes\n" for n in range(120000)]
+_, settled = with_payments(every_hour, "9999-12-31", every_month)
+assert [cells[2:] for cells in settled] == [["none", "1.00", "0.00", "0.00", "1.00"]] * 120000
