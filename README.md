@@ -1,6 +1,6 @@
 # hourbank
 
-Turns construction workers' reported hours into months of benefit coverage. It shows who is about to fall short, and which months a late report or a correction changed. Python's calendar validates the pay periods and divides their days among months.
+Turns construction workers' reported hours into months of benefit coverage. It shows who is about to fall short, and which months a late report or a correction changed. A plan may also let workers pay for missing hours. Python's calendar validates the pay periods and divides their days among months.
 
 Build it with `stet build`, which needs Python 3.11 or later and a C compiler. That writes tmp/main, and the folder tmp/main.foreign that has to stay beside it.
 
@@ -29,7 +29,7 @@ The figures run to the end of the current month **as if no more hours were repor
 
 **Hours count toward Needs and Short by according to their pay period, and not the day they were worked.** All of a period's hours count if it lies within the month. If it crosses the month's start or end, only the month's share by calendar days does. Say that ann works just her 98.00 hours, and the last 8 are on August 31, in a period that runs to September 6. Then 1.14 of those count for August and 6.86 for September, and she loses October. For 8 to count, that period would need 56.
 
-You can name several report files. `--as-of` leaves out reports received after that day, and is today by default. If there are any, the statement ends with a line like this, so that a mistyped year stands out. It counts every such row, including repeats and corrections, or with `--worker` just that worker's.
+You can name several report files. `--as-of` leaves out reports and payments received after that day, and is today by default. If there are any, the statement ends with a line like this, so that a mistyped year stands out. It counts every such row, including repeats and corrections, or with `--worker` just that worker's.
 
     Rows left out: 4, the latest received on 2062-04-10
 
@@ -37,7 +37,7 @@ You can name several report files. `--as-of` leaves out reports received after t
 
     tmp/main example/plan.json example/reports.csv --as-of 2026-08-15 --worker bob
 
-It exits with 1 for a bad plan, bad reports or an unknown worker, 2 for a wrong option or a file that can't be read, and 3 if Python failed or the output couldn't be written. As for any Stet program, 141 means a closed pipe, 102 that memory ran out, and 101 a bug. A million reports for 4,000 workers take about 3 seconds and 630 MB. Memory also grows with each worker's months, from their first report to `--as-of`.
+It exits with 1 for a bad plan, bad reports or payments, an unknown worker or `--payments` under a plan without self-pay, 2 for a wrong option or a file that can't be read, and 3 if Python failed or the output couldn't be written. As for any Stet program, 141 means a closed pipe, 102 that memory ran out, and 101 a bug. A million reports for 4,000 workers take about 4 seconds and 640 MB, and 260,000 payments add a second and 130 MB. Memory also grows with each worker's months, from their first report to `--as-of`.
 
 ## The plan
 A JSON file with all of these, as in [example/plan.json](example/plan.json). A worker's hours for a month are added to their savings, and then the rules apply.
@@ -69,29 +69,79 @@ A period may be long before its day received, since audits reach back years. So 
 
 Spell each name one way. If two employers' names, or two workers', differ only in capitals or in how an accent is encoded, the run is refused, with both spellings and where each first appears. **Other misspellings aren't caught.** "Jose" and "José" are two workers, and a correction from "Acme Inc" is added to a report from "Acme".
 
+## Paying for missing hours
+A plan may add all of these or none, as in [example/self_pay_plan.json](example/self_pay_plan.json).
+
+| Field | Rule |
+|-|-|
+| `self_pay_rate` | The dollars that a missing hour costs, above 0 and to two decimal places. |
+| `self_pay_months` | After this many bought months in a row, the next can't be bought. From 1 to 1,200. |
+| `self_pay_day` | The price is due on this day of the month to be covered. From 1 to 28. |
+
+`--payments` names one CSV file, which is read as reports are, as in [example/payments.csv](example/payments.csv). **Each row is a separate payment, even if it's repeated.**
+
+| Column | Holds |
+|-|-|
+| `worker` | The name, spelled just as in some report, whenever that was received. |
+| `month` | The month to be covered, as YYYY-MM. |
+| `amount` | Dollars, above 0 and to two decimal places. |
+| `received` | The day that the fund got the payment. |
+| `excused` | Optional. `yes` lets a payment count though it came after the due day. Otherwise it's blank. |
+
+- A month can be bought if the worker is covered in the month before, its month of work has begun, and their saved and worked hours fall short of `hours_per_month`. So nobody pays to qualify or be reinstated.
+- Its price is the missing hours times the rate, rounded up to a cent. It's bought if its payments that came by the due day, or are excused, together reach the price. The worker spends all their hours, buys just the missing ones, and stays covered. Less buys nothing.
+- Money never moves to another month. What isn't used is held through the due day, and then owed as a refund.
+- Late reports and corrections reprice every month, so they may bring a refund, or leave a payment too small. In the list of changes, both before and after use the payments received by the change's day. A payment is never itself a change.
+
+Under such a plan, both statements have a Bought column after Spent, which leaves out bought hours. Needs and Short by are 0 for a bought month, and otherwise ignore that month's payments. Two more sections come before the list of changes.
+
+    tmp/main example/self_pay_plan.json example/reports.csv --payments example/payments.csv --as-of 2026-08-15
+
+```
+Self-pay bills
+Worker  Month     Hours  To pay  Due
+bob     2026-09  130.00  767.50  2026-09-10
+
+Self-payments
+Worker  Month      Price    Paid    Used    Held  Refund
+bob     2026-08   682.50  700.00  682.50    0.00   17.50
+bob     2026-09  1267.50  500.00    0.00  500.00    0.00
+cy      2026-07   117.00   19.50    0.00    0.00   19.50
+```
+
+A worker has at most one bill: for the first month that can be bought but isn't, whose month of work is over, and whose due day hasn't passed. To pay is the price less what's been paid for it. Self-payments has a row for each worker and month with a payment, even if the worker isn't listed yet. Price is `none` if the month can't be bought.
+
 ## What's proved
 The proofs start at the plan and the rows once they've been parsed, and end at the figures that the statement is made from. They hold for every valid plan and any rows, on runs that finish. Arithmetic that overflows stops the program, and doesn't give a wrong figure.
 
 **Which reports count**
-- Unless the run is refused, every row is filed under its worker with its own employer, dates, hours, revision and day received, and nothing else is.
+- Unless the run is refused, every report is filed under its worker with its own employer, dates, hours, revision and day received, and nothing else is.
 - No accounts are produced if two workers' names, or two employers', differ only in capitals or an accent's encoding, by Unicode's default rules.
 - No report that counts has a period of more than 100 days.
-- The rows that a statement counts as left out are exactly those received after its day, repeats included, and with `--worker` just that worker's. All the others go into the accounts, as follows.
+- The rows that a statement counts as left out are exactly the reports and payments received after its day, repeats included, and with `--worker` just that worker's. All the others are taken into account, as follows.
 - A worker is listed once if they had a report by the day, and otherwise not at all. Their account is built from the highest revision of each of their reports received by then, and from no others.
 - No accounts are produced if a revision comes in two versions, or if two of an employer's periods that count for a worker share a day. Those two checks refuse nothing else, though others may.
 - A period's shares add up to its hours, and each month's is less than a hundredth of an hour from what its calendar days call for.
-- If the same reports for a worker have come by the day, their account is the same in every month, whenever, in whatever order and however often they came. That compares runs that aren't refused.
+- If the same reports for a worker have come by the day, and the list of payments is the same, their account is the same in every month, whenever, in whatever order and however often they came. That compares runs that aren't refused.
 
 **The account**
 - A worker starts with nothing. Their reported hours equal the hours spent, saved and forfeited, and saved hours are never below zero or above the cap.
-- A covered month costs exactly `hours_per_month`, and any other costs nothing. A covered worker stays covered exactly when they have those hours.
-- The covered months are exactly those that were paid for, each by the work of `lag_months` + 1 months before. The standing now is this month's, and is "covered" exactly if this month was paid for.
+- A covered month costs exactly `hours_per_month`, spent or bought, and any other costs nothing. A covered worker stays covered exactly when they have those hours, or buy the missing ones.
+- The covered months are exactly those that were paid for, each by the work of `lag_months` + 1 months before or by buying what that left missing. The standing now is this month's, and is "covered" exactly if this month was paid for.
 - A new worker qualifies on reaching `hours_to_qualify`, waits exactly the waiting period, and is then covered.
 - After the month that fell short, a worker has exactly `reinstatement_months` more, and is covered in the first of them in which they reach `hours_to_reinstate`. Hours that fit under the cap are forfeited only when that time is up.
 
 **The warnings**
 - A worker's shortfall is the first month that hasn't begun in which they'd go from covered to not covered, among those that work up to this month pays for.
-- If a month's total grows by the hours that it's short by, and earlier months stay the same, the worker is covered in the month that it pays for. A new worker qualifies instead, and one who is waiting needs nothing. A hundredth of an hour less isn't enough. This is about the hours that count for the month, which may be fewer than those worked in it.
+- If a month's total grows by the hours that it's short by, and earlier months and the payments stay the same, the worker is covered in the month that it pays for. A new worker qualifies instead, and one who is waiting needs nothing. A hundredth of an hour less isn't enough, unless payments buy the rest. A bought month is short by nothing. This is about the hours that count for the month, which may be fewer than those worked in it.
+
+**Paying for missing hours**
+- Unless the run is refused, every payment is filed under its worker with its own month, amount, day received and excuse, repeats included, and nothing else is. Each of those workers is in a report. An account has just its worker's payments that were received by the day.
+- A month is bought exactly if it can be, and its own payments that came by the due day or are excused reach its price. That's the missing hours times the rate, rounded up to a cent.
+- A worker who buys a month was covered in the one before, spends all their hours, and buys just the missing ones. Nobody buys more than `self_pay_months` in a row, or is stopped by that limit sooner.
+- A worker's bill is for the first month that can have one, if there is any. It's for the missing hours, and asks for their price less what's been paid.
+- If a worker pays their bill by its due day, at once or in parts, and their other payments and their hours up to its month of work stay the same, they're covered in that month. A cent less isn't enough.
+- Each worker and month with a payment by the day is settled once, with all of its money. Every cent is used, held or owed back. The price is used if the month was bought, and otherwise nothing is. The rest is held through the due day, and owed after it.
 
 ## What's checked on every run
 Nothing is proved about the Python. When it accepts a period, its answer is checked to be about the right dates, with the right number of days in each month. If it isn't, or if Python crashes, the program exits with 3. That it accepts every real period is only tested.
@@ -101,7 +151,7 @@ Nothing is proved about the Python. When it accepts a period, its answer is chec
 - That every file's rows are read, that a row that's bad by itself stops the run, and that good rows are accepted.
 - That Turkish capitals (I for ı, and İ for i) are caught too, and that names that don't look alike are accepted.
 - Which month gets a period's odd hundredth, and which rows a refusal names.
-- The list of months that late reports and corrections changed, including that it never counts overlapping periods together.
-- The printing, including which figure goes in which column, which month the Needs column shows, the warning about pay periods, and the line about rows left out.
+- The list of months that late reports and corrections changed, including that it never counts overlapping periods together, and which payments it uses.
+- The printing, including which figure goes in which column, which month the Needs column shows, that `--worker` shows just that worker's payments, the warning about pay periods, and the line about rows left out.
 
-The tests have worked examples, and runs of the built program on 260,000 reports. On generated plans and reports, they also compare every cell of both statements with a slow model's, for up to three workers and periods of 1 to 100 days, some of which overlap until one is withdrawn, and likewise the rows that are refused as overlaps, second versions or second spellings.
+The tests have worked examples, and runs of the built program on 260,000 reports and 65,000 payments. On generated plans, reports and payments, they also compare every cell of both statements with a slow model's, for up to three workers and periods of 1 to 100 days, some of which overlap until one is withdrawn, and likewise the rows that are refused as overlaps, second versions or second spellings.

@@ -23,6 +23,10 @@ example=$(dirname "$0")/../example
 expect_exit 0 "$PROGRAM" "$example/plan.json" "$example/reports.csv" --as-of 2026-08-15
 diff "$example/statement.txt" out
 
+expect_exit 0 "$PROGRAM" "$example/self_pay_plan.json" "$example/reports.csv" \
+  --payments "$example/payments.csv" --as-of 2026-08-15
+diff "$example/self_pay_statement.txt" out
+
 # With no --as-of, the day is the local one. These zones are never on the same day.
 for zone in EAST-14 WEST+12; do
   before=$(TZ=$zone date +%F)
