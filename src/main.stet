@@ -57,6 +57,10 @@ fn read_payments(source: Source?, reports: Map<Text, List<Arrival>>) -> Map<Text
     }
   }
 
+  claim if succeeds {
+    every name, _ in result { reports.has(name) }
+  }
+
   payments.read(source else return Map(), reports) catch refused {
     fail Failure { cause: :bad_input, messages: refused.problems }
   }
@@ -77,6 +81,11 @@ fn run(options: Options) {
       and (last Plan.read returned read_plan and read_plan == terms)
       and (last intake.read returned read_arrivals and identical(read_arrivals, arrivals))
       and (last read_payments returned read_paid and identical(read_paid, paid))
+  }
+
+  // Everyone who paid is in those reports.
+  claim before fund.workers(_, arrivals, paid, _) {
+    every name, _ in paid { arrivals.has(name) }
   }
 
   // The statement is of those accounts.

@@ -113,6 +113,10 @@ Row is csv.Csv
 
 // Returns each worker's payments, or fails with every problem that was found.
 pub fn read(source: Source, reports: Map<Text, List<Arrival>>) -> Map<Text, List<Payment>> {
+  claim if succeeds {
+    every name, _ in result { reports.has(name) }
+  }
+
   // What's returned is what was filed, so the claims about filing hold of it.
   claim if succeeds {
     last file_by_worker returned filed and identical(filed, result)
