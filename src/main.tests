@@ -23,6 +23,8 @@ fn refusal(exit_code: u8, message: Str) -> CommandResult {
   CommandResult { exit_code, stderr: "hourbank: {message}\n" }
 }
 
+fn given_twice(option: Str) -> CommandResult { refusal(2, "{option} was given twice (see --help)") }
+
 test "the example's statement" with scenarios {
   with_tool(() => {
     expect run_command("plan reports --as-of 2026-08-15")
@@ -427,7 +429,8 @@ test "--payments needs a plan with all the terms of self-pay, and a file" with s
 
     expect run_command("self_pay reports.csv --payments x")
       == refusal(2, "\"x\": no such file or folder")
-    expect run_command("self_pay reports.csv --payments payments.csv --payments x").exit_code == 2
+    expect run_command("self_pay reports.csv --payments payments.csv --payments x")
+      == given_twice("--payments")
   })
 }
 
@@ -760,5 +763,117 @@ test "paying ahead, in part, and before any report" with scenarios {
 
       """
     expect run_with_payments(reports, paid, "--as-of 2026-05-20") == CommandResult { stdout }
+  })
+}
+
+// bob pays for August and toward September. Reports and payments are each whole, and split in two.
+fn with_split_files(scene: fn()) {
+  acme = """
+    acme,ann,2026-01-01,2026-01-31,300,2026-02-08,
+    acme,ann,2026-04-01,2026-04-30,200,2026-05-08,
+    acme,bob,2026-02-01,2026-02-28,300,2026-03-08,
+
+    """
+  bolt = "bolt,bob,2026-04-01,2026-04-30,150,2026-05-08,\n"
+  august = "bob,2026-08,700,2026-08-07\n"
+  september = "bob,2026-09,500,2026-08-14\n"
+  with_tool(() => {
+    write_file("acme.csv", "{header}{acme}")
+    write_file("bolt.csv", "{header}{bolt}")
+    write_file("reports.csv", "{header}{acme}{bolt}")
+    write_file("august.csv", "{payment_header}{august}")
+    write_file("september.csv", "{payment_header}{september}")
+    write_file("payments.csv", "{payment_header}{august}{september}")
+    scene()
+  })
+}
+
+test "a second payments file is refused, even if the first is missing or the same" with scenarios {
+  with_split_files(() => {
+    first = each("august.csv", "missing.csv")
+    expect run_command(
+      "self_pay reports.csv --payments {first} --payments september.csv --as-of 2026-08-15"
+    ) == given_twice("--payments")
+    expect run_command(
+      "--payments=payments.csv self_pay reports.csv --as-of 2026-08-15 --payments payments.csv"
+    ) == given_twice("--payments")
+  })
+}
+
+test "a second worker or day is refused" with scenarios {
+  with_split_files(() => {
+    expect run_command("self_pay reports.csv --as-of 2026-08-15 --worker ann --worker bob")
+      == given_twice("--worker")
+    expect run_command("self_pay reports.csv --as-of 2026-08-15 --as-of 2026-07-01")
+      == given_twice("--as-of")
+  })
+}
+
+test "one payments file holds every month's payments" with scenarios {
+  with_split_files(() => {
+    stdout = """
+      Coverage on 2026-08-15, if no more hours are reported
+      Worker  Now      Reported   Spent  Bought  Saved  Forfeited              Needs  Covered months
+      ann     lapsed     500.00  390.00    0.00   0.00     110.00  300.00 in 2026-08  2026-04 to 2026-06
+      bob     covered    450.00  450.00   70.00   0.00       0.00  130.00 in 2026-07  2026-05 to 2026-08
+
+      About to fall short
+      Worker  Short by  Worked in  Would lose
+      bob       130.00  2026-07    2026-09
+      A pay period that crosses the month's start or end counts only in part, by calendar days.
+
+      Self-pay bills
+      Worker  Month     Hours  To pay  Due
+      bob     2026-09  130.00  767.50  2026-09-10
+
+      Self-payments
+      Worker  Month      Price    Paid    Used    Held  Refund
+      bob     2026-08   682.50  700.00  682.50    0.00   17.50
+      bob     2026-09  1267.50  500.00    0.00  500.00    0.00
+
+      Changed by late reports and corrections
+      None
+
+      """
+    expect run_command("self_pay reports.csv --payments payments.csv --as-of 2026-08-15")
+      == CommandResult { stdout }
+  })
+}
+
+test "options may come before, between and after the report files" with scenarios {
+  with_split_files(() => {
+    stdout = """
+      Coverage on 2026-08-10, if no more hours are reported
+      Worked in  Reported   Spent  Bought  Forfeited   Saved  Short by  Pays for  Standing
+      2026-02      300.00    0.00    0.00       0.00  300.00      0.00  2026-04   waiting
+      2026-03        0.00  130.00    0.00       0.00  170.00      0.00  2026-05   covered
+      2026-04      150.00  130.00    0.00       0.00  190.00      0.00  2026-06   covered
+      2026-05        0.00  130.00    0.00       0.00   60.00      0.00  2026-07   covered
+      2026-06        0.00   60.00   70.00       0.00    0.00      0.00  2026-08   covered
+      2026-07        0.00    0.00    0.00       0.00    0.00    130.00  2026-09   lapsed
+      2026-08        0.00    0.00    0.00       0.00    0.00    200.00  2026-10   lapsed
+
+      About to fall short
+      Worker  Short by  Worked in  Would lose
+      bob       130.00  2026-07    2026-09
+      A pay period that crosses the month's start or end counts only in part, by calendar days.
+
+      Self-pay bills
+      Worker  Month     Hours   To pay  Due
+      bob     2026-09  130.00  1267.50  2026-09-10
+
+      Self-payments
+      Worker  Month     Price    Paid    Used   Held  Refund
+      bob     2026-08  682.50  700.00  682.50  17.50    0.00
+
+      Changed by late reports and corrections
+      None
+
+      Rows left out: 1, the latest received on 2026-08-14
+
+      """
+    expect run_command(
+      "--worker bob self_pay acme.csv --payments payments.csv bolt.csv --as-of 2026-08-10"
+    ) == CommandResult { stdout }
   })
 }
