@@ -877,3 +877,56 @@ test "options may come before, between and after the report files" with scenario
     ) == CommandResult { stdout }
   })
 }
+
+// The ways to name a file, a day or a worker, each with two values that give different statements.
+table Argument | option: Str  | usual: Str   | other: Str {
+  reports      | ""           | "acme.csv"   | "reports.csv"
+  payments     | "--payments" | "august.csv" | "september.csv"
+  as_of        | "--as-of"    | "2026-08-15" | "2026-08-14"
+  worker       | "--worker"   | "bob"        | "ann"
+}
+
+data Given { argument: Argument, is_joined: Bool }
+type FewGiven = List<Given> where it.size <= 5
+
+// Each argument has its usual value, except the one at `changed`. The plan precedes the reports.
+fn command_line(given: [Given], changed: Int?) -> Text {
+  var words = List<Text>()
+  for at, Given { argument, is_joined } in given {
+    value = if at == changed { argument.other } else { argument.usual }
+    if argument is :reports {
+      words.push_unique("self_pay")
+      words.push(value)
+    } else {
+      words.push(if is_joined { "{argument.option}={value}" } else { "{argument.option} {value}" })
+    }
+  }
+
+  words.join(" ")
+}
+
+test "every argument makes a difference, unless the run is refused for a repeated option" (
+  drawn: FewGiven,
+) with scenarios {
+  var given: List<Given> = drawn
+  if not given.any(one => one.argument is :reports) {
+    given.push(Given { argument: :reports, is_joined: false })
+  }
+
+  repeated = Argument.all.filter(
+    argument => argument is not :reports and given.count(one => one.argument == argument) > 1
+  )
+  with_split_files(() => {
+    result = run_command(command_line(given, changed: none))
+    if result.exit_code != 0 {
+      expect repeated.any(argument => result == given_twice(argument.option))
+      return
+    }
+
+    for at in 0..given.size {
+      expect run_command(command_line(given, changed: at)) != result
+    }
+
+    expect repeated.is_empty()
+  })
+}
