@@ -188,7 +188,8 @@ fn run(options: Options) {
 }
 
 fn main() -> u8 {
-  options = cli.read<Options>("hourbank") catch e { return cli.report(e) }
+  // By default, a repeated option would keep its last value and silently drop the others.
+  options = cli.read<Options>("hourbank", reject_repeats: true) catch e { return cli.report(e) }
   run(options) catch failure {
     for message in failure.messages { Log.line("hourbank: {system.unquoted_line(message)}") }
     return failure.cause.exit_code
