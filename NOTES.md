@@ -12,9 +12,10 @@ None.
 6. If the hours that I'm told I need are added to the month that's named, and my earlier months stay as they were, I'm covered in the month that it pays for. If I'm new, I qualify, and rule 7 applies. The hours that count are that month's share of each pay period, by calendar days, whichever days I worked.
 7. When I qualify, I wait exactly the waiting period, and then I'm covered.
 8. No statement treats two names that differ only in capitals or an accent's encoding as two workers, or as two employers.
-9. Every row, whether a report or a payment, is either taken into account, counted as left out, or part of a refused run. With `--worker`, that's each of that worker's rows.
+9. Every row in every file that I name, whether a report or a payment, is either taken into account, counted as left out, or part of a refused run. With `--worker`, that's each of that worker's rows.
 10. Every cent that I pay is used, held or owed back, and I never buy an hour that I don't need.
 11. If I pay my bill by its due day, and nothing else changes, I'm covered in that month. A cent less isn't enough.
+12. No file, day or worker that I put on the command line is silently ignored.
 
 ## Other rules
 - A plan is refused unless `hours_to_qualify` ≥ `hours_to_reinstate` ≥ `hours_per_month` > 0, and `savings_cap` ≥ `hours_per_month`. Counts of months run from 0 to 1,200. An unknown field is refused.

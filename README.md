@@ -29,7 +29,9 @@ The figures run to the end of the current month **as if no more hours were repor
 
 **Hours count toward Needs and Short by according to their pay period, and not the day they were worked.** All of a period's hours count if it lies within the month. If it crosses the month's start or end, only the month's share by calendar days does. Say that ann works just her 98.00 hours, and the last 8 are on August 31, in a period that runs to September 6. Then 1.14 of those count for August and 6.86 for September, and she loses October. For 8 to count, that period would need 56.
 
-You can name several report files. `--as-of` leaves out reports and payments received after that day, and is today by default. If there are any, the statement ends with a line like this, so that a mistyped year stands out. It counts every such row, including repeats and corrections, or with `--worker` just that worker's.
+You can name several report files, with options before, between or after them. `--payments`, `--as-of` and `--worker` may each be given once. Giving one again is a wrong option, even with the same value.
+
+`--as-of` leaves out reports and payments received after that day, and is today by default. If there are any, the statement ends with a line like this, so that a mistyped year stands out. It counts every such row, including repeats and corrections, or with `--worker` just that worker's.
 
     Rows left out: 4, the latest received on 2062-04-10
 
@@ -78,7 +80,7 @@ A plan may add all of these or none, as in [example/self_pay_plan.json](example/
 | `self_pay_months` | After this many bought months in a row, the next can't be bought. From 1 to 1,200. |
 | `self_pay_day` | The price is due on this day of the month to be covered. From 1 to 28. |
 
-`--payments` names one CSV file, which is read as reports are, as in [example/payments.csv](example/payments.csv). **Each row is a separate payment, even if it's repeated.**
+`--payments` names one CSV file, which is read as reports are, as in [example/payments.csv](example/payments.csv). **All payments, for all months, have to be in that file.** A month that was bought counts as unpaid if its payments aren't there. **Each row is a separate payment, even if it's repeated.**
 
 | Column | Holds |
 |-|-|
@@ -148,10 +150,11 @@ Nothing is proved about the Python. When it accepts a period, its answer is chec
 
 ## What's only tested
 - Parsing the options, the plan and the CSV, and finding today's date.
+- That an option that's given twice is refused, and that no file, day or worker on the command line is ignored.
 - That every file's rows are read, that a row that's bad by itself stops the run, and that good rows are accepted.
 - That Turkish capitals (I for ı, and İ for i) are caught too, and that names that don't look alike are accepted.
 - Which month gets a period's odd hundredth, and which rows a refusal names.
 - The list of months that late reports and corrections changed, including that it never counts overlapping periods together, and which payments it uses.
 - The printing, including which figure goes in which column, which month the Needs column shows, that `--worker` shows just that worker's payments, the warning about pay periods, and the line about rows left out.
 
-The tests have worked examples, and runs of the built program on 260,000 reports and 65,000 payments. On generated plans, reports and payments, they also compare every cell of both statements with a slow model's, for up to three workers and periods of 1 to 100 days, some of which overlap until one is withdrawn, and likewise the rows that are refused as overlaps, second versions or second spellings.
+The tests have worked examples, and runs of the built program on 260,000 reports and 65,000 payments. On generated plans, reports and payments, they also compare every cell of both statements with a slow model's, for up to three workers and periods of 1 to 100 days, some of which overlap until one is withdrawn, and likewise the rows that are refused as overlaps, second versions or second spellings. On generated command lines, they check that changing any one report file or option changes the answer, unless the run is refused for a repeated option.
