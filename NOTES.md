@@ -1,21 +1,24 @@
 # Notes
 
 ## Open questions about the spec
-None.
+1. **Should a month stay bought if money that it needs has been sent back?** It happens when a correction raises the price after a refund, or when the office sends too much. Taking the refund off Refund or Held would leave less than nothing, with the same cents both used and sent back, against rule 10. For now that money buys nothing. So the worker loses the month, even for the office's mistake, until they make up the difference by the due day or with an excused payment.
+2. **How should the office record sending more than the worker paid for that month?** It may be a mistyped month or amount, or a refund that really went twice. No column can show money that a worker owes the fund, so for now the run is refused.
 
 ## Rules that must always hold
 1. Every hour reported for me is spent, saved or forfeited. None vanishes, and none is counted twice. Hours that I buy are none of those.
 2. My saved hours never go below zero or above the cap.
-3. If my employer reports late, I end up with the same coverage as if the report had been on time, given the same payments.
+3. If my employer reports late, I end up with the same coverage as if the report had been on time, given the same payments and refunds.
 4. I pay for a month only if I'm covered in it, and I never lose coverage while I have the hours to pay for it.
 5. I forfeit hours only above the cap, or when my time to be reinstated runs out.
 6. If the hours that I'm told I need are added to the month that's named, and my earlier months stay as they were, I'm covered in the month that it pays for. If I'm new, I qualify, and rule 7 applies. The hours that count are that month's share of each pay period, by calendar days, whichever days I worked.
 7. When I qualify, I wait exactly the waiting period, and then I'm covered.
 8. No statement treats two names that differ only in capitals or an accent's encoding as two workers, or as two employers.
-9. Every row in every file that I name, whether a report or a payment, is either taken into account, counted as left out, or part of a refused run. With `--worker`, that's each of that worker's rows.
-10. Every cent that I pay is used, held or owed back, and I never buy an hour that I don't need.
+9. Every row in every file that I name, whether a report, a payment or a refund, is either taken into account, counted as left out, or part of a refused run. With `--worker`, that's each of that worker's rows.
+10. Every cent that I pay is just one of used, held, owed back or sent back, and I never buy an hour that I don't need.
 11. If I pay my bill by its due day, and nothing else changes, I'm covered in that month. A cent less isn't enough.
 12. No file, day or worker that I put on the command line is silently ignored.
+13. Money that's been sent back to me is never shown as held or still owed.
+14. If no refund is recorded, every answer is what it would be in a program without refunds, apart from the Sent column.
 
 ## Other rules
 - A plan is refused unless `hours_to_qualify` ≥ `hours_to_reinstate` ≥ `hours_per_month` > 0, and `savings_cap` ≥ `hours_per_month`. Counts of months run from 0 to 1,200. An unknown field is refused.
@@ -37,10 +40,12 @@ None.
 - All of a worker's reports that arrive on one day make one change. A change lists only months that had begun by that day. From names each employer with a late report or revision that was new that day, even if it wasn't the one that made the difference.
 - In the list of changes, a report that overlapped one that already counted is held until that one is withdrawn, and takes effect on that day. Of two that could take effect on one day and overlap each other, the one with the earlier dates does.
 - If all of a worker's reports were received after the day, they're counted as left out of the fund's statement, and `--worker` refuses that name as having no report yet. That holds even if they've paid, and the fund's statement shows their payments.
-- A month can be bought if the worker is covered in the month before, its month of work has begun, their hours fall short, and they haven't just bought `self_pay_months` in a row. It's bought if its own payments that came by the due day, or are excused, reach the price.
-- Money never moves to another month. What isn't used is held through the due day, and then owed as a refund. Late reports and corrections reprice every month.
-- A change compares coverage before and after with the payments received by its day. A payment is never itself a change, so a month that's listed as lost may have been bought since.
-- A payment is a bad row if no report spells its worker that way, even if it was received after `--as-of`. Spaces around the name don't matter. `excused` has to be just `yes` or blank, so "Yes" and "no" are refused.
+- A month can be bought if the worker is covered in the month before, its month of work has begun, their hours fall short, and they haven't just bought `self_pay_months` in a row. It's bought if its own payments that came by the due day, or are excused, reach the price, less any of that money that has been sent back.
+- A refund comes first out of that month's late, unexcused payments that the fund had by the day it was sent, including that day's. The rest comes off the money that counts toward the price. So returning a late payment never costs a month, and a late payment doesn't replace money that was sent back before it came.
+- Money never moves to another month. What isn't used or sent back is held through the due day, and then owed as a refund. Late reports and corrections reprice every month.
+- A change compares coverage before and after with the payments received and refunds sent by its day. Neither is ever itself a change, so a month that's listed as lost may have been bought since, and a month that's lost by sending back too much isn't listed.
+- A payment or a refund is a bad row if no report spells its worker that way, even if it was received after `--as-of`. Spaces around the name don't matter. `excused` has to be just `yes` or blank, so "Yes" and "no" are refused.
+- A run is refused if a worker's refunds for a month come to more than their payments for it, counting both up to `--as-of`. Each of those refunds is named by file and line. That's judged once the other bad rows are mended. A refund may be dated before the payment that it returns.
 - If some reports are bad, bad payments are listed with them, but payments' names aren't judged until the reports are mended.
-- A plan is refused if a whole month's price is more than the program can count, about 92 quadrillion dollars. So is a payment that takes one worker's total for a month past that.
+- A plan is refused if a whole month's price is more than the program can count, about 92 quadrillion dollars. So is a row that takes one worker's payments for a month past that, or their refunds.
 - Today is the date in the machine's time zone.
