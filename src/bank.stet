@@ -12,7 +12,7 @@ pub data Account { standing: Standing, saved: Hours, bought_in_a_row: Int = 0 }
 // One month of work. `account` has the standing in the month that this work pays for.
 pub data Entry {
   worked: Hours,
-  paid: Dollars,  // what the worker paid in time for that month of coverage, used or not
+  paid: Dollars,  // what was paid in time for that month of coverage and not sent back, used or not
   spent: Hours,   // this leaves out the bought hours
   bought: Hours,
   forfeited: Hours,

@@ -6,6 +6,7 @@ import ./ledger
 import ./months { Month }
 import ./payments { Payment }
 import ./plan { Dollars, DueDay, Hours }
+import ./refunds
 
 // `month` is the month to be covered, and the bill is due in it.
 pub data Bill { month: Month, hours: Hours, to_pay: Dollars, due_day: DueDay }
@@ -18,9 +19,10 @@ spec fn is_billable(coverage: Coverage, month: Int, as_of: time.Date) -> Bool {
     and payments.is_by_due_day(coverage.plan, month, as_of)
 }
 
-// A bill is for the missing hours, and asks for their price less what's been paid.
+// A bill is for the missing hours, and asks for their price less what's been paid and not sent
+// back.
 pub spec fn Bill.is_right(self, coverage: Coverage, as_of: time.Date) -> Bool {
-  paid = payments.paid_in_time(coverage.plan, coverage.payments, @month)
+  paid = refunds.counted_for(coverage.plan, coverage.payments, @month)
   is_billable(coverage, @month, as_of)
     and coverage.plan.self_pay_day == @due_day
     and @hours == coverage.missing_for(@month)
@@ -68,7 +70,9 @@ pub proof fn bill_is_exact(
 
   require is_permutation(later.payments, told.payments + more)
   require every payment in more {
-    payment.month == bill.month and payments.is_by_due_day(told.plan, bill.month, payment.received)
+    payment.month == bill.month
+      and not payment.is_refund()
+      and payments.is_by_due_day(told.plan, bill.month, payment.received)
   }
 
   claim later.has_paid_for(bill.month) == (payments.paid_for(more, bill.month) >= bill.to_pay)

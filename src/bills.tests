@@ -28,6 +28,11 @@ test "a bill is for what's left to pay, and buying a month brings on the next on
     == "none"
 }
 
+test "money that was sent back is billed again" {
+  paid = [payment("2026-06", 97.50, "2026-06-01"), payment("2026-06", -20, "2026-06-02")]
+  expect billed([300, 0, 0, 80], "2026-06-05", paid) == "2026-06 10.00 20.00"
+}
+
 test "of two months that could be billed, it's the first whose due day hasn't passed" {
   plan = Plan { ..self_pay_plan, lag_months: 3 }
   expect billed([300, 0, 0, 80, 80], "2026-08-10", plan: plan) == "2026-08 10.00 97.50"

@@ -3,8 +3,9 @@
 import ./bank { Entry, Standing }
 import ./ledger
 import ./months { Month }
-import ./payments { Payment, in_time_by_month, paid_in_time }
+import ./payments { Payment }
 import ./plan { Dollars, Hours, Plan }
+import ./refunds { counted_by_month, counted_for }
 import ./reports { Report }
 import ./timesheet { Timesheet }
 
@@ -18,7 +19,7 @@ pub type Coverage {
   claim @entries.size == @sheet.hours.size and @entries.size > 0
   claim every at, entry in @entries { entry.worked == @sheet.hours[at] }
   claim every at, entry in @entries {
-    entry.paid == paid_in_time(@plan, @payments, @sheet.first_month + at + 1 + @plan.lag_months)
+    entry.paid == counted_for(@plan, @payments, @sheet.first_month + at + 1 + @plan.lag_months)
   }
   claim ledger.follows_plan(@plan, @entries)
   claim @sheet.hours.sum()
@@ -57,7 +58,7 @@ pub fn Coverage.of(
     == result.spent() + result.saved() + result.forfeited()
 
   sheet = Timesheet.of(reports, this_month)
-  paid = in_time_by_month(plan, payments, plan.month_paid_by(sheet.first_month), sheet.hours.size)
+  paid = counted_by_month(plan, payments, plan.month_paid_by(sheet.first_month), sheet.hours.size)
   Coverage { plan, entries: ledger.entries_for(plan, sheet.hours, paid), sheet, payments }
 }
 

@@ -27,8 +27,8 @@ pub spec fn follows_plan(plan: Plan, entries: [Entry]) -> Bool {
   }
 }
 
-// Returns an entry for each of these consecutive months of work. `paid` has the money that came in
-// time for the month of coverage that each pays for.
+// Returns an entry for each of these consecutive months of work. `paid` has the money that counts
+// toward the month of coverage that each pays for.
 pub fn entries_for(plan: Plan, hours: [Hours], paid: [Dollars]) -> List<Entry> {
   proved require paid.size == hours.size
   proved require every worked in hours { worked >= 0 }

@@ -7,8 +7,12 @@ import ./intake { Arrival, Refused }
 import ./months { Month }
 import ./plan { Amount, Dollars, Plan }
 
-// `month` is the month to be covered.
-pub data Payment { month: Month, amount: Amount, received: time.Date, is_excused: Bool }
+pub type SignedAmount = Dollars where it != 0, "must be above 0, or below 0 for a refund"
+
+// `month` is the month to be covered. An amount below 0 is a refund, sent on the day `received`.
+pub data Payment { month: Month, amount: SignedAmount, received: time.Date, is_excused: Bool }
+
+pub fn Payment.is_refund(self) -> Bool { @amount < 0 }
 
 // Whether this day is no later than the one on which the price of this month is due.
 pub fn is_by_due_day(plan: Plan, month: Month, day: time.Date) -> Bool {
@@ -20,15 +24,20 @@ pub fn is_by_due_day(plan: Plan, month: Month, day: time.Date) -> Bool {
   (months.of(day), Int(day.day)) <= (month, Int(due_day))
 }
 
+// Whether this is money paid in, by the due day or with an excuse.
 pub fn Payment.is_in_time(self, plan: Plan) -> Bool {
-  @is_excused or is_by_due_day(plan, @month, @received)
+  not @is_refund() and (@is_excused or is_by_due_day(plan, @month, @received))
 }
 
 pub spec fn paid_for(payments: [Payment], month: Int) -> Dollars {
-  payments.sum(payment => if payment.month == month { Dollars(payment.amount) } else { 0 })
+  payments.sum(payment => if payment.month == month and not payment.is_refund() {
+    Dollars(payment.amount)
+  } else {
+    0
+  })
 }
 
-// The part of that which counts toward buying the month.
+// The part of that which came in time to buy the month.
 pub spec fn paid_in_time(plan: Plan, payments: [Payment], month: Int) -> Dollars {
   payments.sum(payment => if payment.month == month and payment.is_in_time(plan) {
     Dollars(payment.amount)

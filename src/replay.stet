@@ -4,8 +4,9 @@ import time
 import ./intake { Arrival }
 import ./ledger
 import ./months { Month }
-import ./payments { Payment, in_time_by_month, received_by }
+import ./payments { Payment, received_by }
 import ./plan { Plan }
+import ./refunds { counted_by_month }
 import ./timesheet { Timesheet }
 import ./turns
 
@@ -44,9 +45,9 @@ pub fn changes(
 
     if employers.is_empty() { continue }
 
-    // Before and after have the same payments, so that a payment is never itself a change.
+    // Before and after have the same payments and refunds, so that neither is itself a change.
     first_paid = plan.month_paid_by(sheet.first_month)
-    paid = in_time_by_month(plan, received_by(payments, received), first_paid, closed_count)
+    paid = counted_by_month(plan, received_by(payments, received), first_paid, closed_count)
     before = ledger.entries_for(plan, hours_before, paid)
     var change = Change { received, employers: employers.keys().sorted(), gained: [], lost: [] }
     for at, entry in ledger.entries_for(plan, sheet.hours[..closed_count], paid) {

@@ -2,9 +2,9 @@
 import time
 import ./months { Month }
 import ./pay_calendar { Dates }
-import ./payments { Payment }
+import ./payments { Payment, SignedAmount }
 import ./periods
-import ./plan { Amount, Hours, Plan }
+import ./plan { Hours, Plan }
 import ./reports { Report }
 
 pub const sample_plan = Plan {
@@ -45,6 +45,6 @@ pub fn monthly_reports(hours: [Hours]) -> List<Report> {
   all
 }
 
-pub fn payment(month_name: Str, amount: Amount, received: Str) -> Payment {
+pub fn payment(month_name: Str, amount: SignedAmount, received: Str) -> Payment {
   Payment { month: month(month_name), amount, received: date(received), is_excused: false }
 }
