@@ -105,10 +105,10 @@ Worker  Month     Hours  To pay  Due
 bob     2026-09  130.00  767.50  2026-09-10
 
 Self-payments
-Worker  Month      Price    Paid    Used    Held  Refund
-bob     2026-08   682.50  700.00  682.50    0.00   17.50
-bob     2026-09  1267.50  500.00    0.00  500.00    0.00
-cy      2026-07   117.00   19.50    0.00    0.00   19.50
+Worker  Month      Price    Paid    Used    Held  Refund  Sent
+bob     2026-08   682.50  700.00  682.50    0.00   17.50  0.00
+bob     2026-09  1267.50  500.00    0.00  500.00    0.00  0.00
+cy      2026-07   117.00   19.50    0.00    0.00   19.50  0.00
 ```
 
 A worker has at most one bill: for the first month that can be bought but isn't, whose month of work is over, and whose due day hasn't passed. To pay is the price less what's been paid for it. Self-payments has a row for each worker and month with a payment, even if the worker isn't listed yet. Price is `none` if the month can't be bought.

@@ -465,9 +465,9 @@ test "a worker who isn't listed yet has their payments shown, but not with --wor
     paid = "{payment_header}ann,2026-06,900,2026-06-10\nal,2026-05,5,2026-05-01\n"
     expect run_with_payments(reports, paid, "--as-of 2026-06-10").stdout.contains("""
       Self-payments
-      Worker  Month     Price    Paid    Used   Held  Refund
-      al      2026-05    none    5.00    0.00   0.00    5.00
-      ann     2026-06  877.50  900.00  877.50  22.50    0.00
+      Worker  Month     Price    Paid    Used   Held  Refund  Sent
+      al      2026-05    none    5.00    0.00   0.00    5.00  0.00
+      ann     2026-06  877.50  900.00  877.50  22.50    0.00  0.00
 
       """)
     expect run_with_payments(reports, paid, "--as-of 2026-06-10 --worker al")
@@ -575,13 +575,13 @@ test "a month is bought by enough money, in time or excused, from a covered work
       None
 
       Self-payments
-      Worker  Month    Price    Paid   Used  Held  Refund
-      ann     2026-06  97.50   97.50  97.50  0.00    0.00
-      bob     2026-06  97.50   97.49   0.00  0.00   97.49
-      cy      2026-06  97.50  200.00  97.50  0.00  102.50
-      dee     2026-06  97.50   97.50   0.00  0.00   97.50
-      eve     2026-06  97.50   97.50  97.50  0.00    0.00
-      fay     2026-06   none   97.50   0.00  0.00   97.50
+      Worker  Month    Price    Paid   Used  Held  Refund  Sent
+      ann     2026-06  97.50   97.50  97.50  0.00    0.00  0.00
+      bob     2026-06  97.50   97.49   0.00  0.00   97.49  0.00
+      cy      2026-06  97.50  200.00  97.50  0.00  102.50  0.00
+      dee     2026-06  97.50   97.50   0.00  0.00   97.50  0.00
+      eve     2026-06  97.50   97.50  97.50  0.00    0.00  0.00
+      fay     2026-06   none   97.50   0.00  0.00   97.50  0.00
 
       Changed by late reports and corrections
       None
@@ -632,11 +632,11 @@ test "one worker's bought months, up to the limit in a row" with scenarios {
       None
 
       Self-payments
-      Worker  Month      Price     Paid     Used   Held  Refund
-      ann     2026-06    97.50    97.50    97.50   0.00    0.00
-      ann     2026-08    97.50    97.50    97.50   0.00    0.00
-      ann     2026-09  1267.50  1267.50  1267.50   0.00    0.00
-      ann     2026-10     none    97.50     0.00  97.50    0.00
+      Worker  Month      Price     Paid     Used   Held  Refund  Sent
+      ann     2026-06    97.50    97.50    97.50   0.00    0.00  0.00
+      ann     2026-08    97.50    97.50    97.50   0.00    0.00  0.00
+      ann     2026-09  1267.50  1267.50  1267.50   0.00    0.00  0.00
+      ann     2026-10     none    97.50     0.00  97.50    0.00  0.00
 
       Changed by late reports and corrections
       None
@@ -700,11 +700,11 @@ test "late reports and corrections reprice a month that was paid for" with scena
       dee     2026-08  130.00  1267.50  2026-08-10
 
       Self-payments
-      Worker  Month     Price    Paid    Used  Held  Refund
-      ann     2026-06   58.50   97.50   58.50  0.00   39.00
-      bob     2026-06    none   97.50    0.00  0.00   97.50
-      cy      2026-06  117.00   97.50    0.00  0.00   97.50
-      dee     2026-06  117.00  117.00  117.00  0.00    0.00
+      Worker  Month     Price    Paid    Used  Held  Refund  Sent
+      ann     2026-06   58.50   97.50   58.50  0.00   39.00  0.00
+      bob     2026-06    none   97.50    0.00  0.00   97.50  0.00
+      cy      2026-06  117.00   97.50    0.00  0.00   97.50  0.00
+      dee     2026-06  117.00  117.00  117.00  0.00    0.00  0.00
 
       Changed by late reports and corrections
       Worker  Received    From  Gained  Lost
@@ -750,11 +750,11 @@ test "paying ahead, in part, and before any report" with scenarios {
       ann     2026-06  10.00   47.50  2026-06-10
 
       Self-payments
-      Worker  Month      Price     Paid     Used     Held  Refund
-      ann     2026-06    97.50    50.00     0.00    50.00    0.00
-      bob     2026-07  1267.50  1267.50  1267.50     0.00    0.00
-      bob     2026-08     none  1267.50     0.00  1267.50    0.00
-      cy      2026-05     none    20.00     0.00     0.00   20.00
+      Worker  Month      Price     Paid     Used     Held  Refund  Sent
+      ann     2026-06    97.50    50.00     0.00    50.00    0.00  0.00
+      bob     2026-07  1267.50  1267.50  1267.50     0.00    0.00  0.00
+      bob     2026-08     none  1267.50     0.00  1267.50    0.00  0.00
+      cy      2026-05     none    20.00     0.00     0.00   20.00  0.00
 
       Changed by late reports and corrections
       None
@@ -827,9 +827,9 @@ test "one payments file holds every month's payments" with scenarios {
       bob     2026-09  130.00  767.50  2026-09-10
 
       Self-payments
-      Worker  Month      Price    Paid    Used    Held  Refund
-      bob     2026-08   682.50  700.00  682.50    0.00   17.50
-      bob     2026-09  1267.50  500.00    0.00  500.00    0.00
+      Worker  Month      Price    Paid    Used    Held  Refund  Sent
+      bob     2026-08   682.50  700.00  682.50    0.00   17.50  0.00
+      bob     2026-09  1267.50  500.00    0.00  500.00    0.00  0.00
 
       Changed by late reports and corrections
       None
@@ -863,8 +863,8 @@ test "options may come before, between and after the report files" with scenario
       bob     2026-09  130.00  1267.50  2026-09-10
 
       Self-payments
-      Worker  Month     Price    Paid    Used   Held  Refund
-      bob     2026-08  682.50  700.00  682.50  17.50    0.00
+      Worker  Month     Price    Paid    Used   Held  Refund  Sent
+      bob     2026-08  682.50  700.00  682.50  17.50    0.00  0.00
 
       Changed by late reports and corrections
       None

@@ -467,7 +467,15 @@ fn payment_rows(plan: Plan, name: Name, hours: [Int], paid: [Paid], today: Int) 
     used = if outcome is some(it) and it.bought > 0 { it.price else panic("it had one") } else { 0 }
     rest = if today <= due_day(plan, month) { [total - used, 0] } else { [0, total - used] }
     price = outcome?.price.map(amount) else "none"
-    row([name.name, month_name(month), price, amount(total), amount(used), row(rest.map(amount))])
+    row([
+      name.name,
+      month_name(month),
+      price,
+      amount(total),
+      amount(used),
+      row(rest.map(amount)),
+      "0.00",
+    ])
   })
 }
 

@@ -37,7 +37,47 @@ pub spec fn paid_for(payments: [Payment], month: Int) -> Dollars {
   })
 }
 
-// The part of that which came in time to buy the month.
+pub spec fn sent_for(payments: [Payment], month: Int) -> Dollars {
+  payments.sum(payment => if payment.month == month and payment.is_refund() {
+    -Dollars(payment.amount)
+  } else {
+    0
+  })
+}
+
+pub spec fn sends_back_no_more_than_paid(payments: [Payment]) -> Bool {
+  every month: Month { sent_for(payments, month) <= paid_for(payments, month) }
+}
+
+pub data Total { paid: Dollars = 0, sent: Dollars = 0 }
+
+pub fn total_by_month(payments: [Payment]) -> Map<Month, Total> {
+  claim every month: Month {
+    total = result.get(month) else Total {}
+    total.paid == paid_for(payments, month) and total.sent == sent_for(payments, month)
+  }
+
+  claim every payment in payments { result.has(payment.month) }
+  claim every _, total in result {
+    total.paid >= 0 and total.sent >= 0 and total.paid + total.sent > 0
+  }
+
+  var totals = Map<Month, Total>()
+  for done, payment in payments {
+    invariant every month: Month {
+      total = totals.get(month) else Total {}
+      total.paid == paid_for(payments[..done], month)
+        and total.sent == sent_for(payments[..done], month)
+    }
+
+    edit total = totals.get_or_insert(payment.month, Total {})
+    if payment.is_refund() { total.sent -= payment.amount } else { total.paid += payment.amount }
+  }
+
+  totals
+}
+
+// The part of what was paid that came in time to buy the month.
 pub spec fn paid_in_time(plan: Plan, payments: [Payment], month: Int) -> Dollars {
   payments.sum(payment => if payment.month == month and payment.is_in_time(plan) {
     Dollars(payment.amount)

@@ -3,7 +3,7 @@ import time
 import ./bank
 import ./coverage { Coverage }
 import ./months { Month }
-import ./payments { Payment, is_by_due_day, paid_for }
+import ./payments { Payment, Total, is_by_due_day, paid_for, sent_for, total_by_month }
 import ./plan { Dollars, Plan }
 
 pub type Settlement {
@@ -12,13 +12,16 @@ pub type Settlement {
   pub readonly paid: Dollars,
   pub readonly used: Dollars,
   pub readonly held: Dollars,
-  pub readonly refund: Dollars,
+  pub readonly refund: Dollars,  // what's still owed
+  pub readonly sent: Dollars,
 }
-  // Every cent is used, held or owed back, and nobody is charged more than the price.
-  claim @paid == @used + @held + @refund and @used >= 0 and @held >= 0 and @refund >= 0
+  // Every cent is used, held, owed back or sent back, and nobody is charged more than the price.
+  claim @paid == @used + @held + @refund + @sent
+  claim @used >= 0 and @held >= 0 and @refund >= 0 and @sent >= 0
   claim @used == 0 or @price == @used
 
-// Money is used just if it bought the month. The rest is held through the due day, and then owed.
+// Money is used just if it bought the month. What's left is held through the due day, and then
+// owed.
 pub spec fn Settlement.is_right(self, plan: Plan, account: Coverage?, as_of: time.Date) -> Bool {
   (if is_by_due_day(plan, @month, as_of) { @refund == 0 } else { @held == 0 })
     and if account is some(coverage) and coverage.can_buy(@month) {
@@ -40,6 +43,7 @@ pub spec fn are_right(
 ) -> Bool {
   (every each in all {
     each.paid == paid_for(payments, each.month)
+      and each.sent == sent_for(payments, each.month)
       and each.paid > 0
       and each.is_right(plan, account, as_of)
   })
@@ -65,42 +69,29 @@ pub fn of(
   totals.keys().sorted().map(month => settle(plan, account, month, totals[month], as_of))
 }
 
-fn total_by_month(payments: [Payment]) -> Map<Month, Dollars> {
-  claim every month: Month { (result.get(month) else 0) == paid_for(payments, month) }
-  claim every payment in payments { result.has(payment.month) }
-  claim every _, total in result { total > 0 }
-
-  var totals = Map<Month, Dollars>()
-  for done, payment in payments {
-    invariant every month: Month {
-      (totals.get(month) else 0) == paid_for(payments[..done], month)
-    }
-
-    totals.get_or_insert(payment.month, 0) += payment.amount
-  }
-
-  totals
-}
-
 fn settle(
   plan: Plan,
   account: Coverage?,
   month: Month,
-  paid: Dollars,
+  total: Total,
   as_of: time.Date,
 ) -> Settlement {
-  proved require paid > 0
+  proved require 0 <= total.sent <= total.paid
   proved require account is not some(coverage)
-    or (coverage.plan == plan and paid == paid_for(coverage.payments, month))
+    or (coverage.plan == plan
+      and total.paid == paid_for(coverage.payments, month)
+      and total.sent == sent_for(coverage.payments, month))
 
-  claim result.month == month and result.paid == paid and result.is_right(plan, account, as_of)
+  claim result.month == month and result.paid == total.paid and result.sent == total.sent
+  claim result.is_right(plan, account, as_of)
 
+  Total { paid, sent } = total
   var price: Dollars? = none, used = Dollars(0)
   if account is some(coverage) and coverage.price_of(month) is some(asked) {
     price = asked
 
-    // The money that bought the month is part of what was paid for it.
-    prove if coverage.has_paid_for(month) { asked <= paid } by {
+    // The money that bought the month is part of what was paid for it and not sent back.
+    prove if coverage.has_paid_for(month) { asked <= paid - sent } by {
       spec entry = coverage.entries[coverage.payer_of(month)]
       prove bank.pays_for(plan, entry.paid, coverage.missing_for(month))
     }
@@ -108,6 +99,7 @@ fn settle(
     if coverage.has_bought(month) { used = asked }
   }
 
-  held: Dollars = if is_by_due_day(plan, month, as_of) { paid - used } else { 0 }
-  Settlement { month, price, paid, used, held, refund: paid - used - held }
+  left = paid - sent - used
+  held: Dollars = if is_by_due_day(plan, month, as_of) { left } else { 0 }
+  Settlement { month, price, paid, used, held, refund: left - held, sent }
 }

@@ -154,13 +154,14 @@ fn self_payments(payers: [Payer]) -> Text {
         "{settlement.used}",
         "{settlement.held}",
         "{settlement.refund}",
+        "{settlement.sent}",
       ])
     }
   }
 
   tabulate(
-    ["Worker", "Month", "Price", "Paid", "Used", "Held", "Refund"],
-    [:left, :left, :right, :right, :right, :right, :right],
+    ["Worker", "Month", "Price", "Paid", "Used", "Held", "Refund", "Sent"],
+    [:left, :left, :right, :right, :right, :right, :right, :right],
     rows,
   )
 }

@@ -74,8 +74,8 @@ assert (lines, settled) == with_payments(on_time, as_of, payments), "late report
 assert [(worker, month) for worker, month, *_ in settled] == sorted(paid)
 used_by = dict.fromkeys(totals, 0)
 for worker, month, price, *cells in settled:
-    total, used, held, refund = map(Decimal, cells)
-    assert total == paid[worker, month] == used + held + refund, (worker, month)
+    total, used, held, refund, sent = map(Decimal, cells)
+    assert total == paid[worker, month] == used + held + refund and sent == 0, (worker, month)
     assert used == 0 or str(used) == price, (worker, month)
     used_by[worker] += used
 assert any(used_by.values())
@@ -97,4 +97,4 @@ assert line[2] == "87649416.00" and line[-3:] == ["0001-04", "to", "10000-02"], 
 # The same worker pays for every month there is, and needs none of them.
 every_month = [f"ann,{n // 12:04}-{n % 12 + 1:02},1,9999-12-31,yes\n" for n in range(120000)]
 _, settled = with_payments(every_hour, "9999-12-31", every_month)
-assert [cells[2:] for cells in settled] == [["none", "1.00", "0.00", "0.00", "1.00"]] * 120000
+assert [cells[2:] for cells in settled] == [["none", "1.00", "0.00", "0.00", "1.00", "0.00"]] * 120000
