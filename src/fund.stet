@@ -147,6 +147,8 @@ pub fn payers(
       and worker.coverage.payments == payments_by(paid, worker.name, as_of)
   }
 
+  proved require payments.can_be_settled(paid, as_of)
+
   claim result.map(payer => payer.name) == paid.keys().sorted()
   claim every payer in result {
     settlements.are_right(

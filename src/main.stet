@@ -19,7 +19,7 @@ import ./statement
 data Options {
   plan: cli.File,       // the plan's thresholds, in JSON
   reports: Files,       // employers' reports, in CSV
-  payments: cli.File?,  // what workers paid for missing hours, in CSV
+  payments: cli.File?,  // what workers paid for missing hours and were sent back, in CSV
   as_of: time.Date?,    // use the rows received by this day, instead of by today
   worker: Text?,        // show this worker's account, month by month
 }
@@ -48,7 +48,11 @@ fn read_text(file: cli.File) -> Text {
 
 fn read_source(file: cli.File) -> Source { Source { name: file.text(), text: read_text(file) } }
 
-fn read_payments(source: Source?, reports: Map<Text, List<Arrival>>) -> Map<Text, List<Payment>> {
+fn read_payments(
+  source: Source?,
+  reports: Map<Text, List<Arrival>>,
+  as_of: time.Date,
+) -> Map<Text, List<Payment>> {
   claim if succeeds {
     if source is none {
       result.is_empty()
@@ -61,7 +65,9 @@ fn read_payments(source: Source?, reports: Map<Text, List<Arrival>>) -> Map<Text
     every name, _ in result { reports.has(name) }
   }
 
-  payments.read(source else return Map(), reports) catch refused {
+  claim if succeeds { payments.can_be_settled(result, as_of) }
+
+  payments.read(source else return Map(), reports, as_of) catch refused {
     fail Failure { cause: :bad_input, messages: refused.problems }
   }
 }
@@ -164,7 +170,7 @@ fn run(options: Options) {
     }
   }
 
-  paid = read_payments(payment_source, by_worker)
+  paid = read_payments(payment_source, by_worker, as_of)
   workers = fund.workers(plan, by_worker, paid, as_of) catch refused {
     fail Failure { cause: :bad_input, messages: refused.problems }
   }

@@ -411,7 +411,7 @@ test "bad reports don't hide bad payments" with scenarios {
     expect run_with_payments(ann_january.replace("300", "-1"), paid, "--as-of 2026-06-20")
       == refusal(
         1,
-        "reports.csv:2: the hours are negative\nhourbank: payments.csv:3: amount: must be above 0",
+        "reports.csv:2: the hours are negative\nhourbank: payments.csv:3: amount: must be above 0, or below 0 for a refund",
       )
   })
 }

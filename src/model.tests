@@ -176,6 +176,7 @@ fn payments_from(plan: Plan, habits: [Habit], all: [Sent]) -> List<Paid> {
 fn read_payments(
   paid: [Paid],
   reports: Map<Text, List<intake.Arrival>>,
+  today: Int,
 ) -> Map<Text, List<Payment>> {
   var text = "worker,month,amount,received,excused\n"
   for each in paid {
@@ -183,7 +184,7 @@ fn read_payments(
     text.add(if each.is_excused { "yes\n" } else { "\n" })
   }
 
-  payments.read(Source { name: "paid", text }, reports)
+  payments.read(Source { name: "paid", text }, reports, day(today))
 }
 
 fn read(all: [Sent]) -> Map<Text, List<intake.Arrival>> {
@@ -198,7 +199,7 @@ fn read(all: [Sent]) -> Map<Text, List<intake.Arrival>> {
 
 fn run(plan: Plan, all: [Sent], today: Int, paid: [Paid] = []) -> List<Worker> {
   by_worker = read(all)
-  fund.workers(plan, by_worker, read_payments(paid, by_worker), day(today))
+  fund.workers(plan, by_worker, read_payments(paid, by_worker, today), day(today))
 }
 
 // Returns the first copy of the highest revision of each report.
@@ -537,7 +538,7 @@ fn self_pay_sections(plan: Plan, bills: List<Text>, settled: List<Text>) -> List
 fn expect_model_statements(plan: Plan, all: [Sent], today: Int, all_paid: [Paid] = []) {
   as_of = day(today)
   by_worker = read(all)
-  filed = read_payments(all_paid, by_worker)
+  filed = read_payments(all_paid, by_worker, today)
   workers = fund.workers(plan, by_worker, filed, as_of)
   payers = fund.payers(plan, workers, filed, as_of)
   var summary = List<Text>(), warnings = List<Text>(), changes = List<Text>()

@@ -1,11 +1,11 @@
-// What workers pay for missing hours, read from CSV, and which of it counts for each month.
+// What workers pay for missing hours and are sent back, read from CSV, and each month's totals.
 import csv
 import time
 import unicode
 import ./csv_file { BadRow, Source }
 import ./intake { Arrival, Refused }
 import ./months { Month }
-import ./plan { Amount, Dollars, Plan }
+import ./plan { Dollars, Plan }
 
 pub type SignedAmount = Dollars where it != 0, "must be above 0, or below 0 for a refund"
 
@@ -153,15 +153,26 @@ type Excuse = yes
 data Row {
   worker: Text,
   month: time.YearMonth,
-  amount: Amount,
+  amount: SignedAmount,
   received: time.Date,
   excused: Excuse?,
 }
 
 Row is csv.Csv
 
-// Returns each worker's payments, or fails with every problem that was found.
-pub fn read(source: Source, reports: Map<Text, List<Arrival>>) -> Map<Text, List<Payment>> {
+// Nobody has been sent more for a month by this day than they had paid for it.
+pub spec fn can_be_settled(paid: Map<Text, List<Payment>>, as_of: time.Date) -> Bool {
+  every _, own in paid {
+    sends_back_no_more_than_paid(own.filter(payment => payment.received <= as_of))
+  }
+}
+
+// Returns each worker's payments and refunds, even those after `as_of`, or fails with the problems.
+pub fn read(
+  source: Source,
+  reports: Map<Text, List<Arrival>>,
+  as_of: time.Date,
+) -> Map<Text, List<Payment>> {
   claim if succeeds {
     every name, _ in result { reports.has(name) }
   }
@@ -171,8 +182,40 @@ pub fn read(source: Source, reports: Map<Text, List<Arrival>>) -> Map<Text, List
     last file_by_worker returned filed and identical(filed, result)
   }
 
+  claim if succeeds { can_be_settled(result, as_of) }
+
   (rows, problems) = read_rows(source)
-  file_by_worker(rows, reports, problems)
+  by_worker = file_by_worker(rows, reports, problems)
+  too_much = oversent(by_worker, as_of)
+  if too_much.is_empty() { return by_worker }
+
+  // There's no telling which of a month's refunds is the wrong one.
+  reason = "the worker's refunds for the month come to more than they had paid for it by {as_of}"
+  var refused = List<Text>()
+  for (place, row) in rows {
+    payment = row.payment()
+    if payment.is_refund()
+        and payment.received <= as_of
+        and too_much.has((unicode.trim(row.worker), payment.month)) {
+      refused.push("{place}: {reason}")
+    }
+  }
+
+  fail Refused { problems: refused }
+}
+
+// Returns each worker and month for which more had been sent back by the day than had been paid.
+fn oversent(paid: Map<Text, List<Payment>>, as_of: time.Date) -> Set<(Text, Month)> {
+  claim result.is_empty() == can_be_settled(paid, as_of)
+
+  var found = Set<(Text, Month)>()
+  for name, own in paid {
+    for month, total in total_by_month(received_by(own, as_of)) {
+      if total.sent > total.paid { found.add((name, month)) }
+    }
+  }
+
+  found
 }
 
 // Returns the problems that can be found without any reports.
@@ -181,7 +224,12 @@ pub fn problems_in(source: Source) -> List<Text> { read_rows(source).1 }
 fn read_rows(source: Source) -> (List<(Text, Row)>, List<Text>) {
   var rows = List<(Text, Row)>(), problems = List<Text>()
   csv_file.each_row<Row>(source, "excused", edit problems, (place, reader) => {
-    rows.push((place, csv_file.decode<Row>(reader, "excused")))
+    row = csv_file.decode<Row>(reader, "excused")
+    if row.amount < 0 and row.excused is :yes {
+      fail BadRow { reason: "a refund can't be excused" }
+    }
+
+    rows.push((place, row))
   }) catch e {
     problems.push("{source.name}: {e}")
   }
@@ -222,7 +270,7 @@ fn file_by_worker(
     every name: Text { (result.get(name) else []) == payments_of(name, rows) }
   }
 
-  var by_worker = Map<Text, List<Payment>>(), totals = Map<(Text, Month), Dollars>()
+  var by_worker = Map<Text, List<Payment>>(), totals = Map<(Text, Month, Bool), Dollars>()
   for done, (place, row) in rows {
     invariant if problems.is_empty() {
       every name: Text {
@@ -237,9 +285,16 @@ fn file_by_worker(
     }
 
     payment = row.payment()
-    edit total = totals.get_or_insert((worker, payment.month), 0)
-    total = total.checked_add(payment.amount) else {
-      problems.push("{place}: the worker's payments for the month are too large to count")
+    edit total = totals.get_or_insert((worker, payment.month, payment.is_refund()), 0)
+    grown = if payment.is_refund() {
+      total.checked_sub(payment.amount)
+    } else {
+      total.checked_add(payment.amount)
+    }
+
+    total = grown else {
+      kind = if payment.is_refund() { "refunds" } else { "payments" }
+      problems.push("{place}: the worker's {kind} for the month are too large to count")
       continue
     }
 

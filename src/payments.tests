@@ -10,7 +10,11 @@ const reports = """
   """
 
 fn filed(text: Str) -> Map<Text, List<Payment>> {
-  read(Source { name: "in", text }, intake.read([Source { name: "reports", text: reports }]))
+  read(
+    Source { name: "in", text },
+    intake.read([Source { name: "reports", text: reports }]),
+    date("2026-06-30"),
+  )
 }
 
 fn refusal(text: Str) -> List<Text> {
@@ -56,9 +60,9 @@ test "a cell that doesn't fit its column is refused" {
   expect problem("ann,2026-06,5,2026-06-10,{each("no", "Yes")}").starts_with("in:2: excused: ")
 }
 
-test "an amount is above 0, and has two places" {
+test "an amount isn't 0, and has two places" {
   expect problem("ann,2026-06,0.01,2026-06-10,") == ""
-  amount = each("", "0", "-0.01", "0.005", "$5")
+  amount = each("", "0", "-0", "-0.00", "0.005", "-0.005", "$5", "-", "(5)")
   expect problem("ann,2026-06,{amount},2026-06-10,").starts_with("in:2: amount: ")
 }
 
@@ -74,6 +78,44 @@ test "a month's payments can't add up to more than can be counted" {
     == "in:3: the worker's payments for the month are too large to count"
 }
 
+test "nor can its refunds, whatever was paid in between" {
+  too_large = "the worker's refunds for the month are too large to count"
+  most = "ann,2026-06,92233720368547758.07,2026-06-10,"
+  all_back = "ann,2026-06,-92233720368547758.07,2026-06-10,"
+  expect problem("{all_back}\n{most}") == ""
+  expect problem("{all_back}\n{most}\nann,2026-06,-0.01,2026-06-10,") == "in:4: {too_large}"
+  expect problem("ann,2026-06,-92233720368547758.08,2026-06-10,") == "in:2: {too_large}"
+}
+
+test "each row below 0 is a refund, even if it's repeated or comes before the payment" {
+  refund = "ann,2026-06,-0.01,2026-06-20,\n"
+  expect filed("{header}{refund}ann,2026-06,5,2026-06-10,\n{refund}")["ann"]
+      .map(row => Dollars(row.amount))
+    == [-0.01, 5, -0.01]
+}
+
+test "a refund can't be excused, or go to a stranger, even after the day" {
+  paid = "ann,2026-06,5,2026-06-10,"
+  sent = each("2026-06-20", "2026-07-01")
+  expect problem("{paid}\nann,2026-06,-5,{sent},yes") == "in:3: a refund can't be excused"
+  expect problem("{paid}\ncy,2026-06,-5,{sent},") == "in:3: no report has the worker \"cy\""
+}
+
+const more_than_paid =
+  "the worker's refunds for the month come to more than they had paid for it by 2026-06-30"
+
+test "a month's refunds are refused if they come to more than was paid for it" {
+  rows = "ann,2026-06,-2,2026-06-20,\nann,2026-06,5,2026-06-10,\nann,2026-06,-9,2026-07-01,"
+  expect problem("{rows}\nann,2026-06,-3,2026-06-30,") == ""
+  expect problem("{rows}\nann,2026-06,-3.01,2026-06-30,")
+    == "in:2: {more_than_paid}; in:5: {more_than_paid}"
+}
+
+test "a refund can't return money that's another month's, another worker's or not there yet" {
+  paid = each("ann,2026-05,5,2026-06-10,", "bob,2026-06,5,2026-06-10,", "ann,2026-06,5,2026-07-01,")
+  expect problem("ann\u{a0},2026-06,-5,2026-06-20,\n{paid}") == "in:2: {more_than_paid}"
+}
+
 table Sample | is_bad: Bool | text: Str {
   good       | false        | "ann,2026-06,5,2026-06-10,"
   two_lines  | false        | "\"ann\n\",2026-06,5,2026-06-10,yes"
@@ -81,6 +123,7 @@ table Sample | is_bad: Bool | text: Str {
   short      | true         | "ann,2026-06,5"
   quote      | true         | "a\"nn,2026-06,5,2026-06-10,"
   bad_cell   | true         | "ann,2026-06,0,2026-06-10,"
+  excused    | true         | "ann,2026-06,-5,2026-06-10,yes"
   stranger   | true         | "cy,2026-06,5,2026-06-10,"
 }
 

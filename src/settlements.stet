@@ -3,7 +3,9 @@ import time
 import ./bank
 import ./coverage { Coverage }
 import ./months { Month }
-import ./payments { Payment, Total, is_by_due_day, paid_for, sent_for, total_by_month }
+import ./payments {
+  Payment, Total, is_by_due_day, paid_for, sends_back_no_more_than_paid, sent_for, total_by_month,
+}
 import ./plan { Dollars, Plan }
 
 pub type Settlement {
@@ -62,6 +64,7 @@ pub fn of(
 ) -> List<Settlement> {
   proved require account is not some(coverage)
     or (coverage.plan == plan and coverage.payments == payments)
+  proved require sends_back_no_more_than_paid(payments)
 
   claim are_right(result, plan, account, payments, as_of)
 
