@@ -50,6 +50,7 @@ table Rate | cents: Int {
 data SelfPay { rate: Rate, limit: Small, due_day: DueDay }
 
 // `month` is the index of the month to be covered, and `received` is the number of a day.
+// A refund's cents are below 0.
 data Paid { name: Name, month: Int, cents: Int, received: Int, is_excused: Bool }
 
 type FirstMonth = Int where 0 <= it <= 20
@@ -64,6 +65,12 @@ data Habit {
   lateness: Lateness,
   is_excused: Bool,
 }
+
+type Quarters = Int where 1 <= it <= 4
+type Wait = Int where -10 <= it <= 90
+
+// The fund sends back part of a payment, and the worker may pay as much again.
+data Returned { which: Size, quarters: Quarters, wait: Wait, repaid_after: Wait?, is_excused: Bool }
 
 const first_day = time.Date { year: 2027, month: 11, day: 20 }
 
@@ -173,6 +180,30 @@ fn payments_from(plan: Plan, habits: [Habit], all: [Sent]) -> List<Paid> {
   })
 }
 
+// One payment may be picked more than once, so these may send back more than was paid.
+fn with_refunds(paid: [Paid], drawn: [Returned]) -> List<Paid> {
+  if paid.is_empty() { return [] }
+
+  var rows = List<Paid>()
+  for returned in drawn {
+    payment = paid[returned.which % paid.size]
+    cents = (payment.cents * returned.quarters).ceil_div(4)
+    sent = payment.received + returned.wait
+    rows.push(Paid { ..payment, cents: -cents, received: sent, is_excused: false })
+    if returned.repaid_after is some(days) {
+      rows.push(Paid { ..payment, cents, received: sent + days, is_excused: returned.is_excused })
+    }
+  }
+
+  rows + paid
+}
+
+// Whether this is a refund, by today, for a month that has had more sent back than paid.
+fn Paid.is_too_much(self, all: [Paid], today: Int) -> Bool {
+  known = all.filter(each => each.name == @name and each.month == @month and each.received <= today)
+  @cents < 0 and @received <= today and known.sum(each => each.cents) < 0
+}
+
 fn read_payments(
   paid: [Paid],
   reports: Map<Text, List<intake.Arrival>>,
@@ -180,8 +211,9 @@ fn read_payments(
 ) -> Map<Text, List<Payment>> {
   var text = "worker,month,amount,received,excused\n"
   for each in paid {
-    text.add("{each.name.name},{month_name(each.month)},{amount(each.cents)},{day(each.received)},")
-    text.add(if each.is_excused { "yes\n" } else { "\n" })
+    sign = if each.cents < 0 { "-" } else { "" }
+    text.add("{each.name.name},{month_name(each.month)},{sign}{amount(each.cents.abs())},")
+    text.add("{day(each.received)},{if each.is_excused { "yes" } else { "" }}\n")
   }
 
   payments.read(Source { name: "paid", text }, reports, day(today))
@@ -239,12 +271,19 @@ fn monthly_hours(known: [Sent], today: Int) -> List<Int> {
 // What one month of work led to.
 data Outcome { standing: Text, spent: Int, bought: Int, saved: Int, forfeited: Int, price: Int? }
 
-fn cents_in_time(plan: Plan, paid: [Paid], month: Int) -> Int {
-  paid
-    .filter(
-      each => each.month == month and (each.is_excused or each.received <= due_day(plan, month))
-    )
-    .sum(each => each.cents)
+// Payments in time add to this, but at the end of a day it's never more than the fund still has.
+fn cents_counted(plan: Plan, paid: [Paid], month: Int) -> Int {
+  own = paid.filter(each => each.month == month)
+  var counted = 0
+  for today in Set.of(own.map(each => each.received)).keys().sorted() {
+    for each in own.filter(each => each.received == today and each.cents > 0) {
+      if each.is_excused or today <= due_day(plan, month) { counted += each.cents }
+    }
+
+    counted = min(counted, own.filter(each => each.received <= today).sum(each => each.cents))
+  }
+
+  counted
 }
 
 fn outcomes(plan: Plan, hours: [Int], paid: [Paid]) -> List<Outcome> {
@@ -259,7 +298,7 @@ fn outcomes(plan: Plan, hours: [Int], paid: [Paid]) -> List<Outcome> {
         and all.last_items(limit).count(outcome => outcome.bought > 0) < limit {
       cents = (missing * rate.units + 99) / 100
       price = cents
-      if cents_in_time(plan, paid, month + 1 + plan.lag_months) >= cents { bought = missing }
+      if cents_counted(plan, paid, month + 1 + plan.lag_months) >= cents { bought = missing }
     }
 
     if last_paid is some(last) {
@@ -464,9 +503,11 @@ fn payment_rows(plan: Plan, name: Name, hours: [Int], paid: [Paid], today: Int) 
   all = outcomes(plan, hours, paid)
   Set.of(paid.map(each => each.month)).keys().sorted().map(month => {
     outcome = all.get(month - 1 - plan.lag_months)
-    total = paid.filter(each => each.month == month).sum(each => each.cents)
+    total = paid.filter(each => each.month == month and each.cents > 0).sum(each => each.cents)
+    sent = paid.filter(each => each.month == month and each.cents < 0).sum(each => -each.cents)
     used = if outcome is some(it) and it.bought > 0 { it.price else panic("it had one") } else { 0 }
-    rest = if today <= due_day(plan, month) { [total - used, 0] } else { [0, total - used] }
+    left = total - used - sent
+    rest = if today <= due_day(plan, month) { [left, 0] } else { [0, left] }
     price = outcome?.price.map(amount) else "none"
     row([
       name.name,
@@ -475,7 +516,7 @@ fn payment_rows(plan: Plan, name: Name, hours: [Int], paid: [Paid], today: Int) 
       amount(total),
       amount(used),
       row(rest.map(amount)),
-      "0.00",
+      amount(sent),
     ])
   })
 }
@@ -682,9 +723,9 @@ test "with the same payments, late reports end with the same accounts as ones on
 }
 
 // Returns the line of each row that the program refuses, in order.
-fn refused_lines(all: [Sent], today: Int) -> List<Int> {
+fn refused_lines(all: [Sent], today: Int, paid: [Paid] = []) -> List<Int> {
   plan = Terms { qualify: 0, wait: 0, cap: 0, reinstate: 0, window: 0, lag: 0 }.plan()
-  _ = run(plan, all, today) catch intake.Refused(refused) {
+  _ = run(plan, all, today, paid) catch intake.Refused(refused) {
     return refused.problems
       .map(problem => problem.split(':').get(1)?.to_int() else panic("it has a line"))
       .sorted()
@@ -694,7 +735,7 @@ fn refused_lines(all: [Sent], today: Int) -> List<Int> {
 }
 
 // Returns the line of each row whose position passes the test. The first line has the headings.
-fn lines_where(all: [Sent], is_bad: fn(Int) -> Bool) -> List<Int> {
+fn lines_where<Row>(all: [Row], is_bad: fn(Int) -> Bool) -> List<Int> {
   var lines = List<Int>()
   for at in 0..all.size {
     if is_bad(at) { lines.push(at + 2) }
@@ -726,4 +767,57 @@ test "just the second versions of a revision are refused, even if they came afte
   agreed = without_conflicts(all)
   expect refused_lines(all, today)
     == lines_where(all, at => all[at].hundredths() != agreed[at].hundredths())
+}
+
+test "with refunds, both statements match the model, unless more was sent back than paid" (
+  terms: Terms,
+  self_pay: SelfPay,
+  drawn: List<Sent>,
+  habits: List<Habit>,
+  returned: List<Returned>,
+  today: Today,
+) {
+  plan = self_pay.plan(terms)
+  all = without_conflicts(without_overlaps(drawn))
+  paid = with_refunds(payments_from(plan, habits, all), returned)
+  expect refused_lines(all, today, paid)
+    == lines_where(paid, at => paid[at].is_too_much(paid, today))
+  expect_model_statements(plan, all, today, paid.filter(each => not each.is_too_much(paid, today)))
+}
+
+// The office runs a statement every so often, and mails each refund that it shows. Late reports
+// and corrections go on coming, so some of that money turns out to have been needed.
+test "sending the refunds that are owed leaves none owed, and costs nobody a month" (
+  terms: Terms,
+  self_pay: SelfPay,
+  drawn: List<Sent>,
+  habits: List<Habit>,
+) {
+  plan = self_pay.plan(terms)
+  all = without_conflicts(without_overlaps(drawn.map(sent => Sent { ..sent, name: :ann })))
+  var paid = payments_from(plan, habits.map(habit => Habit { ..habit, name: :ann }), all)
+  for today in 100..=600 by 100 {
+    before = run(plan, all, today, paid)
+    paid.append(refunds_owed(plan, all, today, paid))
+    expect refunds_owed(plan, all, today, paid).is_empty()
+    expect run(plan, all, today, paid)
+        .map(worker => worker.coverage.entries.map(entry => entry.account))
+      == before.map(worker => worker.coverage.entries.map(entry => entry.account))
+  }
+
+  expect_model_statements(plan, all, 600, paid)
+}
+
+// Returns a row for each refund that the program says is owed to ann, as if it were sent today.
+fn refunds_owed(plan: Plan, all: [Sent], today: Int, paid: [Paid]) -> List<Paid> {
+  filed = read_payments(paid, read(all), today)
+  fund.payers(plan, run(plan, all, today, paid), filed, day(today))
+    .flat_map(payer => payer.settlements.filter(settlement => settlement.refund > 0))
+    .map(settlement => Paid {
+      name: :ann,
+      month: settlement.month - months.of(first_day),
+      cents: -settlement.refund.units,
+      received: today,
+      is_excused: false,
+    })
 }
