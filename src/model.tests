@@ -674,6 +674,7 @@ test "a worker who pays each bill on its due day is covered, but not for a cent 
   terms: Terms,
   self_pay: SelfPay,
   drawn: List<Sent>,
+  returned: List<Returned>,
 ) {
   plan = self_pay.plan(terms)
   all = without_conflicts(without_overlaps(drawn.map(sent => Sent { ..sent, name: :ann })))
@@ -705,6 +706,10 @@ test "a worker who pays each bill on its due day is covered, but not for a cent 
 
   // By now, late reports and corrections have repriced some of those months.
   expect_model_statements(plan, all, 600, paid)
+
+  // With so little to spare, it matters which money a refund came out of.
+  rows = with_refunds(paid, returned)
+  expect_model_statements(plan, all, 600, rows.filter(each => not each.is_too_much(rows, 600)))
 }
 
 test "with the same payments, late reports end with the same accounts as ones on time" (
