@@ -90,6 +90,16 @@ pub proof fn bill_is_exact(
       == if month == bill.month { payments.paid_for(more, month) } else { 0 }
   }
 
+  prove every month: Int {
+    refunds.taken_back(plan, later.payments, month)
+      == refunds.taken_back(plan, told.payments, month)
+  } by {
+    prove more.filter(row => not row.is_in_time(plan)) == []
+    prove (told.payments + more).filter(row => not row.is_in_time(plan))
+      == told.payments.filter(row => not row.is_in_time(plan))
+    refunds.only_refunds_and_late_money_matter(plan, later.payments, told.payments, month)
+  }
+
   ledger.hours_decide_entries(plan, told.entries, later.entries, at)
   prove ledger.opening_account(told.entries, at) == ledger.opening_account(later.entries, at)
   prove later.entries[at].paid == told.entries[at].paid + payments.paid_for(more, bill.month)

@@ -210,12 +210,25 @@ fn oversent(paid: Map<Text, List<Payment>>, as_of: time.Date) -> Set<(Text, Mont
 
   var found = Set<(Text, Month)>()
   for name, own in paid {
-    for month, total in total_by_month(received_by(own, as_of)) {
-      if total.sent > total.paid { found.add((name, month)) }
+    invariant found.is_empty() == every other, rows in paid {
+      _rest.has(other)
+        or sends_back_no_more_than_paid(rows.filter(payment => payment.received <= as_of))
     }
+
+    for month in oversent_months(received_by(own, as_of)) { found.add((name, month)) }
   }
 
   found
+}
+
+fn oversent_months(payments: [Payment]) -> List<Month> {
+  claim result.is_empty() == sends_back_no_more_than_paid(payments)
+  claim every month: Month {
+    result.has(month) == (sent_for(payments, month) > paid_for(payments, month))
+  }
+
+  totals = total_by_month(payments)
+  totals.keys().filter(month => totals[month].sent > totals[month].paid)
 }
 
 // Returns the problems that can be found without any reports.

@@ -1,7 +1,7 @@
 // Money that has been sent back can't also buy a month. This works out how much still counts.
 import time
 import ./months { Month }
-import ./payments { Payment, in_time_by_month, paid_in_time }
+import ./payments { Payment, in_time_by_month, paid_for, paid_in_time, sent_for }
 import ./plan { Dollars, Plan }
 
 // A month's refunds up to this day, less its payments up to this day that came too late to count.
@@ -13,13 +13,41 @@ spec fn sent_beyond_late(plan: Plan, payments: [Payment], month: Int, day: time.
   })
 }
 
+// The same, whatever the day.
+spec fn all_sent_beyond_late(plan: Plan, payments: [Payment], month: Int) -> Dollars {
+  payments.sum(row => if row.month == month and not row.is_in_time(plan) {
+    -Dollars(row.amount)
+  } else {
+    0
+  })
+}
+
 // A refund comes first out of the late money that the fund had by its day. This is the rest, which
 // came out of the money in time. Late money that comes afterward doesn't make up for it.
 pub spec fn taken_back(plan: Plan, payments: [Payment], month: Int) -> Dollars {
+  claim result >= 0
+  claim every row in payments {
+    if row.is_refund() {
+      sent_beyond_late(plan, payments, month, row.received) <= result
+    }
+  }
+
+  claim result == 0 or any row in payments {
+    row.is_refund() and sent_beyond_late(plan, payments, month, row.received) == result
+  }
+
   on_each_day = payments
     .filter(row => row.is_refund())
     .map(refund => sent_beyond_late(plan, payments, month, refund.received))
-  max(on_each_day.max() else 0, 0)
+  highest_or_zero(on_each_day)
+}
+
+spec fn highest_or_zero(amounts: [Dollars]) -> Dollars {
+  claim result >= 0 and every amount in amounts { amount <= result }
+  claim result == 0 or any amount in amounts { amount == result }
+
+  last = amounts.last() else return 0
+  max(highest_or_zero(amounts[..amounts.size - 1]), last)
 }
 
 // The money that counts toward buying the month.
@@ -47,7 +75,32 @@ pub fn counted_by_month(
     .filter(row => not row.is_in_time(plan))
     .sorted_by(row => (row.received, row.is_refund()))
   var late = List.filled(count, Dollars(0))
-  for row in in_order {
+  for done, row in in_order {
+    invariant counted.size == count and late.size == count
+    invariant every at in 0..count {
+      counted[at]
+        == paid_in_time(plan, payments, first_month + at)
+          - taken_back(plan, in_order[..done], first_month + at)
+    }
+
+    invariant every at in 0..count {
+      late[at]
+          == taken_back(plan, in_order[..done], first_month + at)
+            - all_sent_beyond_late(plan, in_order[..done], first_month + at)
+        and late[at] >= 0
+    }
+
+    prove in_order[..done + 1] == in_order[..done] + [row]
+    prove every earlier in in_order[..done] { may_follow(row, earlier) }
+    prove every month: Int {
+      taken_back(plan, in_order[..done + 1], month) == max(
+        taken_back(plan, in_order[..done], month),
+        all_sent_beyond_late(plan, in_order[..done + 1], month),
+      )
+    } by {
+      one_more_row(plan, in_order[..done], row, in_order[..done + 1], month)
+    }
+
     at = row.month - first_month
     if at < 0 or at >= count { continue }
 
@@ -58,5 +111,149 @@ pub fn counted_by_month(
     }
   }
 
+  prove every month: Int {
+    taken_back(plan, in_order, month) == taken_back(plan, payments, month)
+  } by {
+    only_refunds_and_late_money_matter(plan, in_order, payments, month)
+  }
+
   counted
+}
+
+// Rows go by their days, and a day's refunds come after its payments.
+spec fn may_follow(row: Payment, earlier: Payment) -> Bool {
+  earlier.received < row.received
+    or (earlier.received == row.received and (row.is_refund() or not earlier.is_refund()))
+}
+
+proof fn one_more_row(plan: Plan, payments: [Payment], row: Payment, after: [Payment], month: Int) {
+  require after == payments + [row], every earlier in payments { may_follow(row, earlier) }
+
+  claim taken_back(plan, after, month)
+    == max(taken_back(plan, payments, month), all_sent_beyond_late(plan, after, month))
+
+  late_money_covers_the_rest(plan, payments, month)
+  late_money_covers_the_rest(plan, after, month)
+  prove sent_beyond_late(plan, after, month, row.received)
+    == all_sent_beyond_late(plan, after, month)
+  prove sent_beyond_late(plan, payments, month, row.received)
+    == all_sent_beyond_late(plan, payments, month)
+  prove every day: time.Date {
+    if day < row.received {
+      sent_beyond_late(plan, after, month, day) == sent_beyond_late(plan, payments, month, day)
+    }
+  }
+
+  prove taken_back(plan, after, month) >= taken_back(plan, payments, month)
+}
+
+proof fn late_money_covers_the_rest(plan: Plan, payments: [Payment], month: Int) {
+  claim all_sent_beyond_late(plan, payments, month) <= taken_back(plan, payments, month)
+
+  if payments.filter(row => row.is_refund()).map(row => row.received).max() is some(day) {
+    prove every row in payments {
+      if row.is_refund() { row.received <= day }
+    }
+
+    prove all_sent_beyond_late(plan, payments, month)
+      <= sent_beyond_late(plan, payments, month, day)
+  } else {
+    prove every row in payments { not row.is_refund() }
+    prove all_sent_beyond_late(plan, payments, month) <= 0
+  }
+}
+
+pub proof fn only_refunds_and_late_money_matter(
+  plan: Plan,
+  one: [Payment],
+  other: [Payment],
+  month: Int,
+) {
+  require is_permutation(
+    one.filter(row => not row.is_in_time(plan)),
+    other.filter(row => not row.is_in_time(plan)),
+  )
+
+  claim taken_back(plan, one, month) == taken_back(plan, other, month)
+
+  spec ones = one.filter(row => not row.is_in_time(plan))
+  spec others = other.filter(row => not row.is_in_time(plan))
+  prove every day: time.Date {
+    sent_beyond_late(plan, one, month, day) == sent_beyond_late(plan, other, month, day)
+  } by {
+    prove sent_beyond_late(plan, one, month, day) == sent_beyond_late(plan, ones, month, day)
+    prove sent_beyond_late(plan, other, month, day) == sent_beyond_late(plan, others, month, day)
+    prove sent_beyond_late(plan, ones, month, day) == sent_beyond_late(plan, others, month, day)
+  }
+
+  prove every row in one {
+    if row.is_refund() { other.has(row) }
+  } by {
+    prove if row.is_refund() { ones.has(row) and others.has(row) }
+  }
+
+  prove every row in other {
+    if row.is_refund() { one.has(row) }
+  } by {
+    prove if row.is_refund() { others.has(row) and ones.has(row) }
+  }
+}
+
+// No month is bought with money that came too late, or with money that the fund no longer has.
+pub proof fn only_kept_money_counts(plan: Plan, payments: [Payment], month: Int) {
+  claim counted_for(plan, payments, month) <= paid_in_time(plan, payments, month)
+  claim counted_for(plan, payments, month) <= paid_for(payments, month) - sent_for(payments, month)
+
+  // With no refund for the month, all the money in time counts.
+  claim counted_for(plan, payments, month)
+    >= paid_in_time(plan, payments, month) - sent_for(payments, month)
+
+  late_money_covers_the_rest(plan, payments, month)
+  prove paid_in_time(plan, payments, month) - all_sent_beyond_late(plan, payments, month)
+    == paid_for(payments, month) - sent_for(payments, month)
+  prove every day: time.Date {
+    sent_beyond_late(plan, payments, month, day) <= sent_for(payments, month)
+  }
+}
+
+// A refund that's the latest row leaves all the money that counted, or else all that the fund still
+// has. So sending back what a month didn't use never leaves too little for its price.
+pub proof fn refund_takes_spare_money_first(
+  plan: Plan,
+  payments: [Payment],
+  refund: Payment,
+  after: [Payment],
+) {
+  require after == payments + [refund], refund.is_refund()
+  require every earlier in payments { earlier.received <= refund.received }
+
+  spec month = refund.month
+  claim counted_for(plan, after, month)
+    == min(counted_for(plan, payments, month), paid_for(after, month) - sent_for(after, month))
+
+  one_more_row(plan, payments, refund, after, month)
+  prove paid_in_time(plan, after, month) == paid_in_time(plan, payments, month)
+  prove paid_in_time(plan, after, month) - all_sent_beyond_late(plan, after, month)
+    == paid_for(after, month) - sent_for(after, month)
+}
+
+// A late payment that comes after every refund doesn't make up for any of them.
+pub proof fn late_money_replaces_nothing(
+  plan: Plan,
+  payments: [Payment],
+  late: Payment,
+  after: [Payment],
+  month: Int,
+) {
+  require after == payments + [late], not late.is_refund(), not late.is_in_time(plan)
+  require every earlier in payments { not earlier.is_refund() or earlier.received < late.received }
+
+  claim counted_for(plan, after, month) == counted_for(plan, payments, month)
+
+  prove paid_in_time(plan, after, month) == paid_in_time(plan, payments, month)
+  prove every day: time.Date {
+    if day < late.received {
+      sent_beyond_late(plan, after, month, day) == sent_beyond_late(plan, payments, month, day)
+    }
+  }
 }

@@ -7,6 +7,7 @@ import ./payments {
   Payment, Total, is_by_due_day, paid_for, sends_back_no_more_than_paid, sent_for, total_by_month,
 }
 import ./plan { Dollars, Plan }
+import ./refunds
 
 pub type Settlement {
   pub readonly month: Month,
@@ -69,7 +70,30 @@ pub fn of(
   claim are_right(result, plan, account, payments, as_of)
 
   totals = total_by_month(payments)
-  totals.keys().sorted().map(month => settle(plan, account, month, totals[month], as_of))
+  prove every month, total in totals {
+    total.paid == paid_for(payments, month)
+      and total.sent == sent_for(payments, month)
+      and total.sent <= total.paid
+      and total.paid > 0
+  }
+
+  in_order = totals.keys().sorted()
+  all = in_order.map(month => settle(plan, account, month, totals[month], as_of))
+  prove every at, each in all { each.month == in_order[at] }
+  prove every each in all {
+    each.paid == paid_for(payments, each.month)
+      and each.sent == sent_for(payments, each.month)
+      and each.paid > 0
+  }
+
+  prove every each in all { each.is_right(plan, account, as_of) }
+  prove every payment in payments { in_order.has(payment.month) }
+  prove every payment in payments {
+    any each in all { each.month == payment.month }
+  }
+
+  prove every at in 1..all.size { all[at - 1].month < all[at].month }
+  all
 }
 
 fn settle(
@@ -95,6 +119,7 @@ fn settle(
 
     // The money that bought the month is part of what was paid for it and not sent back.
     prove if coverage.has_paid_for(month) { asked <= paid - sent } by {
+      refunds.only_kept_money_counts(plan, coverage.payments, month)
       spec entry = coverage.entries[coverage.payer_of(month)]
       prove bank.pays_for(plan, entry.paid, coverage.missing_for(month))
     }
