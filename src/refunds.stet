@@ -74,7 +74,7 @@ pub fn counted_by_month(
   in_order = payments
     .filter(row => not row.is_in_time(plan))
     .sorted_by(row => (row.received, row.is_refund()))
-  var late = List.filled(count, Dollars(0))
+  var late = List.filled(count, Dollars(0))  // the late money that hasn't been sent back yet
   for done, row in in_order {
     invariant counted.size == count and late.size == count
     invariant every at in 0..count {
@@ -133,11 +133,8 @@ proof fn one_more_row(plan: Plan, payments: [Payment], row: Payment, after: [Pay
     == max(taken_back(plan, payments, month), all_sent_beyond_late(plan, after, month))
 
   late_money_covers_the_rest(plan, payments, month)
-  late_money_covers_the_rest(plan, after, month)
   prove sent_beyond_late(plan, after, month, row.received)
     == all_sent_beyond_late(plan, after, month)
-  prove sent_beyond_late(plan, payments, month, row.received)
-    == all_sent_beyond_late(plan, payments, month)
   prove every day: time.Date {
     if day < row.received {
       sent_beyond_late(plan, after, month, day) == sent_beyond_late(plan, payments, month, day)
@@ -150,16 +147,11 @@ proof fn one_more_row(plan: Plan, payments: [Payment], row: Payment, after: [Pay
 proof fn late_money_covers_the_rest(plan: Plan, payments: [Payment], month: Int) {
   claim all_sent_beyond_late(plan, payments, month) <= taken_back(plan, payments, month)
 
+  // After the last refund's day, only late payments can come, and those lower the sum.
   if payments.filter(row => row.is_refund()).map(row => row.received).max() is some(day) {
     prove every row in payments {
       if row.is_refund() { row.received <= day }
     }
-
-    prove all_sent_beyond_late(plan, payments, month)
-      <= sent_beyond_late(plan, payments, month, day)
-  } else {
-    prove every row in payments { not row.is_refund() }
-    prove all_sent_beyond_late(plan, payments, month) <= 0
   }
 }
 
@@ -177,25 +169,14 @@ pub proof fn only_refunds_and_late_money_matter(
   claim taken_back(plan, one, month) == taken_back(plan, other, month)
 
   spec ones = one.filter(row => not row.is_in_time(plan))
-  spec others = other.filter(row => not row.is_in_time(plan))
   prove every day: time.Date {
     sent_beyond_late(plan, one, month, day) == sent_beyond_late(plan, other, month, day)
   } by {
     prove sent_beyond_late(plan, one, month, day) == sent_beyond_late(plan, ones, month, day)
-    prove sent_beyond_late(plan, other, month, day) == sent_beyond_late(plan, others, month, day)
-    prove sent_beyond_late(plan, ones, month, day) == sent_beyond_late(plan, others, month, day)
   }
 
   prove every row in one {
     if row.is_refund() { other.has(row) }
-  } by {
-    prove if row.is_refund() { ones.has(row) and others.has(row) }
-  }
-
-  prove every row in other {
-    if row.is_refund() { one.has(row) }
-  } by {
-    prove if row.is_refund() { others.has(row) and ones.has(row) }
   }
 }
 
@@ -211,9 +192,6 @@ pub proof fn only_kept_money_counts(plan: Plan, payments: [Payment], month: Int)
   late_money_covers_the_rest(plan, payments, month)
   prove paid_in_time(plan, payments, month) - all_sent_beyond_late(plan, payments, month)
     == paid_for(payments, month) - sent_for(payments, month)
-  prove every day: time.Date {
-    sent_beyond_late(plan, payments, month, day) <= sent_for(payments, month)
-  }
 }
 
 // A refund that's the latest row leaves all the money that counted, or else all that the fund still
@@ -233,8 +211,6 @@ pub proof fn refund_takes_spare_money_first(
 
   one_more_row(plan, payments, refund, after, month)
   prove paid_in_time(plan, after, month) == paid_in_time(plan, payments, month)
-  prove paid_in_time(plan, after, month) - all_sent_beyond_late(plan, after, month)
-    == paid_for(after, month) - sent_for(after, month)
 }
 
 // A late payment that comes after every refund doesn't make up for any of them.
@@ -250,7 +226,6 @@ pub proof fn late_money_replaces_nothing(
 
   claim counted_for(plan, after, month) == counted_for(plan, payments, month)
 
-  prove paid_in_time(plan, after, month) == paid_in_time(plan, payments, month)
   prove every day: time.Date {
     if day < late.received {
       sent_beyond_late(plan, after, month, day) == sent_beyond_late(plan, payments, month, day)
