@@ -1,5 +1,5 @@
 #!/usr/bin/env python3
-"""Runs the built program on a whole fund's weekly reports and payments, and on the longest history.
+"""Runs the built program on a whole fund's reports, payments and refunds, and on the longest history.
 
 Its arguments are the number of workers and of weeks."""
 import datetime
@@ -85,6 +85,12 @@ for worker, _, *cells in lines:
     # Each month's price is rounded up by less than a cent.
     assert 0 <= used_by[worker] - bought * Decimal("9.75") < Decimal(WEEKS // 4) / 100, worker
 
+# The fund sends every refund that it owes. That moves it to Sent, and changes nothing else.
+refunds = [f"{row[0]},{row[1]},-{row[6]},{as_of},\n" for row in settled if row[6] != "0.00"]
+assert refunds
+all_sent = [[*cells, "0.00", refund] for *cells, refund, _ in settled]
+assert with_payments(late, as_of, refunds + payments) == (lines, all_sent)
+
 # Every hour of the years 1 to 9999, in periods of 100 days.
 every_hour, last_day = [], datetime.date.max.toordinal()
 for first in range(1, last_day + 1, 100):
@@ -98,3 +104,9 @@ assert line[2] == "87649416.00" and line[-3:] == ["0001-04", "to", "10000-02"], 
 every_month = [f"ann,{n // 12:04}-{n % 12 + 1:02},1,9999-12-31,yes\n" for n in range(120000)]
 _, settled = with_payments(every_hour, "9999-12-31", every_month)
 assert [cells[2:] for cells in settled] == [["none", "1.00", "0.00", "0.00", "1.00", "0.00"]] * 120000
+
+# One month's money goes back a cent at a time, a day apart, with the last first.
+days = [datetime.date(2000, 1, 1) + datetime.timedelta(days=n) for n in reversed(range(120000))]
+cents = [f"ann,2000-01,-0.01,{day},\n" for day in days]
+_, settled = with_payments(every_hour, "9999-12-31", cents + ["ann,2000-01,1200,2000-01-01,\n"])
+assert settled == [["ann", "2000-01", "none", "1200.00", "0.00", "0.00", "0.00", "1200.00"]]
