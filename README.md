@@ -31,7 +31,7 @@ The figures run to the end of the current month **as if no more hours were repor
 
 You can name several report files, with options before, between or after them. `--payments`, `--as-of` and `--worker` may each be given once. Giving one again is a wrong option, even with the same value.
 
-`--as-of` leaves out reports and payments received after that day, and is today by default. If there are any, the statement ends with a line like this, so that a mistyped year stands out. It counts every such row, including repeats and corrections, or with `--worker` just that worker's.
+`--as-of` leaves out reports and payments received after that day, and refunds sent after it. It's today by default. If there are any, the statement ends with a line like this, so that a mistyped year stands out. It counts every such row, including repeats and corrections, or with `--worker` just that worker's.
 
     Rows left out: 4, the latest received on 2062-04-10
 
@@ -39,7 +39,7 @@ You can name several report files, with options before, between or after them. `
 
     tmp/main example/plan.json example/reports.csv --as-of 2026-08-15 --worker bob
 
-It exits with 1 for a bad plan, bad reports or payments, an unknown worker or `--payments` under a plan without self-pay, 2 for a wrong option or a file that can't be read, and 3 if Python failed or the output couldn't be written. As for any Stet program, 141 means a closed pipe, 102 that memory ran out, and 101 a bug. A million reports for 4,000 workers take about 4 seconds and 640 MB, and 260,000 payments add a second and 130 MB. Memory also grows with each worker's months, from their first report to `--as-of`.
+It exits with 1 for a bad plan, bad reports, payments or refunds, an unknown worker or `--payments` under a plan without self-pay, 2 for a wrong option or a file that can't be read, and 3 if Python failed or the output couldn't be written. As for any Stet program, 141 means a closed pipe, 102 that memory ran out, and 101 a bug. A million reports for 4,000 workers take about 4 seconds and 640 MB, and 260,000 payments add a second and 130 MB. As many refunds add about another second and 50 MB. Memory also grows with each worker's months, from their first report to `--as-of`.
 
 ## The plan
 A JSON file with all of these, as in [example/plan.json](example/plan.json). A worker's hours for a month are added to their savings, and then the rules apply.
@@ -86,14 +86,14 @@ A plan may add all of these or none, as in [example/self_pay_plan.json](example/
 |-|-|
 | `worker` | The name, spelled just as in some report, whenever that was received. |
 | `month` | The month to be covered, as YYYY-MM. |
-| `amount` | Dollars, above 0 and to two decimal places. |
-| `received` | The day that the fund got the payment. |
+| `amount` | Dollars, to two decimal places. It's above 0 for a payment, and below 0 for a refund. |
+| `received` | The day that the fund got the payment, or sent the refund. |
 | `excused` | Optional. `yes` lets a payment count though it came after the due day. Otherwise it's blank. |
 
 - A month can be bought if the worker is covered in the month before, its month of work has begun, and their saved and worked hours fall short of `hours_per_month`. So nobody pays to qualify or be reinstated.
-- Its price is the missing hours times the rate, rounded up to a cent. It's bought if its payments that came by the due day, or are excused, together reach the price. The worker spends all their hours, buys just the missing ones, and stays covered. Less buys nothing.
-- Money never moves to another month. What isn't used is held through the due day, and then owed as a refund.
-- Late reports and corrections reprice every month, so they may bring a refund, or leave a payment too small. In the list of changes, both before and after use the payments received by the change's day. A payment is never itself a change.
+- Its price is the missing hours times the rate, rounded up to a cent. It's bought if its payments that came by the due day, or are excused, together reach the price, less any of that money that's been sent back. The worker spends all their hours, buys just the missing ones, and stays covered. Less buys nothing.
+- Money never moves to another month. What isn't used or sent back is held through the due day, and then owed as a refund.
+- Late reports and corrections reprice every month, so they may bring a refund, or leave a payment too small. In the list of changes, both before and after use the payments and refunds up to the change's day. Neither is ever itself a change.
 
 Under such a plan, both statements have a Bought column after Spent, which leaves out bought hours. Needs and Short by are 0 for a bought month, and otherwise ignore that month's payments. Two more sections come before the list of changes.
 
@@ -105,13 +105,27 @@ Worker  Month     Hours  To pay  Due
 bob     2026-09  130.00  767.50  2026-09-10
 
 Self-payments
-Worker  Month      Price    Paid    Used    Held  Refund  Sent
-bob     2026-08   682.50  700.00  682.50    0.00   17.50  0.00
-bob     2026-09  1267.50  500.00    0.00  500.00    0.00  0.00
-cy      2026-07   117.00   19.50    0.00    0.00   19.50  0.00
+Worker  Month      Price    Paid    Used    Held  Refund   Sent
+bob     2026-08   682.50  700.00  682.50    0.00    0.00  17.50
+bob     2026-09  1267.50  500.00    0.00  500.00    0.00   0.00
+cy      2026-07   117.00   19.50    0.00    0.00   19.50   0.00
 ```
 
-A worker has at most one bill: for the first month that can be bought but isn't, whose month of work is over, and whose due day hasn't passed. To pay is the price less what's been paid for it. Self-payments has a row for each worker and month with a payment, even if the worker isn't listed yet. Price is `none` if the month can't be bought.
+A worker has at most one bill: for the first month that can be bought but isn't, whose month of work is over, and whose due day hasn't passed. To pay is the price less what's been paid for it and not sent back. Self-payments has a row for each worker and month with a payment, even if the worker isn't listed yet. Price is `none` if the month can't be bought.
+
+### Recording a refund
+When you send a refund, add a row to the payments file with the worker, the month that the money was paid for, the amount with a minus sign, and the day that you sent it. Leave the payment's own row as it is.
+
+    worker,month,amount,received
+    bob,2026-08,700,2026-08-07
+    bob,2026-08,-17.50,2026-08-15
+
+Sent is the total sent back for that worker and month by the statement's day. It comes off Refund, or off Held until the due day has passed. Paid still shows all that the worker paid in.
+
+- A refund may be sent in parts, and rows may be in any order. A row that's repeated is a second refund.
+- An amount of 0 is a bad row, and so is a refund that's marked `excused`. A month's refunds are refused too if, by the statement's day, they come to more than the worker had paid for it.
+- **Money that's been sent back can't buy the month.** Sending no more than Refund shows leaves coverage as it is. But if you send more, or a correction later raises the price, the month may be lost. Had bob been sent 17.51, he'd be a cent short of August. A loss that's caused by a refund alone isn't in the list of changes. The worker can make up the difference by the due day, or with an excused payment.
+- A refund comes first out of any late, unexcused payments that had come by its day, so returning those costs no coverage.
 
 ## What's proved
 The proofs start at the plan and the rows once they've been parsed, and end at the figures that the statement is made from. They hold for every valid plan and any rows, on runs that finish. Arithmetic that overflows stops the program, and doesn't give a wrong figure.
@@ -120,11 +134,11 @@ The proofs start at the plan and the rows once they've been parsed, and end at t
 - Unless the run is refused, every report is filed under its worker with its own employer, dates, hours, revision and day received, and nothing else is.
 - No accounts are produced if two workers' names, or two employers', differ only in capitals or an accent's encoding, by Unicode's default rules.
 - No report that counts has a period of more than 100 days.
-- The rows that a statement counts as left out are exactly the reports and payments received after its day, repeats included, and with `--worker` just that worker's. All the others are taken into account, as follows.
+- The rows that a statement counts as left out are exactly the reports, payments and refunds dated after its day, repeats included, and with `--worker` just that worker's. All the others are taken into account, as follows.
 - A worker is listed once if they had a report by the day, and otherwise not at all. Their account is built from the highest revision of each of their reports received by then, and from no others.
 - No accounts are produced if a revision comes in two versions, or if two of an employer's periods that count for a worker share a day. Those two checks refuse nothing else, though others may.
 - A period's shares add up to its hours, and each month's is less than a hundredth of an hour from what its calendar days call for.
-- If the same reports for a worker have come by the day, and the list of payments is the same, their account is the same in every month, whenever, in whatever order and however often they came. That compares runs that aren't refused.
+- If the same reports for a worker have come by the day, and the list of payments and refunds is the same, their account is the same in every month, whenever, in whatever order and however often they came. That compares runs that aren't refused.
 
 **The account**
 - A worker starts with nothing. Their reported hours equal the hours spent, saved and forfeited, and saved hours are never below zero or above the cap.
@@ -135,15 +149,17 @@ The proofs start at the plan and the rows once they've been parsed, and end at t
 
 **The warnings**
 - A worker's shortfall is the first month that hasn't begun in which they'd go from covered to not covered, among those that work up to this month pays for.
-- If a month's total grows by the hours that it's short by, and earlier months and the payments stay the same, the worker is covered in the month that it pays for. A new worker qualifies instead, and one who is waiting needs nothing. A hundredth of an hour less isn't enough, unless payments buy the rest. A bought month is short by nothing. This is about the hours that count for the month, which may be fewer than those worked in it.
+- If a month's total grows by the hours that it's short by, and earlier months, payments and refunds stay the same, the worker is covered in the month that it pays for. A new worker qualifies instead, and one who is waiting needs nothing. A hundredth of an hour less isn't enough, unless payments buy the rest. A bought month is short by nothing. This is about the hours that count for the month, which may be fewer than those worked in it.
 
 **Paying for missing hours**
-- Unless the run is refused, every payment is filed under its worker with its own month, amount, day received and excuse, repeats included, and nothing else is. Each of those workers is in a report. An account has just its worker's payments that were received by the day.
-- A month is bought exactly if it can be, and its own payments that came by the due day or are excused reach its price. That's the missing hours times the rate, rounded up to a cent.
+- Unless the run is refused, every payment and refund is filed under its worker with its own month, amount, day received and excuse, repeats included, and nothing else is. Each of those workers is in a report. An account has just its worker's payments and refunds up to the day.
+- A month is bought exactly if it can be, and its own payments that came by the due day or are excused reach its price, less what refunds took of them. The price is the missing hours times the rate, rounded up to a cent.
+- Refunds come first out of the late money that had come by their day. So a refund that's added as the latest row leaves the same money toward the price, or else all that the fund still has for that month. A late payment that comes after the refunds adds nothing. With no refund for a month, all of its money in time counts.
 - A worker who buys a month was covered in the one before, spends all their hours, and buys just the missing ones. Nobody buys more than `self_pay_months` in a row, or is stopped by that limit sooner.
-- A worker's bill is for the first month that can have one, if there is any. It's for the missing hours, and asks for their price less what's been paid.
-- If a worker pays their bill by its due day, at once or in parts, and their other payments and their hours up to its month of work stay the same, they're covered in that month. A cent less isn't enough.
-- Each worker and month with a payment by the day is settled once, with all of its money. Every cent is used, held or owed back. The price is used if the month was bought, and otherwise nothing is. The rest is held through the due day, and owed after it.
+- A worker's bill is for the first month that can have one, if there is any. It's for the missing hours, and asks for their price less what's been paid and not sent back.
+- If a worker pays their bill by its due day, at once or in parts, and their other payments, their refunds and their hours up to its month of work stay the same, they're covered in that month. A cent less isn't enough.
+- Each worker and month with a payment or a refund by the day is settled once, with all of its money. Paid is the total of its payments, and Sent of its refunds. Every cent is just one of used, held, owed back or sent back, and none of those is below 0. The price is used if the month was bought, and otherwise nothing is. What's neither used nor sent back is held through the due day, and owed after it.
+- No statement is produced if a worker has been sent more for a month by the day than they had paid for it. That check refuses nothing else.
 
 ## What's checked on every run
 Nothing is proved about the Python. When it accepts a period, its answer is checked to be about the right dates, with the right number of days in each month. If it isn't, or if Python crashes, the program exits with 3. That it accepts every real period is only tested.
@@ -153,8 +169,9 @@ Nothing is proved about the Python. When it accepts a period, its answer is chec
 - That an option that's given twice is refused, and that no file, day or worker on the command line is ignored.
 - That every file's rows are read, that a row that's bad by itself stops the run, and that good rows are accepted.
 - That Turkish capitals (I for ı, and İ for i) are caught too, and that names that don't look alike are accepted.
+- That sending the refunds that a statement shows leaves every month's coverage as it was. What's proved is the money that's left toward each month's price.
 - Which month gets a period's odd hundredth, and which rows a refusal names.
-- The list of months that late reports and corrections changed, including that it never counts overlapping periods together, and which payments it uses.
+- The list of months that late reports and corrections changed, including that it never counts overlapping periods together, and which payments and refunds it uses.
 - The printing, including which figure goes in which column, which month the Needs column shows, that `--worker` shows just that worker's payments, the warning about pay periods, and the line about rows left out.
 
-The tests have worked examples, and runs of the built program on 260,000 reports and 65,000 payments. On generated plans, reports and payments, they also compare every cell of both statements with a slow model's, for up to three workers and periods of 1 to 100 days, some of which overlap until one is withdrawn, and likewise the rows that are refused as overlaps, second versions or second spellings. On generated command lines, they check that changing any one report file or option changes the answer, unless the run is refused for a repeated option.
+The tests have worked examples, and runs of the built program on 260,000 reports, 65,000 payments and their refunds. On generated plans, reports, payments and refunds, they also compare every cell of both statements with a slow model's, for up to three workers and periods of 1 to 100 days, some of which overlap until one is withdrawn, and likewise the rows that are refused as overlaps, second versions, second spellings or refunds of more than was paid. On generated command lines, they check that changing any one report file or option changes the answer, unless the run is refused for a repeated option.

@@ -16,10 +16,10 @@ Worker  Month     Hours  To pay  Due
 bob     2026-09  130.00  767.50  2026-09-10
 
 Self-payments
-Worker  Month      Price    Paid    Used    Held  Refund  Sent
-bob     2026-08   682.50  700.00  682.50    0.00   17.50  0.00
-bob     2026-09  1267.50  500.00    0.00  500.00    0.00  0.00
-cy      2026-07   117.00   19.50    0.00    0.00   19.50  0.00
+Worker  Month      Price    Paid    Used    Held  Refund   Sent
+bob     2026-08   682.50  700.00  682.50    0.00    0.00  17.50
+bob     2026-09  1267.50  500.00    0.00  500.00    0.00   0.00
+cy      2026-07   117.00   19.50    0.00    0.00   19.50   0.00
 
 Changed by late reports and corrections
 Worker  Received    From  Gained   Lost
