@@ -91,7 +91,7 @@ A plan may add all of these or none, as in [example/self_pay_plan.json](example/
 | `excused` | Optional. `yes` lets a payment count though it came after the due day. Otherwise it's blank. |
 
 - A month can be bought if the worker is covered in the month before, its month of work has begun, and their saved and worked hours fall short of `hours_per_month`. So nobody pays to qualify or be reinstated.
-- Its price is the missing hours times the rate, rounded up to a cent. It's bought if its payments that came by the due day, or are excused, together reach the price, less any of that money that's been sent back. The worker spends all their hours, buys just the missing ones, and stays covered. Less buys nothing.
+- Its price is the missing hours times the rate, rounded up to a cent. Its payments count if they came by the due day or are excused, less any of that money that's been sent back. It's bought if what counts reaches the price. The worker spends all their hours, buys just the missing ones, and stays covered. Less buys nothing.
 - Money never moves to another month. What isn't used or sent back is held through the due day, and then owed as a refund.
 - Late reports and corrections reprice every month, so they may bring a refund, or leave a payment too small. In the list of changes, both before and after use the payments and refunds up to the change's day. Neither is ever itself a change.
 
@@ -138,7 +138,7 @@ The proofs start at the plan and the rows once they've been parsed, and end at t
 - A worker is listed once if they had a report by the day, and otherwise not at all. Their account is built from the highest revision of each of their reports received by then, and from no others.
 - No accounts are produced if a revision comes in two versions, or if two of an employer's periods that count for a worker share a day. Those two checks refuse nothing else, though others may.
 - A period's shares add up to its hours, and each month's is less than a hundredth of an hour from what its calendar days call for.
-- If the same reports for a worker have come by the day, and the list of payments and refunds is the same, their account is the same in every month, whenever, in whatever order and however often they came. That compares runs that aren't refused.
+- If the same reports for a worker have come by the day, and the list of payments and refunds is the same, their account is the same in every month. It doesn't matter when the reports came, in what order or how often, as long as the run isn't refused.
 
 **The account**
 - A worker starts with nothing. Their reported hours equal the hours spent, saved and forfeited, and saved hours are never below zero or above the cap.
@@ -148,15 +148,17 @@ The proofs start at the plan and the rows once they've been parsed, and end at t
 - After the month that fell short, a worker has exactly `reinstatement_months` more, and is covered in the first of them in which they reach `hours_to_reinstate`. Hours that fit under the cap are forfeited only when that time is up.
 
 **The warnings**
-- A worker's shortfall is the first month that hasn't begun in which they'd go from covered to not covered, among those that work up to this month pays for.
+- The month that a worker would lose is the first coming month in which they'd go from covered to not covered. That looks only as far ahead as this month's work pays for.
 - If a month's total grows by the hours that it's short by, and earlier months, payments and refunds stay the same, the worker is covered in the month that it pays for. A new worker qualifies instead, and one who is waiting needs nothing. A hundredth of an hour less isn't enough, unless payments buy the rest. A bought month is short by nothing. This is about the hours that count for the month, which may be fewer than those worked in it.
 
 **Paying for missing hours**
+
+A payment is *in time* if it came by the due day or is excused, and otherwise it's *late*. It's proved that one that came by the due day is in time. **For one that came after it, telling which it is by its excuse is only tested,** and the rules below rely on that.
 - Unless the run is refused, every payment and refund is filed under its worker with its own month, amount, day received and excuse, repeats included, and nothing else is. Each of those workers is in a report. An account has just its worker's payments and refunds up to the day.
-- A month is bought exactly if it can be, and its own payments that came by the due day or are excused reach its price, less what refunds took of them. The price is the missing hours times the rate, rounded up to a cent.
-- Refunds come first out of the late money that had come by their day. So a refund that's added as the latest row leaves the same money toward the price, or else all that the fund still has for that month. A late payment that comes after the refunds adds nothing. With no refund for a month, all of its money in time counts.
+- The money that counts toward a month is its own payments in time, less what refunds took of them. A month that can be bought is bought exactly if that money reaches its price. The price is the missing hours times the rate, rounded up to a cent.
+- A refund comes first out of the month's late payments that had come by its day, and only then out of the money that counts. A late payment doesn't replace money that was sent back before it came. No month is bought with money that's been sent back.
 - A worker who buys a month was covered in the one before, spends all their hours, and buys just the missing ones. Nobody buys more than `self_pay_months` in a row, or is stopped by that limit sooner.
-- A worker's bill is for the first month that can have one, if there is any. It's for the missing hours, and asks for their price less what's been paid and not sent back.
+- A worker is billed for the first month that can be bought but isn't, whose month of work is over, and whose due day hasn't passed. The bill is for the missing hours, and asks for their price less what's been paid and not sent back.
 - If a worker pays their bill by its due day, at once or in parts, and their other payments, their refunds and their hours up to its month of work stay the same, they're covered in that month. A cent less isn't enough.
 - Each worker and month with a payment or a refund by the day is settled once, with all of its money. Paid is the total of its payments, and Sent of its refunds. Every cent is just one of used, held, owed back or sent back, and none of those is below 0. The price is used if the month was bought, and otherwise nothing is. What's neither used nor sent back is held through the due day, and owed after it.
 - No statement is produced if a worker has been sent more for a month by the day than they had paid for it. That check refuses nothing else.
@@ -169,6 +171,7 @@ Nothing is proved about the Python. When it accepts a period, its answer is chec
 - That an option that's given twice is refused, and that no file, day or worker on the command line is ignored.
 - That every file's rows are read, that a row that's bad by itself stops the run, and that good rows are accepted.
 - That Turkish capitals (I for ı, and İ for i) are caught too, and that names that don't look alike are accepted.
+- That a payment after the due day counts if it's excused, and doesn't otherwise.
 - That sending the refunds that a statement shows leaves every month's coverage as it was. What's proved is the money that's left toward each month's price.
 - Which month gets a period's odd hundredth, and which rows a refusal names.
 - The list of months that late reports and corrections changed, including that it never counts overlapping periods together, and which payments and refunds it uses.
