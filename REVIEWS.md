@@ -51,3 +51,58 @@ Each was seen, and follows README.md, NOTES.md or the rules of CSV, but could hu
 - Odd and extreme amounts, dates, names and plans, time zones, and a full disk. Nothing panicked.
 - A million reports took 2 seconds and 611 MB, and 3 seconds and 779 MB with 520,000 payments and refunds.
 - In a scratch copy, all 200 claims were still proved when excuses were ignored, and when every late payment counted. README.md called both rules proved.
+
+## 2027-01-07, at cef9fb0
+A second review of the same code, so the two bugs above are still open. It found two more. Both need an uncommon file. Runs use the files in example/ unless others are given.
+
+### Bug 3: rows that run on from the headings vanish without a word
+These lines end in U+0085, which is what a mainframe's line ending becomes in UTF-8:
+
+    grep -v ^bolt example/reports.csv > acme.csv
+    grep -v ^acme example/reports.csv | sed -z 's/\n/\xc2\x85/g' > bolt.csv
+    tmp/main example/plan.json acme.csv bolt.csv --as-of 2026-08-15
+
+**Right answer:** example/statement.txt, or else bolt.csv is refused, as it is if its lines end in a lone CR. NOTES.md's rule 9 says that every row is "taken into account, counted as left out, or part of a refused run".
+
+**The program** exits with 0 and no warning, and uses none of bolt's six rows. cy and dee aren't listed, bob loses July, and no rows are counted as left out.
+
+The same happens with U+2028, a vertical tab or a form feed, and to the payments file. It also happens in plain ASCII, if one row is added to headings that were saved without a last line ending:
+
+    printf 'worker,month,amount,received,excused' > payments.csv
+    echo 'bob,2026-08,700,2026-08-07,' >> payments.csv
+
+With example/self_pay_plan.json and `--as-of 2026-08-15`, bob has lapsed and Self-payments says `None`, so his 700.00 is nowhere. The file is refused only once a second row is added.
+
+### Bug 4: one report with the year 0026 makes runs take minutes, even after it's withdrawn
+The plan is example/plan.json with `lag_months` 0. There are 1,000 workers, w0 to w999. Each has a report from acme of 160 hours for every month of 2016 to 2025, received on the 10th of the next. Then acme sends one file with a two-digit year padded by zeros, and withdraws it the next day. So each worker also has:
+
+    acme,w0,0026-01-01,0026-01-31,160,2026-02-10,
+    acme,w0,0026-01-01,0026-01-31,0,2026-02-11,1
+
+**Right answer,** with `--as-of 2026-02-15`: a statement in seconds, or else those rows are refused. Without them it takes 0.6 seconds and 75 MB. README.md accepts a mistyped year, says to withdraw a report by correcting it to 0 hours, and gives 4 seconds for a million reports. It warns that memory grows with a worker's months, but not that time does.
+
+**The program** takes 112 seconds and 1.9 GB for these 122,000 rows. `--worker w1` takes as long, and prints 24,012 lines. With `lag_months` 1, under which the monthly reports aren't late, the fund's statement takes 7 seconds.
+
+### For the owner to decide
+Each was seen, and follows README.md or NOTES.md, but could hurt someone. The numbers go on from the list above.
+
+8. **Should a worker be billed for a month that will cost them more coverage than it buys?** Under example/self_pay_plan.json, eve is billed 97.50 for August. If she ignores the bill, she's reinstated, is covered in September and October, and forfeits nothing. If she pays it, she gets August, loses both of those months unless she pays more, and forfeits 140 hours. The bill gives no warning, though the statement that carries it (`--as-of 2026-08-05`) shows September as covered.
+
+       employer,worker,start,end,hours,received
+       acme,eve,2026-02-01,2026-02-28,390,2026-03-08
+       acme,eve,2026-04-01,2026-04-30,120,2026-05-08
+       acme,eve,2026-07-01,2026-07-31,80,2026-08-03
+       acme,eve,2026-08-01,2026-08-31,60,2026-09-03
+
+9. **Should months that an excused payment takes away be listed?** If the office excuses eve's 97.50 when it comes on October 20, she's covered on the 19th and lapsed on the 20th. September and October are gone, both due days have passed, and the list of changes says `None`. README.md warns that a refund can cost a month, but not that a payment can.
+10. **Should a withdrawal that matches no report be refused?** `bolt,bob,2026-05-01,2026-05-30,0,2026-08-10,1` ends a day before the report that it's meant to withdraw. It does nothing, with no warning, and bob keeps the 140 hours and July. With any hours above 0, it would overlap that report.
+11. **Should a report that's sent again after its withdrawal be ignored without a word?** bolt withdraws bob's May on August 10, and on the 12th sends the first row again, with its blank revision. The withdrawal stands, and bob stays without July.
+
+### What else was tried
+- The list of changes was compared with the program's own statements on the day before and the day itself, for 9,000 random workers with corrections, repeats and payments, but no refunds. About 17,000 of those days changed coverage. The two differed only on days when a payment came, as in question 9.
+- For 30,000 random workers with overlaps that were withdrawn later, each month's gains and losses alternated, and the last agreed with the final coverage.
+- Short, long and multi-line rows, line numbers in refusals, other ways to write numbers and dates, control characters in names, and plans with repeated fields or too many decimals.
+- Options in other forms, files in the wrong role, a file name that isn't UTF-8, closed streams, and input and output that stalled for 40 seconds.
+- An empty environment, Python's variables and a stray calendar.py, running through a link, a missing main.foreign, and 40 runs at once.
+- 5,000 files, a 400 MB file, 300,000 bad rows, and an unclosed quote before a million rows each took under 4 seconds. Thirty years of weekly reports that were all late took 9 seconds for 650 workers. A million different pay periods took 22.
+- README.md's list of what's proved wasn't checked again, since the issue said to skip that.
