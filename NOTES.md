@@ -1,8 +1,7 @@
 # Notes
 
 ## Open questions about the spec
-1. **Should a month stay bought if money that it needs has been sent back?** It happens when a correction raises the price after a refund, or when the office sends too much. Taking the refund off Refund or Held would leave less than nothing, with the same cents both used and sent back, against rule 10. For now that money buys nothing. So the worker loses the month, even for the office's mistake, until they make up the difference by the due day or with an excused payment.
-2. **How should the office record sending more than the worker paid for that month?** It may be a mistyped month or amount, or a refund that really went twice. No column can show money that a worker owes the fund, so for now the run is refused.
+None.
 
 ## Rules that must always hold
 1. Every hour reported for me is spent, saved or forfeited. None vanishes, and none is counted twice. Hours that I buy are none of those.
@@ -28,10 +27,12 @@
 - A report is refused if its hours are negative or more than 24 for each day, if it was received before its period's last day, or if its period is longer than 100 days, counting both ends. That holds even if it has been corrected or withdrawn, or was received after `--as-of`.
 - A period long before its day received is accepted, since audits reach back years.
 - A revision that's sent again counts once. If its hours differ, it's refused.
+- A withdrawal that matches no report does nothing, and so does a report that's sent again after it was withdrawn. Neither gets a warning.
 - One employer's periods for a worker can't share a day. That's judged on the reports in force on the `--as-of` day, leaving out those with 0 hours.
 - A period is divided by calendar days, and not by working days. Its shares are rounded to hundredths that add up to its hours. An odd hundredth goes to the month with the largest remainder, or in a tie to the earlier.
 - Spaces around a name don't matter, in reports or in `--worker`. Otherwise `--worker` has to match exactly, so "Ann" doesn't find "ann".
 - Spellings are compared in all rows of all files, including those with 0 hours, those received after `--as-of` and those that are bad for another reason. Only a row that can't be split into its columns is passed over. Capitals are Unicode's, so "Strauß", "STRAUSS" and "Strauss" look alike. Turkish ones count too: "YILMAZ" looks like "Yılmaz" and like "Yilmaz", though those two are different names.
+- Names that differ only in the spaces or invisible characters inside them are different names.
 - Column headings may be in any case and order, and other columns are ignored. A column that's used can't be given twice.
 - The cap also applies while a worker is qualifying, waiting or lapsed.
 - A worker is about to fall short if a month that hasn't begun would end their coverage, and the work that pays for it is this month's or earlier. If either statement lists anyone as that, the warning about pay periods comes directly after the last of them.
@@ -42,10 +43,11 @@
 - If all of a worker's reports were received after the day, they're counted as left out of the fund's statement, and `--worker` refuses that name as having no report yet. That holds even if they've paid, and the fund's statement shows their payments.
 - A month can be bought if the worker is covered in the month before, its month of work has begun, their hours fall short, and they haven't just bought `self_pay_months` in a row. It's bought if its own payments that came by the due day, or are excused, reach the price, less any of that money that has been sent back.
 - A refund comes first out of that month's late, unexcused payments that the fund had by the day it was sent, including that day's. The rest comes off the money that counts toward the price. So returning a late payment never costs a month, and a late payment doesn't replace money that was sent back before it came.
+- Money that's been sent back buys nothing, even if the office sent it by mistake or a correction has since raised the price. A correction that raises the price after the due day brings no new bill.
 - Money never moves to another month. What isn't used or sent back is held through the due day, and then owed as a refund. Late reports and corrections reprice every month.
 - A change compares coverage before and after with the payments received and refunds sent by its day. Neither is ever itself a change, so a month that's listed as lost may have been bought since, and a month that's lost by sending back too much isn't listed.
 - A payment or a refund is a bad row if no report spells its worker that way, even if it was received after `--as-of`. Spaces around the name don't matter. `excused` has to be just `yes` or blank, so "Yes" and "no" are refused.
-- A run is refused if a worker's refunds for a month come to more than their payments for it, counting both up to `--as-of`. Each of those refunds is named by file and line. That's judged once the other bad rows are mended. A refund may be dated before the payment that it returns.
+- A run is refused if a worker's refunds for a month come to more than their payments for it, counting both up to `--as-of`. Each of those refunds is named by file and line. That's judged once the other bad rows are mended. It holds even if the fund really sent that much. A refund may be dated before the payment that it returns.
 - If some reports are bad, bad payments are listed with them, but payments' names aren't judged until the reports are mended.
 - A plan is refused if a whole month's price is more than the program can count, about 92 quadrillion dollars. So is a row that takes one worker's payments for a month past that, or their refunds.
 - Today is the date in the machine's time zone.
