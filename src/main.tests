@@ -1171,3 +1171,42 @@ test "money that was refunded doesn't buy the month again when the late report i
       .contains("bob     2026-08  682.50  1365.00  682.50  0.00    0.00  682.50\n")
   })
 }
+
+test "a refund on the day of a correction doesn't hide the month that it lost" with scenarios {
+  with_tool(() => {
+    reports = """
+      employer,worker,start,end,hours,received,revision
+      acme,bob,2026-02-01,2026-02-28,300,2026-03-08,
+      acme,bob,2026-04-01,2026-04-30,150,2026-05-08,
+      acme,bob,2026-07-01,2026-07-31,130,2026-08-08,
+      acme,bob,2026-06-01,2026-06-30,70,2026-09-15,
+      acme,bob,2026-07-01,2026-07-31,60,2026-09-15,1
+      """
+    paid = """
+      worker,month,amount,received,excused
+      bob,2026-08,682.50,2026-08-07,
+      bob,2026-08,-682.50,2026-09-15,
+      """
+    stdout = """
+      Coverage on 2026-09-15, if no more hours are reported
+      Worker  Now     Reported   Spent  Bought  Saved  Forfeited              Needs  Covered months
+      bob     lapsed    580.00  520.00    0.00   0.00      60.00  140.00 in 2026-09  2026-05 to 2026-08
+
+      About to fall short
+      None
+
+      Self-pay bills
+      None
+
+      Self-payments
+      Worker  Month    Price    Paid  Used  Held  Refund    Sent
+      bob     2026-08   none  682.50  0.00  0.00    0.00  682.50
+
+      Changed by late reports and corrections
+      Worker  Received    From  Gained  Lost
+      bob     2026-09-15  acme  none    2026-09
+
+      """
+    expect run_with_payments(reports, paid, "--as-of 2026-09-15") == CommandResult { stdout }
+  })
+}
