@@ -379,10 +379,15 @@ fn shortfall(plan: Plan, hours: [Int], paid: [Paid]) -> Int? {
   last_covered - plan.lag_months
 }
 
-// The covered months that had begun by `today`, going by these reports and the payments by then.
+// The covered months that had begun by `today`, going by these reports, payments and refunds.
 fn begun_months(plan: Plan, counted: [Sent], paid: [Paid], today: Int) -> List<Int> {
-  covered_months(plan, monthly_hours(counted, today), paid.filter(each => each.received <= today))
+  covered_months(plan, monthly_hours(counted, today), paid)
     .filter(month => month <= month_index(today))
+}
+
+// A day's reports come after its payments, and before its refunds.
+fn before_reports(paid: [Paid], today: Int) -> List<Paid> {
+  paid.filter(each => each.received < today or (each.received == today and each.cents > 0))
 }
 
 // The reports that count on a day. No two of those with hours share a day. A period that counted
@@ -526,8 +531,8 @@ fn change_rows(plan: Plan, name: Name, known: [Sent], paid: [Paid]) -> List<Text
   for received in Set.of(known.map(sent => sent.received())).keys().sorted() {
     day_before = counted
     counted = counted_on(received, known, day_before)
-    before = begun_months(plan, day_before, paid, received)
-    after = begun_months(plan, counted, paid, received)
+    before = begun_months(plan, day_before, before_reports(paid, received), received)
+    after = begun_months(plan, counted, before_reports(paid, received), received)
     if before == after { continue }
 
     late = counted.filter(
@@ -825,4 +830,72 @@ fn refunds_owed(plan: Plan, all: [Sent], today: Int, paid: [Paid]) -> List<Paid>
       received: today,
       is_excused: false,
     })
+}
+
+// The office opens its mail every 40 days, so reports, payments and refunds often share a day.
+const mail_days = 40
+
+// What comes of one of ann's pay periods. Hours are in forties, and each wait is in mail days.
+// She pays for the month that the period's first day pays for, and may be sent all of that back.
+data Dealings {
+  hours: Small,
+  report_wait: Small,
+  corrected_hours: Small,
+  correction_wait: Small,
+  payment_wait: Small,
+  is_excused: Bool,
+  is_refunded: Bool,
+  refund_wait: Small,
+}
+
+fn mail_day(from: Int, wait: Int) -> Int { from.round_up(mail_days) + wait * mail_days }
+
+fn mailed_report(slot: Slot, revision: Small, tens: Tens, wait: Small) -> Sent {
+  sent = Sent {
+    name: :ann,
+    slot,
+    length: :touching,
+    is_acme: true,
+    revision,
+    tens,
+    odd: 0,
+    delay: 0,
+  }
+
+  Sent { ..sent, delay: mail_day(sent.end(), wait) - sent.end() }
+}
+
+// Her first period is a busy one, so that she's soon covered, and then often a little short.
+fn mailed(plan: Plan, drawn: [Dealings; 11]) -> (List<Sent>, List<Paid>) {
+  var all: List<Sent> = [mailed_report(0, 0, 48, 0)], paid = List<Paid>()
+  for at, each in drawn {
+    sent = mailed_report(at + 1, 0, 4 * each.hours, each.report_wait)
+    all.append([sent, mailed_report(at + 1, 1, 4 * each.corrected_hours, each.correction_wait)])
+
+    payment = Paid {
+      name: :ann,
+      month: month_index(sent.start()) + 1 + plan.lag_months,
+      cents: 60 * Rate.usual.cents,
+      received: mail_day(sent.start(), 2 * each.payment_wait),
+      is_excused: each.is_excused,
+    }
+
+    paid.push(payment)
+    if each.is_refunded {
+      received = mail_day(payment.received, each.refund_wait)
+      paid.push(Paid { ..payment, cents: -payment.cents, received, is_excused: false })
+    }
+  }
+
+  (all, paid)
+}
+
+test "both statements match the model when reports, payments and refunds share their days" (
+  terms: Terms,
+  limit: Small,
+  drawn: [Dealings; 11],
+) {
+  plan = SelfPay { rate: :usual, limit, due_day: 10 }.plan(terms)
+  (all, paid) = mailed(plan, drawn)
+  expect_model_statements(plan, all, 600, paid)
 }
