@@ -93,7 +93,7 @@ A plan may add all of these or none, as in [example/self_pay_plan.json](example/
 - A month can be bought if the worker is covered in the month before, its month of work has begun, and their saved and worked hours fall short of `hours_per_month`. So nobody pays to qualify or be reinstated.
 - Its price is the missing hours times the rate, rounded up to a cent. Its payments count if they came by the due day or are excused, less any of that money that's been sent back. It's bought if what counts reaches the price. The worker spends all their hours, buys just the missing ones, and stays covered. Less buys nothing.
 - Money never moves to another month. What isn't used or sent back is held through the due day, and then owed as a refund.
-- Late reports and corrections reprice every month, so they may bring a refund, or leave a payment too small. In the list of changes, both before and after use the payments and refunds up to the change's day. Neither is ever itself a change.
+- Late reports and corrections reprice every month, so they may bring a refund, or leave a payment too small. Within one day, a worker's payments are taken first, then their reports, then their refunds. So a change uses that day's payments, but only earlier days' refunds. Neither is ever itself a change.
 
 Under such a plan, both statements have a Bought column after Spent, which leaves out bought hours. Needs and Short by are 0 for a bought month, and otherwise ignore that month's payments. Two more sections come before the list of changes.
 

@@ -46,8 +46,10 @@ pub fn changes(
     if employers.is_empty() { continue }
 
     // Before and after have the same payments and refunds, so that neither is itself a change.
-    first_paid = plan.month_paid_by(sheet.first_month)
-    paid = counted_by_month(plan, received_by(payments, received), first_paid, closed_count)
+    // The day's refunds come after its reports, since they may be sent because of them.
+    known =
+      received_by(payments, received).filter(row => row.received < received or not row.is_refund())
+    paid = counted_by_month(plan, known, plan.month_paid_by(sheet.first_month), closed_count)
     before = ledger.entries_for(plan, hours_before, paid)
     var change = Change { received, employers: employers.keys().sorted(), gained: [], lost: [] }
     for at, entry in ledger.entries_for(plan, sheet.hours[..closed_count], paid) {

@@ -105,16 +105,17 @@ test "a payment isn't a change, even on the day of a late report" {
     == ["2026-06-05 bolt +2026-06 -none"]
 }
 
-test "a change is judged on the refunds sent by its day, and a refund isn't one" {
+test "a change is judged on the refunds sent before its day, and a refund isn't one" {
   rows = [
     january,
     "acme,2026-04-01,2026-04-30,80,2026-05-08,0",
     "acme,2026-04-01,2026-04-30,78,2026-06-20,1",
   ]
   paid = payment("2026-06", 117, "2026-06-01")
-  expect replayed(rows, self_pay_plan, [paid, payment("2026-06", -19.50, "2026-06-20")])
+  expect replayed(rows, self_pay_plan, [paid, payment("2026-06", -19.50, "2026-06-19")])
     == ["2026-06-20 acme +none -2026-06"]
-  expect replayed(rows, self_pay_plan, [paid, payment("2026-06", -19.50, "2026-06-21")]).is_empty()
+  sent = each("2026-06-20", "2026-06-21")
+  expect replayed(rows, self_pay_plan, [paid, payment("2026-06", -19.50, sent)]).is_empty()
 
   // This refund loses June by itself, on the day of the correction.
   expect replayed(rows, self_pay_plan, [paid, payment("2026-06", -117, "2026-06-20")]).is_empty()
