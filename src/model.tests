@@ -381,6 +381,7 @@ fn shortfall(plan: Plan, hours: [Int], paid: [Paid]) -> Int? {
 
 // The covered months that had begun by `today`, going by these reports, payments and refunds.
 fn begun_months(plan: Plan, counted: [Sent], paid: [Paid], today: Int) -> List<Int> {
+  if counted.is_empty() { return [] }
   covered_months(plan, monthly_hours(counted, today), paid)
     .filter(month => month <= month_index(today))
 }
@@ -526,20 +527,28 @@ fn payment_rows(plan: Plan, name: Name, hours: [Int], paid: [Paid], today: Int) 
   })
 }
 
-fn change_rows(plan: Plan, name: Name, known: [Sent], paid: [Paid]) -> List<Text> {
-  var rows = List<Text>(), counted = List<Sent>()
-  for received in Set.of(known.map(sent => sent.received())).keys().sorted() {
+// Returns the worker's rows in the list of changes, and under Lost by payments and refunds.
+fn history_rows(plan: Plan, name: Name, known: [Sent], paid: [Paid]) -> (List<Text>, List<Text>) {
+  var changes = List<Text>(), losses = List<Text>(), counted = List<Sent>()
+  for received in Set.of(known.map(Sent.received) + paid.map(each => each.received))
+      .keys()
+      .sorted() {
     day_before = counted
     counted = counted_on(received, known, day_before)
+    at_start =
+      begun_months(plan, day_before, paid.filter(each => each.received < received), received)
     before = begun_months(plan, day_before, before_reports(paid, received), received)
     after = begun_months(plan, counted, before_reports(paid, received), received)
+    at_end = begun_months(plan, counted, paid.filter(each => each.received <= received), received)
+    losses.append(loss_rows(name, received, "payment", at_start, before))
+    losses.append(loss_rows(name, received, "refund", after, at_end))
     if before == after { continue }
 
     late = counted.filter(
       sent => not day_before.has(sent)
         and month_index(sent.start()) + plan.lag_months < month_index(received)
     )
-    rows.push(row([
+    changes.push(row([
       name.name,
       "{day(received)}",
       Set.of(late.map(sent => sent.employer())).keys().sorted().join(", "),
@@ -548,7 +557,16 @@ fn change_rows(plan: Plan, name: Name, known: [Sent], paid: [Paid]) -> List<Text
     ]))
   }
 
-  rows
+  (changes, losses)
+}
+
+fn loss_rows(name: Name, today: Int, cause: Text, before: [Int], after: [Int]) -> List<Text> {
+  lost = before.filter(month => not after.has(month))
+  if lost.is_empty() { [] } else { [row([name.name, "{day(today)}", cause, month_list(lost)])] }
+}
+
+fn unless_empty(rows: List<Text>) -> List<List<Text>> {
+  if rows.is_empty() { [] } else { [rows] }
 }
 
 // Every row that isn't known by today is counted, in a section of its own.
@@ -561,12 +579,11 @@ fn ending(all: [Sent], paid: [Paid], today: Int) -> List<List<Text>> {
 }
 
 // Returns the rows of each of a statement's sections, without its tables' titles and headings.
-fn printed_rows(plan: Plan, printed: Str) -> List<List<Text>> {
-  table_count = if plan.self_pay_rate is none { 3 } else { 5 }
+fn printed_rows(printed: Str) -> List<List<Text>> {
   var sections = List<List<Text>>()
-  for at, section in printed.split_text("\n\n").list() {
+  for section in printed.split_text("\n\n").list() {
     sections.push(
-      section.lines()[if at < table_count { 2 } else { 0 }..].map(
+      section.lines()[if section.starts_with("Rows left out") { 0 } else { 2 }..].map(
         line => row(
           line.split_text("  ").filter(cell => not cell.is_blank()).map(cell => "{cell.trim()}")
         )
@@ -588,7 +605,7 @@ fn expect_model_statements(plan: Plan, all: [Sent], today: Int, all_paid: [Paid]
   workers = fund.workers(plan, by_worker, filed, as_of)
   payers = fund.payers(plan, workers, filed, as_of)
   var summary = List<Text>(), warnings = List<Text>(), changes = List<Text>()
-  var bills = List<Text>(), settled = List<Text>()
+  var bills = List<Text>(), settled = List<Text>(), losses = List<Text>()
   for name in Name.all {
     known = all.filter(sent => sent.name == name and sent.received() <= today)
     paid = all_paid.filter(each => each.name == name and each.received <= today)
@@ -599,14 +616,15 @@ fn expect_model_statements(plan: Plan, all: [Sent], today: Int, all_paid: [Paid]
 
     own_warnings = warning_rows(plan, name, hours, paid)
     own_bills = bill_rows(plan, name, hours, paid, today)
-    own_changes = change_rows(plan, name, known, paid)
+    (own_changes, own_losses) = history_rows(plan, name, known, paid)
     worker = workers.first_where(worker => worker.name == name.name) else panic("they're listed")
     own_left_out = fund.left_out(by_worker[name.name], as_of)
       + payments.left_out(filed.get(name.name) else [], as_of)
-    expect printed_rows(plan, statement.of_worker(worker, payers, own_left_out, as_of))
+    expect printed_rows(statement.of_worker(worker, payers, own_left_out, as_of))
       == [month_rows(plan, known, hours, paid), with_caution(own_warnings)]
         + self_pay_sections(plan, own_bills, own_settled)
         + [own_changes]
+        + unless_empty(own_losses)
         + ending(
           all.filter(sent => sent.name == name),
           all_paid.filter(each => each.name == name),
@@ -617,13 +635,15 @@ fn expect_model_statements(plan: Plan, all: [Sent], today: Int, all_paid: [Paid]
     warnings.append(own_warnings)
     bills.append(own_bills)
     changes.append(own_changes)
+    losses.append(own_losses)
   }
 
   left_out = fund.all_left_out(by_worker, as_of) + payments.all_left_out(filed, as_of)
-  expect printed_rows(plan, statement.of_fund(plan, workers, payers, left_out, as_of))
+  expect printed_rows(statement.of_fund(plan, workers, payers, left_out, as_of))
     == [summary, with_caution(warnings)]
       + self_pay_sections(plan, bills, settled)
       + [changes]
+      + unless_empty(losses)
       + ending(all, all_paid, today)
 }
 
@@ -898,4 +918,37 @@ test "both statements match the model when reports, payments and refunds share t
   plan = SelfPay { rate: :usual, limit, due_day: 10 }.plan(terms)
   (all, paid) = mailed(plan, drawn)
   expect_model_statements(plan, all, 600, paid)
+}
+
+// Whether a cell such as "2028-01 to 2028-03, 2028-07" has this month.
+fn lists_month(cell: Str, month: Str) -> Bool {
+  cell.split_text(", ").any(span => {
+    (first, last) = span.cut_text(" to ")
+    first <= month <= (last else first)
+  })
+}
+
+// This knows nothing of steps or their order. It compares the program's own accounts overnight.
+test "a month that has begun and is lost overnight is listed for that day, whatever took it" (
+  terms: Terms,
+  limit: Small,
+  drawn: [Dealings; 11],
+) {
+  plan = SelfPay { rate: :usual, limit, due_day: 10 }.plan(terms)
+  (all, paid) = mailed(plan, drawn)
+  by_worker = read(all)
+  filed = read_payments(paid, by_worker, 600)
+  final = statement.of_fund(plan, fund.workers(plan, by_worker, filed, day(600)), [], [], day(600))
+  for today in 2 * mail_days..=600 by mail_days {
+    [before] = fund.workers(plan, by_worker, filed, day(today - 1)) else panic("it's ann")
+    [after] = fund.workers(plan, by_worker, filed, day(today)) else panic("it's ann")
+    lost_cells = final.lines()
+      .filter(line => line.starts_with("ann     {day(today)}"))
+      .map(line => line.split_text("  ").last() else panic("it has cells"))
+    for month in before.coverage.covered_months() {
+      if month <= months.of(day(today)) and not after.coverage.covered_months().has(month) {
+        expect lost_cells.any(cell => lists_month(cell.trim(), months.name(month)))
+      }
+    }
+  }
 }
