@@ -93,31 +93,6 @@ pub proof fn all_is_in_time(plan: Plan, payments: [Payment], month: Month, as_of
   claim paid_in_time(plan, payments, month) == paid_for(payments, month)
 }
 
-// Returns the money in time for each of `count` months of coverage.
-pub fn in_time_by_month(
-  plan: Plan,
-  payments: [Payment],
-  first_month: Month,
-  count: Int,
-) -> List<Dollars> {
-  require count >= 0
-
-  claim result.size == count
-  claim every at, paid in result { paid == paid_in_time(plan, payments, first_month + at) }
-
-  var totals = List.filled(count, Dollars(0))
-  for done, payment in payments {
-    invariant every at, paid in totals {
-      paid == paid_in_time(plan, payments[..done], first_month + at)
-    }
-
-    at = payment.month - first_month
-    if 0 <= at < count and payment.is_in_time(plan) { totals[at] += payment.amount }
-  }
-
-  totals
-}
-
 pub fn received_by(payments: [Payment], day: time.Date) -> List<Payment> {
   payments.filter(payment => payment.received <= day)
 }

@@ -1,7 +1,7 @@
 // Money that has been sent back can't also buy a month. This works out how much still counts.
 import time
 import ./months { Month }
-import ./payments { Payment, in_time_by_month, paid_for, paid_in_time, sent_for }
+import ./payments { Payment, paid_for, paid_in_time, sent_for }
 import ./plan { Dollars, Plan }
 
 // A month's refunds up to this day, less its payments up to this day that came too late to count.
@@ -55,6 +55,48 @@ pub spec fn counted_for(plan: Plan, payments: [Payment], month: Int) -> Dollars 
   paid_in_time(plan, payments, month) - taken_back(plan, payments, month)
 }
 
+// The money that counts toward each of some months of coverage, as payments and refunds come in.
+pub type Tally {
+  pub readonly plan: Plan,
+  pub readonly first_month: Month,
+  pub readonly counted: List<Dollars>,
+  late: List<Dollars>,  // the late money that hasn't been sent back yet
+}
+  claim @late.size == @counted.size
+
+pub fn Tally.new(plan: Plan, first_month: Month, count: Int) -> Tally {
+  require count >= 0
+
+  nothing = List.filled(count, Dollars(0))
+  Tally { plan, first_month, counted: nothing, late: nothing }
+}
+
+// Rows have to be added by their days, with a day's refunds last. Other months' are passed over.
+pub fn Tally.add(edit self, row: Payment) {
+  at = row.month - @first_month
+  if at < 0 or at >= @counted.size { return }
+
+  if row.is_in_time(@plan) {
+    @counted[at] += row.amount
+    return
+  }
+
+  @late[at] += row.amount
+  if @late[at] < 0 {
+    @counted[at] += @late[at]
+    @late[at] = 0
+  }
+}
+
+spec fn Tally.is_of(self, rows: [Payment]) -> Bool {
+  every at in 0..@counted.size {
+    month = @first_month + at
+    @counted[at] == counted_for(@plan, rows, month)
+      and @late[at] == taken_back(@plan, rows, month) - all_sent_beyond_late(@plan, rows, month)
+      and @late[at] >= 0
+  }
+}
+
 // Returns the money that counts for each of `count` months of coverage.
 pub fn counted_by_month(
   plan: Plan,
@@ -67,28 +109,14 @@ pub fn counted_by_month(
   claim result.size == count
   claim every at, counted in result { counted == counted_for(plan, payments, first_month + at) }
 
-  var counted = in_time_by_month(plan, payments, first_month, count)
-  if not payments.any(row => row.is_refund()) { return counted }
-
   // A late payment may be sent back on the day that it came, so a day's refunds go last.
-  in_order = payments
-    .filter(row => not row.is_in_time(plan))
-    .sorted_by(row => (row.received, row.is_refund()))
-  var late = List.filled(count, Dollars(0))  // the late money that hasn't been sent back yet
+  in_order = payments.sorted_by(row => (row.received, row.is_refund()))
+  var tally = Tally.new(plan, first_month, count)
   for done, row in in_order {
-    invariant counted.size == count and late.size == count
-    invariant every at in 0..count {
-      counted[at]
-        == paid_in_time(plan, payments, first_month + at)
-          - taken_back(plan, in_order[..done], first_month + at)
-    }
-
-    invariant every at in 0..count {
-      late[at]
-          == taken_back(plan, in_order[..done], first_month + at)
-            - all_sent_beyond_late(plan, in_order[..done], first_month + at)
-        and late[at] >= 0
-    }
+    invariant tally.plan == plan
+      and tally.first_month == first_month
+      and tally.counted.size == count
+    invariant tally.is_of(in_order[..done])
 
     prove in_order[..done + 1] == in_order[..done] + [row]
     prove every earlier in in_order[..done] { may_follow(row, earlier) }
@@ -101,14 +129,7 @@ pub fn counted_by_month(
       one_more_row(plan, in_order[..done], row, in_order[..done + 1], month)
     }
 
-    at = row.month - first_month
-    if at < 0 or at >= count { continue }
-
-    late[at] += row.amount
-    if late[at] < 0 {
-      counted[at] += late[at]
-      late[at] = 0
-    }
+    tally.add(row)
   }
 
   prove every month: Int {
@@ -117,7 +138,7 @@ pub fn counted_by_month(
     only_refunds_and_late_money_matter(plan, in_order, payments, month)
   }
 
-  counted
+  tally.counted
 }
 
 // Rows go by their days, and a day's refunds come after its payments.
