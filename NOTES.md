@@ -18,6 +18,7 @@ None.
 12. No file, day or worker that I put on the command line is silently ignored.
 13. Money that's been sent back to me is never shown as held or still owed.
 14. If no refund is recorded, every answer is what it would be in a program without refunds, apart from the Sent column.
+15. If I lose a month that has begun, the statement lists it, whether a report, a payment or a refund took it.
 
 ## Other rules
 - A plan is refused unless `hours_to_qualify` ≥ `hours_to_reinstate` ≥ `hours_per_month` > 0, and `savings_cap` ≥ `hours_per_month`. Counts of months run from 0 to 1,200. An unknown field is refused.
@@ -45,7 +46,8 @@ None.
 - A refund comes first out of that month's late, unexcused payments that the fund had by the day it was sent, including that day's. The rest comes off the money that counts toward the price. So returning a late payment never costs a month, and a late payment doesn't replace money that was sent back before it came.
 - Money that's been sent back buys nothing, even if the office sent it by mistake or a correction has since raised the price. A correction that raises the price after the due day brings no new bill.
 - Money never moves to another month. What isn't used or sent back is held through the due day, and then owed as a refund. Late reports and corrections reprice every month.
-- A change compares coverage before and after with the payments received by its day, and the refunds sent before it. Neither is ever itself a change, so a month that's listed as lost may have been bought since, and a month that's lost by sending back too much isn't listed.
+- A change compares coverage before and after with the payments received by its day, and the refunds sent before it. Neither is ever itself a change, so a month that's listed as lost may have been bought since.
+- Under Lost by payments and refunds, a payment is judged without that day's reports, and a refund with them. Reports that are held for an overlap don't count yet. A month that a payment or a refund gains isn't listed.
 - A payment or a refund is a bad row if no report spells its worker that way, even if it was received after `--as-of`. Spaces around the name don't matter. `excused` has to be just `yes` or blank, so "Yes" and "no" are refused.
 - A run is refused if a worker's refunds for a month come to more than their payments for it, counting both up to `--as-of`. Each of those refunds is named by file and line. That's judged once the other bad rows are mended. It holds even if the fund really sent that much. A refund may be dated before the payment that it returns.
 - If some reports are bad, bad payments are listed with them, but payments' names aren't judged until the reports are mended.

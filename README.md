@@ -1,6 +1,6 @@
 # hourbank
 
-Turns construction workers' reported hours into months of benefit coverage. It shows who is about to fall short, and which months a late report or a correction changed. A plan may also let workers pay for missing hours. Python's calendar validates the pay periods and divides their days among months.
+Turns construction workers' reported hours into months of benefit coverage. It shows who is about to fall short, and which months a late report or a correction changed. A plan may also let workers pay for missing hours, and then it shows which months a payment or a refund took away. Python's calendar validates the pay periods and divides their days among months.
 
 Build it with `stet build`, which needs Python 3.11 or later and a C compiler. That writes tmp/main, and the folder tmp/main.foreign that has to stay beside it.
 
@@ -92,6 +92,7 @@ A plan may add all of these or none, as in [example/self_pay_plan.json](example/
 
 - A month can be bought if the worker is covered in the month before, its month of work has begun, and their saved and worked hours fall short of `hours_per_month`. So nobody pays to qualify or be reinstated.
 - Its price is the missing hours times the rate, rounded up to a cent. Its payments count if they came by the due day or are excused, less any of that money that's been sent back. It's bought if what counts reaches the price. The worker spends all their hours, buys just the missing ones, and stays covered. Less buys nothing.
+- **Buying a month spends saved hours, which can cost later months.** A worker who lapses keeps those hours toward being reinstated, and one who buys doesn't. The bill gives no warning of this.
 - Money never moves to another month. What isn't used or sent back is held through the due day, and then owed as a refund.
 - Late reports and corrections reprice every month, so they may bring a refund, or leave a payment too small. Within one day, a worker's payments are taken first, then their reports, then their refunds. So a change uses that day's payments, but only earlier days' refunds. Neither is ever itself a change.
 
@@ -124,8 +125,20 @@ Sent is the total sent back for that worker and month by the statement's day. It
 
 - A refund may be sent in parts, and rows may be in any order. A row that's repeated is a second refund.
 - An amount of 0 is a bad row, and so is a refund that's marked `excused`. A month's refunds are refused too if, by the statement's day, they come to more than the worker had paid for it.
-- **Money that's been sent back can't buy the month.** Sending no more than Refund shows leaves coverage as it is. But if you send more, or a correction later raises the price, the month may be lost. Had bob been sent 17.51, he'd be a cent short of August. A loss that's caused by a refund alone isn't in the list of changes. The worker can make up the difference by the due day, or with an excused payment.
+- **Money that's been sent back can't buy the month.** Sending no more than Refund shows leaves coverage as it is. But if you send more, or a correction later raises the price, the month may be lost. Had bob been sent 17.51, he'd be a cent short of August. The worker can make up the difference by the due day, or with an excused payment.
 - A refund comes first out of any late, unexcused payments that had come by its day, so returning those costs no coverage.
+
+### Months lost by payments and refunds
+If a payment or a refund took away a month that had begun, both statements have this section directly after the list of changes. Otherwise it's left out. Here bob's refund was entered twice. eve's excused payment bought August, with the hours that had reinstated her for September and October.
+
+```
+Lost by payments and refunds
+Worker  Day         By       Lost
+bob     2026-08-15  refund   2026-08
+eve     2026-10-20  payment  2026-09 to 2026-10
+```
+
+A worker's payments of one day are one step, and their refunds another, with that day's reports between them. A step gets a row if months that had begun by its day were covered just before it and not just after. The row stays even if the month is won back. Rows are sorted by worker, and then in the steps' order.
 
 ## What's proved
 The proofs start at the plan and the rows once they've been parsed, and end at the figures that the statement is made from. They hold for every valid plan and any rows, on runs that finish. Arithmetic that overflows stops the program, and doesn't give a wrong figure.

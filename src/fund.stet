@@ -7,12 +7,12 @@ import ./months
 import ./overlaps
 import ./payments { Payment }
 import ./plan { Plan }
-import ./replay { Change }
+import ./replay { History }
 import ./reports { Report }
 import ./settlements { Settlement }
 import ./timesheet { Timesheet }
 
-pub data Worker { name: Text, coverage: Coverage, changes: List<Change> }
+pub data Worker { name: Text, coverage: Coverage, history: History }
 pub data Payer { name: Text, settlements: List<Settlement> }
 
 pub spec fn is_unambiguous(by_worker: Map<Text, List<Arrival>>) -> Bool {
@@ -127,7 +127,7 @@ pub fn workers(
     own = payments.received_by(paid.get(name) else [], as_of)
     coverage = Coverage.of(plan, known.map(arrival => arrival.report), own, months.of(as_of))
     problems.append(overlaps.find(known, coverage.sheet))
-    all.push(Worker { name, coverage, changes: replay.changes(plan, known, own, months.of(as_of)) })
+    all.push(Worker { name, coverage, history: replay.history(plan, known, own, months.of(as_of)) })
   }
 
   if not problems.is_empty() { fail Refused { problems } }

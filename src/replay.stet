@@ -1,12 +1,11 @@
-// Replays one worker's reports in the order they took effect, to find the days on which a late
-// report or a correction changed a month of coverage that had already begun.
+// Replays one worker's reports, payments and refunds in the order they took effect, to find the
+// days on which they changed a month of coverage that had already begun.
 import time
+import ./books { Books, Difference }
 import ./intake { Arrival }
-import ./ledger
 import ./months { Month }
-import ./payments { Payment, received_by }
+import ./payments { Payment }
 import ./plan { Plan }
-import ./refunds { counted_by_month }
 import ./timesheet { Timesheet }
 import ./turns
 
@@ -17,49 +16,68 @@ pub data Change {
   lost: List<Month>,
 }
 
-pub fn changes(
-  plan: Plan,
-  arrivals: [Arrival],
-  payments: [Payment],
-  this_month: Month,
-) -> List<Change> {
+// A day's rows are taken in this order. Refunds are last, since a report may be the reason for one.
+pub type Kind = payment | report | refund
+
+// Months that a day's payments took away, or its refunds.
+pub data Loss { day: time.Date, kind: Kind, lost: List<Month> }
+
+pub data History { changes: List<Change> = [], losses: List<Loss> = [] }
+
+// `at` is the row's position among the arrivals, or among the payments.
+data Event { day: time.Date, kind: Kind, at: Int }
+
+pub fn history(plan: Plan, arrivals: [Arrival], payments: [Payment], this_month: Month) -> History {
   proved require every arrival in arrivals { arrival.report.ends_by(this_month) }
 
-  var sheet = Timesheet.blank(arrivals.map(arrival => arrival.report), this_month)
-  var found = List<Change>()
+  sheet = Timesheet.blank(arrivals.map(arrival => arrival.report), this_month)
+  var books = Books.new(plan, sheet), found = History {}
 
-  // A day's reports are taken together, since withdrawing one and sending it again is one change.
-  in_order = turns.of(arrivals)
-  for day in in_order.chunks_by(turn => turn.day) {
-    received = day[0].day
-    closed_count = max(months.of(received) - plan.lag_months - sheet.first_month, 0)
-    hours_before = copy sheet.hours[..closed_count]
-
-    var employers = Set<Text>()
-    for turn in day {
-      report = arrivals[turn.at].report
-      _ = sheet.receive(report)
-      is_late = plan.month_paid_by(report.first_month) <= months.of(received)
-      if is_late { employers.add(report.subject.employer) }
+  // A day's rows of one kind are one step, so withdrawing a report and sending it again is too.
+  events = in_order(arrivals, payments)
+  for step in events.chunks_by(event => (event.day, event.kind)) {
+    Event { day, kind, .. } = step[0]
+    books.begin(months.of(day))
+    for event in step {
+      match kind {
+        :report => books.add_report(arrivals[event.at].report)
+        :payment | :refund => books.add_payment(payments[event.at])
+      }
     }
 
-    if employers.is_empty() { continue }
-
-    // Before and after have the same payments and refunds, so that neither is itself a change.
-    // The day's refunds come after its reports, since they may be sent because of them.
-    known =
-      received_by(payments, received).filter(row => row.received < received or not row.is_refund())
-    paid = counted_by_month(plan, known, plan.month_paid_by(sheet.first_month), closed_count)
-    before = ledger.entries_for(plan, hours_before, paid)
-    var change = Change { received, employers: employers.keys().sorted(), gained: [], lost: [] }
-    for at, entry in ledger.entries_for(plan, sheet.hours[..closed_count], paid) {
-      if entry.account.is_covered() == before[at].account.is_covered() { continue }
-      month = plan.month_paid_by(sheet.first_month + at)
-      if entry.account.is_covered() { change.gained.push(month) } else { change.lost.push(month) }
+    Difference { gained, lost } = books.revise()
+    if kind is not :report {
+      if not lost.is_empty() { found.losses.push(Loss { day, kind, lost }) }
+    } else if not gained.is_empty() or not lost.is_empty() {
+      employers = late_employers(plan, arrivals, step)
+      found.changes.push(Change { received: day, employers, gained, lost })
     }
-
-    if not change.gained.is_empty() or not change.lost.is_empty() { found.push(change) }
   }
 
   found
+}
+
+fn in_order(arrivals: [Arrival], payments: [Payment]) -> List<Event> {
+  var events = turns.of(arrivals).map(turn => Event { day: turn.day, kind: :report, at: turn.at })
+  for at, row in payments {
+    events.push(Event {
+      day: row.received,
+      kind: if row.is_refund() { :refund } else { :payment },
+      at,
+    })
+  }
+
+  events.sort_by(event => (event.day, Int(event.kind)))
+  events
+}
+
+fn late_employers(plan: Plan, arrivals: [Arrival], step: [Event]) -> List<Text> {
+  var employers = Set<Text>()
+  for event in step {
+    report = arrivals[event.at].report
+    is_late = plan.month_paid_by(report.first_month) <= months.of(event.day)
+    if is_late { employers.add(report.subject.employer) }
+  }
+
+  employers.keys().sorted()
 }

@@ -5,11 +5,19 @@ import ./samples { date, month, payment, sample_plan, self_pay_plan }
 // By themselves, January's hours cover April and May, and leave 40 saved.
 const january = "acme,2026-01-01,2026-01-31,300,2026-02-10,0"
 
-fn replayed(rows: [Str], plan: Plan = sample_plan, paid: [Payment] = []) -> List<Text> {
+fn history_of(rows: [Str], plan: Plan, paid: [Payment]) -> History {
   text =
     "worker,employer,start,end,hours,received,revision\n" + rows.map(row => "ann,{row}\n").join("")
-  arrivals = intake.read([Source { name: "in", text }])["ann"]
-  changes(plan, arrivals, paid, month("2026-12")).map(change => {
+  history(plan, intake.read([Source { name: "in", text }])["ann"], paid, month("2026-12"))
+}
+
+fn losses(rows: [Str], paid: [Payment]) -> List<Text> {
+  history_of(rows, self_pay_plan, paid).losses
+    .map(loss => "{loss.day} {loss.kind.name} {months.list(loss.lost)}")
+}
+
+fn replayed(rows: [Str], plan: Plan = sample_plan, paid: [Payment] = []) -> List<Text> {
+  history_of(rows, plan, paid).changes.map(change => {
     employers = change.employers.join(" ")
     "{change.received} {employers} +{months.list(change.gained)} -{months.list(change.lost)}"
   })
@@ -119,6 +127,40 @@ test "a change is judged on the refunds sent before its day, and a refund isn't 
 
   // This refund loses June by itself, on the day of the correction.
   expect replayed(rows, self_pay_plan, [paid, payment("2026-06", -117, "2026-06-20")]).is_empty()
+}
+
+test "a refund's loss is listed only if the month had begun" {
+  paid = payment("2026-06", 877.50, "2026-05-20")
+  expect losses([january], [paid, payment("2026-06", -0.01, "2026-05-31")]).is_empty()
+  expect losses([january], [paid, payment("2026-06", -0.01, "2026-06-01")])
+    == ["2026-06-01 refund 2026-06"]
+}
+
+test "a day's refunds are one step, which comes after its payments" {
+  expect losses(
+    [january],
+    [
+      payment("2026-07", -1, "2026-07-05"),
+      payment("2026-06", -1, "2026-07-05"),
+      payment("2026-07", 1267.50, "2026-07-05"),
+      payment("2026-06", 877.50, "2026-06-05"),
+    ],
+  ) == ["2026-07-05 refund 2026-06 to 2026-07"]
+}
+
+test "a payment's loss stays listed when that day's refund or report wins the months back" {
+  rows = [
+    january,
+    "acme,2026-04-01,2026-04-30,80,2026-05-08,0",
+    "acme,2026-05-01,2026-05-31,80,2026-06-08,0",
+  ]
+  excused = Payment { ..payment("2026-06", 97.50, "2026-07-20"), is_excused: true }
+  expect losses(rows, [payment("2026-06", -97.50, "2026-07-20"), excused])
+    == ["2026-07-20 payment 2026-07", "2026-07-20 refund 2026-06"]
+
+  with_more = rows[..] + ["bolt,2026-05-01,2026-05-31,50,2026-07-20,0"]
+  expect losses(with_more, [excused]) == ["2026-07-20 payment 2026-07"]
+  expect replayed(with_more, self_pay_plan, [excused]) == ["2026-07-20 bolt +2026-07 -none"]
 }
 
 type Worked = Int where 0 <= it <= 400

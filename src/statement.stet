@@ -42,6 +42,10 @@ fn with_details(
   }
 
   sections.push("Changed by late reports and corrections\n{changes(workers)}")
+  if workers.any(worker => not worker.history.losses.is_empty()) {
+    sections.push("Lost by payments and refunds\n{losses(workers)}")
+  }
+
   sections.join("\n")
 }
 
@@ -169,7 +173,7 @@ fn self_payments(payers: [Payer]) -> Text {
 fn changes(workers: [Worker]) -> Text {
   var rows = List<List<Text>>()
   for worker in workers {
-    for change in worker.changes {
+    for change in worker.history.changes {
       rows.push([
         worker.name,
         "{change.received}",
@@ -181,6 +185,17 @@ fn changes(workers: [Worker]) -> Text {
   }
 
   tabulate(["Worker", "Received", "From", "Gained", "Lost"], [], rows)
+}
+
+fn losses(workers: [Worker]) -> Text {
+  var rows = List<List<Text>>()
+  for worker in workers {
+    for loss in worker.history.losses {
+      rows.push([worker.name, "{loss.day}", loss.kind.name, months.list(loss.lost)])
+    }
+  }
+
+  tabulate(["Worker", "Day", "By", "Lost"], [], rows)
 }
 
 table standing_name(standing: Standing) -> Str {
