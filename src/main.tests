@@ -1309,3 +1309,43 @@ test "with --worker, just that worker's losses are listed, even if they were won
       == CommandResult { stdout }
   })
 }
+
+const bobs_reports = """
+  employer,worker,start,end,hours,received,revision
+  acme,bob,2026-01-01,2026-01-31,160,2026-02-10,
+  acme,bob,2026-02-01,2026-02-28,150,2026-03-10,
+  bolt,bob,2026-05-01,2026-05-31,140,2026-08-03,
+
+  """
+
+test "a payment that was appended to headings with no line ending is refused" with scenarios {
+  with_tool(() => {
+    paid = "worker,month,amount,received,notesbob,2026-08,700,2026-08-07,\n"
+    expect run_with_payments(bobs_reports, paid, "--as-of 2026-08-15")
+      == refusal(1, "payments.csv:1: a heading has a date, so rows may have run into the headings")
+  })
+}
+
+test "a file whose lines end in U+0085 is refused" with scenarios {
+  with_tool(() => {
+    write_file("a.csv", bobs_reports.replace("\n", "\u{85}"))
+    expect run_command("plan a.csv --as-of 2026-08-15")
+      == refusal(1, "a.csv:1: a heading has a date, so rows may have run into the headings")
+  })
+}
+
+test "ditto marks on two rows running are refused" with scenarios {
+  with_tool(() => {
+    paid = """
+      worker,month,amount,received,notes
+      bob,2026-08,200,2026-08-04,by check
+      bob,2026-08,200,2026-08-05,"
+      bob,2026-08,300,2026-08-07,"
+
+      """
+    expect run_with_payments(bobs_reports, paid, "--as-of 2026-08-15") == refusal(
+      1,
+      "payments.csv:3: a cell that spans lines has a date, so its quotes may hide a row",
+    )
+  })
+}
