@@ -1,0 +1,68 @@
+import time
+
+data Sample { worker: Text, received: time.Date, excused: Text? }
+
+Sample is csv.Csv
+
+fn read(text: Str) -> (List<Sample>, List<Text>) {
+  var rows = List<Sample>(), problems = List<Text>()
+  each_row<Sample>(Source { name: "in", text }, "excused", edit problems, (_, reader) => {
+    rows.push(decode<Sample>(reader, "excused"))
+  }) catch e {
+    problems.push("in: {e}")
+  }
+
+  (rows, problems)
+}
+
+table Ending | text: Str {
+  unix       | "\n"
+  windows    | "\r\n"
+  missing    | ""
+  old_mac    | "\r"
+  mainframe  | "\u{85}"
+  line       | "\u{2028}"
+  paragraph  | "\u{2029}"
+  tab        | "\u{b}"
+  page       | "\u{c}"
+}
+
+table Note  | text: Str {
+  blank     | ""
+  ditto     | "\""
+  dated     | "called on 2026-06-09"
+  two_lines | "\"by check,\nnumber 12\""
+  unclosed  | "\"by check"
+  inches    | "a pipe of 6\""
+}
+
+// Puts a cell in among a row's others.
+fn with_cell(row: Str, position: Int, cell: Str) -> Text {
+  var cells = row.split(',').list()
+  cells.insert(position, cell)
+  cells.join(",")
+}
+
+test "every row is read or the file is refused, whatever its notes and line endings" {
+  position = each(0..=2)
+  after_headings = each(Ending.all)
+
+  // Rows with nothing between them are on one line, so a pair of quotes there is just a note.
+  between_rows = each(Ending.all.filter(ending => ending is not :missing))
+  for notes in Note.all.flat_map(first => Note.all.map(second => [first, second])) {
+    for count in 1..=2 {
+      lines = notes[..count].map(note => with_cell("ann,2026-06-10", position, note.text))
+      (rows, problems) = read(
+        with_cell("worker,received", position, "notes")
+          + after_headings.text
+          + lines.join(between_rows.text)
+      )
+      if problems.is_empty() {
+        expect rows.size == count
+      } else {
+        expect [after_headings, between_rows].any(ending => ending is not :unix | :windows)
+          or notes[..count].any(note => note is :ditto | :unclosed | :inches)
+      }
+    }
+  }
+}
