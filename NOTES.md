@@ -35,6 +35,7 @@ None.
 - Spellings are compared in all rows of all files, including those with 0 hours, those received after `--as-of` and those that are bad for another reason. Only a row that can't be split into its columns is passed over. Capitals are Unicode's, so "Strauß", "STRAUSS" and "Strauss" look alike. Turkish ones count too: "YILMAZ" looks like "Yılmaz" and like "Yilmaz", though those two are different names.
 - Names that differ only in the spaces or invisible characters inside them are different names.
 - Column headings may be in any case and order, and other columns are ignored. A column that's used can't be given twice.
+- In a heading or a cell that spans lines, any digits in the form YYYY-MM-DD are a date, even 2026-02-30. A cell spans lines if it has any of Unicode's line endings, such as a lone CR or U+0085.
 - The cap also applies while a worker is qualifying, waiting or lapsed.
 - A worker is about to fall short if a month that hasn't begun would end their coverage, and the work that pays for it is this month's or earlier. If either statement lists anyone as that, the warning about pay periods comes directly after the last of them.
 - For a worker who is about to fall short, Needs shows only the month that falls short, even if it's over. What's needed now to be reinstated shows only with `--worker`.

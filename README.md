@@ -67,6 +67,8 @@ CSV files with these columns, as in [example/reports.csv](example/reports.csv). 
 
 If any row is bad, the problems are listed by file and line, and no coverage is printed.
 
+**A file is refused if a heading, or a cell that spans lines, has a date such as 2026-08-07 anywhere in it.** That's how a row looks once it has run into other text: after headings with no line ending, in a file whose lines end in something other than LF or CR LF, or between ditto marks (`"`) on two rows. Other cells may span lines, and a note on one line may have a date.
+
 A period may be long before its day received, since audits reach back years. So **a year that's mistyped in both dates isn't caught.** With 2016 typed for 2026 in `start` and `end`, the hours count for 2016.
 
 Spell each name one way. If two employers' names, or two workers', differ only in capitals or in how an accent is encoded, the run is refused, with both spellings and where each first appears. **Other misspellings aren't caught.** "Jose" and "José" are two workers, and a correction from "Acme Inc" is added to a report from "Acme".

@@ -66,3 +66,25 @@ test "every row is read or the file is refused, whatever its notes and line endi
     }
   }
 }
+
+fn places(text: Str) -> List<Text> { read(text).1.map(problem => "{problem.cut_text(": ").0}") }
+
+test "a date is found anywhere in a heading, or in a cell that spans lines" {
+  text = each("2026-08-07", "a2026-08-07b", "12026-08-071", "é 2026-02-30")
+  expect places("worker,received,{text}\n") == ["in:1"]
+  expect places("worker,received,notes\nann,2026-06-10,\"{text}\n\"") == ["in:2"]
+  expect places("worker,received,notes\nann,2026-06-10,\"\n{text}\"") == ["in:2"]
+  expect places("worker,received,notes\nann,2026-06-10,\"{text}\"").is_empty()
+}
+
+test "less than a date may be in a heading, or in a cell that spans lines" {
+  text = each("2026-08", "2026-08-7", "026-08-07", "2026/08/07", "555-12-3456", "2026-\n08-07")
+  expect places("worker,received,\"{text}\"\nann,2026-06-10,\"{text}\n\"").is_empty()
+}
+
+test "a row with a date that's out of place is named by the line where it starts" {
+  expect places("\n\nworker,received,\"a\n2026-08-07\"\n") == ["in:3"]
+  expect places("worker,receivedann,2026-06-10") == ["in:1"]
+  expect places("worker,received,\"a\nb\"\n\n\"a\nnn\",\"2026-06-10\n\",\nbob,soon,")
+    == ["in:4", "in:7"]
+}

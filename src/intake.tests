@@ -160,6 +160,7 @@ table Figures | is_bad: Bool | text: Str {
   no_hours    | false        | "2026-01-05,2026-01-11,0,2062-01-12,1"
   bad_period  | true         | "2026-01-05,2026-01-32,8,2026-02-12,"
   bad_cell    | true         | "2026-01-05,2026-01-11,x,2026-01-12,"
+  two_lines   | true         | "2026-01-05,2026-01-11,8,\"2026-01-12\r\","
 }
 
 data Named { employer: Spelling, worker: Spelling, figures: Figures, is_padded: Bool }
