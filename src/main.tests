@@ -1349,3 +1349,56 @@ test "ditto marks on two rows running are refused" with scenarios {
     )
   })
 }
+
+test "a no-break space after the heading excused doesn't drop the excuses" with scenarios {
+  with_tool(() => {
+    reports = "{bobs_reports}acme,old,1950-01-01,1950-01-31,10,2026-02-10,\n"
+    paid = """
+      worker,month,amount,received,excused\u{a0},notes
+      bob,2026-08,700,2026-08-12,yes,"in hospital,
+      excused by the trustees"
+
+      """
+    stdout = """
+      Coverage on 2026-08-15, if no more hours are reported
+      Worker  Now         Reported   Spent  Bought  Saved  Forfeited              Needs  Covered months
+      bob     covered       450.00  450.00   70.00   0.00       0.00  130.00 in 2026-07  2026-05 to 2026-08
+      old     qualifying     10.00    0.00    0.00  10.00       0.00  290.00 in 2026-08  none
+
+      About to fall short
+      Worker  Short by  Worked in  Would lose
+      bob       130.00  2026-07    2026-09
+      A pay period that crosses the month's start or end counts only in part, by calendar days.
+
+      Self-pay bills
+      Worker  Month     Hours   To pay  Due
+      bob     2026-09  130.00  1267.50  2026-09-10
+
+      Self-payments
+      Worker  Month     Price    Paid    Used  Held  Refund  Sent
+      bob     2026-08  682.50  700.00  682.50  0.00   17.50  0.00
+
+      Changed by late reports and corrections
+      Worker  Received    From  Gained   Lost
+      bob     2026-08-03  bolt  2026-07  none
+
+      """
+    expect run_with_payments(reports, paid, "--as-of 2026-08-15") == CommandResult { stdout }
+  })
+}
+
+test "a heading that's nearly excused, or nearly revision, is refused" with scenarios {
+  with_tool(() => {
+    paid = "worker,month,amount,received,Excused?\nbob,2026-08,700,2026-08-12,yes\n"
+    expect run_with_payments(bobs_reports, paid, "--as-of 2026-08-15") == refusal(
+      1,
+      "payments.csv:1: the heading \"Excused?\" looks like excused, but no column has just that name",
+    )
+
+    write_file("a.csv", bobs_reports.replace("revision", "Revision no."))
+    expect run_command("plan a.csv --as-of 2026-08-15") == refusal(
+      1,
+      "a.csv:1: the heading \"Revision no.\" looks like revision, but no column has just that name",
+    )
+  })
+}
