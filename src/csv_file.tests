@@ -88,3 +88,59 @@ test "a row with a date that's out of place is named by the line where it starts
   expect places("worker,received,\"a\nb\"\n\n\"a\nnn\",\"2026-06-10\n\",\nbob,soon,")
     == ["in:4", "in:7"]
 }
+
+table Mark    | is_space: Bool | text: Str {
+  space       | true           | " "
+  no_break    | true           | "\u{a0}"
+  wide_space  | true           | "\u{3000}"
+  zero_width  | false          | "\u{200b}"
+  question    | false          | "?"
+  underscore  | false          | "_"
+  digit       | false          | "1"
+  curly_quote | false          | "\u{201c}"
+}
+
+table Suffix | text: Str {
+  nothing    | ""
+  by         | " by"
+  yes_or_no  | " (Y/N)"
+}
+
+type Place = Int where 0 <= it <= 7
+type Marks = List<(Mark, Place)> where it.size <= 3
+
+// Each heading has the letters of "excused", with marks before, among or after them.
+test "an excuse is read or its file is refused, however the heading is dressed up" (
+  capitals: [Bool; 7],
+  marks: Marks,
+  suffix: Suffix,
+) {
+  var heading = ""
+  for at in 0..=7 {
+    for (mark, place) in marks {
+      if place == at { heading.add(mark.text) }
+    }
+
+    if at < 7 {
+      heading.push(if capitals[at] { "EXCUSED"[at] } else { "excused"[at] })
+    }
+  }
+
+  heading.add(suffix.text)
+  text = "worker,received,{heading}\nann,2026-06-10,yes\n"
+  if suffix is :nothing and marks.all(((mark, place)) => mark.is_space and place is 0 | 7) {
+    expect read(text).0.map(row => row.excused else "") == ["yes"]
+  } else {
+    expect places(text) == ["in:1"]
+
+    // Beside the real column, it's just another one.
+    expect read("worker,received,{heading},excused\nann,2026-06-10,no,yes\n").0
+        .map(row => row.excused else "")
+      == ["yes"]
+  }
+}
+
+test "a heading whose letters don't begin with the optional column's name is ignored" {
+  heading = each("excuse", "unexcused", "Not excused", "éexcused", "revision", "?")
+  expect places("worker,received,{heading}\nann,2026-06-10,yes\n").is_empty()
+}

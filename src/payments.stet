@@ -26,6 +26,8 @@ pub fn is_by_due_day(plan: Plan, month: Month, day: time.Date) -> Bool {
 
 // Whether this is money paid in, by the due day or with an excuse.
 pub fn Payment.is_in_time(self, plan: Plan) -> Bool {
+  claim if not @is_refund() and not is_by_due_day(plan, @month, @received) { result == @is_excused }
+
   not @is_refund() and (@is_excused or is_by_due_day(plan, @month, @received))
 }
 

@@ -1,7 +1,7 @@
 // Money that has been sent back can't also buy a month. This works out how much still counts.
 import time
 import ./months { Month }
-import ./payments { Payment, paid_for, paid_in_time, sent_for }
+import ./payments { Payment, is_by_due_day, paid_for, paid_in_time, sent_for }
 import ./plan { Dollars, Plan }
 
 // A month's refunds up to this day, less its payments up to this day that came too late to count.
@@ -232,6 +232,27 @@ pub proof fn refund_takes_spare_money_first(
 
   one_more_row(plan, payments, refund, after, month)
   prove paid_in_time(plan, after, month) == paid_in_time(plan, payments, month)
+}
+
+// A payment that comes after the due day, and after every refund, counts in full if it's excused,
+// and otherwise not at all.
+pub proof fn only_an_excuse_counts_after_the_due_day(
+  plan: Plan,
+  payments: [Payment],
+  row: Payment,
+  after: [Payment],
+) {
+  require after == payments + [row], row.amount > 0, not is_by_due_day(plan, row.month, row.received)
+  require every earlier in payments { earlier.amount > 0 or earlier.received < row.received }
+
+  claim counted_for(plan, after, row.month)
+    == counted_for(plan, payments, row.month) + if row.is_excused { Dollars(row.amount) } else { 0 }
+
+  if row.is_excused {
+    only_refunds_and_late_money_matter(plan, after, payments, row.month)
+  } else {
+    late_money_replaces_nothing(plan, payments, row, after, row.month)
+  }
 }
 
 // A late payment that comes after every refund doesn't make up for any of them.
