@@ -19,6 +19,7 @@ None.
 13. Money that's been sent back to me is never shown as held or still owed.
 14. If no refund is recorded, every answer is what it would be in a program without refunds, apart from the Sent column.
 15. If I lose a month that has begun, the statement lists it, whether a report, a payment or a refund took it.
+16. A payment after its due day counts exactly if it's excused.
 
 ## Other rules
 - A plan is refused unless `hours_to_qualify` ≥ `hours_to_reinstate` ≥ `hours_per_month` > 0, and `savings_cap` ≥ `hours_per_month`. Counts of months run from 0 to 1,200. An unknown field is refused.
@@ -34,7 +35,7 @@ None.
 - Spaces around a name don't matter, in reports or in `--worker`. Otherwise `--worker` has to match exactly, so "Ann" doesn't find "ann".
 - Spellings are compared in all rows of all files, including those with 0 hours, those received after `--as-of` and those that are bad for another reason. Only a row that can't be split into its columns is passed over. Capitals are Unicode's, so "Strauß", "STRAUSS" and "Strauss" look alike. Turkish ones count too: "YILMAZ" looks like "Yılmaz" and like "Yilmaz", though those two are different names.
 - Names that differ only in the spaces or invisible characters inside them are different names.
-- Column headings may be in any case and order, and other columns are ignored. A column that's used can't be given twice.
+- A column that's used can't be given twice.
 - In a heading or a cell that spans lines, any digits in the form YYYY-MM-DD are a date, even 2026-02-30. A cell spans lines if it has any of Unicode's line endings, such as a lone CR or U+0085.
 - The cap also applies while a worker is qualifying, waiting or lapsed.
 - A worker is about to fall short if a month that hasn't begun would end their coverage, and the work that pays for it is this month's or earlier. If either statement lists anyone as that, the warning about pay periods comes directly after the last of them.

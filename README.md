@@ -67,6 +67,8 @@ CSV files with these columns, as in [example/reports.csv](example/reports.csv). 
 
 If any row is bad, the problems are listed by file and line, and no coverage is printed.
 
+Headings may be in any case and order, and spaces around them don't matter. Other columns are ignored, but **a heading that's nearly an optional column's is refused.** If a file has no `revision` heading, no heading's letters may begin with that word, as those of `Revision no.` do. The same goes for `excused` in a payments file.
+
 **A file is refused if a heading, or a cell that spans lines, has a date such as 2026-08-07 anywhere in it.** That's how a row looks once it has run into other text: after headings with no line ending, in a file whose lines end in something other than LF or CR LF, or between ditto marks (`"`) on two rows. Other cells may span lines, and a note on one line may have a date.
 
 A period may be long before its day received, since audits reach back years. So **a year that's mistyped in both dates isn't caught.** With 2016 typed for 2026 in `start` and `end`, the hours count for 2016.

@@ -1,5 +1,6 @@
 // Reads the CSV files that the fund is sent, by their headings, and says where each problem is.
 import csv
+import unicode
 
 pub data Source { name: Text, text: Text }
 pub data BadRow { reason: Text }
@@ -21,6 +22,13 @@ pub fn each_row<Row: csv.Csv>(
   }
 
   fields = headings.cells.map(heading => field_for(heading, columns))
+  if not fields.has(optional_column)
+      and headings.cells.first_where(heading => looks_like(heading, optional_column))
+        is some(near) {
+    reason = "the heading \"{near}\" looks like {optional_column}, but no column has just that name"
+    return problems.push("{source.name}:{headings.first_line}: {reason}")
+  }
+
   for column in columns {
     if column != optional_column and not fields.has(column) {
       return problems.push("{source.name}: there's no column named {column}")
@@ -77,8 +85,14 @@ fn read_headings(lines: [Str]) -> Headings {
 
 // Returns the field that a column holds, or "" if it's ignored.
 fn field_for(heading: Str, columns: [Text]) -> Text {
-  name = heading.trim().lower_ascii()
+  name = unicode.trim(heading).lower_ascii()
   if columns.has(name) { name } else { "" }
+}
+
+// Whether the heading's letters alone, in any case, begin with the column's name.
+fn looks_like(heading: Str, column: Str) -> Bool {
+  letters = unicode.fold_full(heading).char_list().filter(letter => unicode.is_letter(letter))
+  letters.first_items(column.size) == column.char_list()
 }
 
 // Every row has a date, so this finds one that has run into other text. The day needn't be real,

@@ -242,7 +242,9 @@ pub proof fn only_an_excuse_counts_after_the_due_day(
   row: Payment,
   after: [Payment],
 ) {
-  require after == payments + [row], row.amount > 0, not is_by_due_day(plan, row.month, row.received)
+  require after == payments + [row],
+    row.amount > 0,
+    not is_by_due_day(plan, row.month, row.received)
   require every earlier in payments { earlier.amount > 0 or earlier.received < row.received }
 
   claim counted_for(plan, after, row.month)
