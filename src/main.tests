@@ -1402,3 +1402,19 @@ test "a heading that's nearly excused, or nearly revision, is refused" with scen
     )
   })
 }
+
+test "a period that starts before 1950 is refused, even if it's withdrawn or came after the day"
+    with scenarios {
+  with_tool(() => {
+    write_file(
+      "a.csv",
+      """
+        {bobs_reports}acme,bob,0026-01-01,0026-01-31,160,2026-02-10,
+        acme,bob,0026-01-01,0026-01-31,0,2026-02-11,1
+        acme,bob,1949-12-31,1950-01-06,40,2026-09-10,
+        """,
+    )
+    problems = [5, 6, 7].map(line => "a.csv:{line}: the pay period starts before 1950")
+    expect run_command("plan a.csv --as-of 2026-08-15") == refusal(1, problems.join("\nhourbank: "))
+  })
+}

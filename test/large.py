@@ -1,5 +1,6 @@
 #!/usr/bin/env python3
-"""Runs the built program on a whole fund's reports, payments and refunds, and on the longest history.
+"""Runs the built program on a whole fund's reports, payments and refunds, on the longest history
+and on mistyped years.
 
 Its arguments are the number of workers and of weeks."""
 import datetime
@@ -110,3 +111,26 @@ days = [datetime.date(2000, 1, 1) + datetime.timedelta(days=n) for n in reversed
 cents = [f"ann,2000-01,-0.01,{day},\n" for day in days]
 _, settled = with_payments(every_hour, "9999-12-31", cents + ["ann,2000-01,1200,2000-01-01,\n"])
 assert settled == [["ann", "2000-01", "none", "1200.00", "0.00", "0.00", "0.00", "1200.00"]]
+
+
+def refused_lines(rows):
+    """Returns the line of each problem. It takes a second or so, and is given more for a slow machine."""
+    Path("reports.csv").write_text(HEADER + "".join(rows))
+    Path("plan.json").write_text(PLAN.read_text().replace('"lag_months": 1', '"lag_months": 0'))
+    command = [os.environ["PROGRAM"], "plan.json", "reports.csv", "--as-of", "2026-02-15"]
+    result = subprocess.run(command, capture_output=True, text=True, timeout=15)
+    assert (result.returncode, result.stdout) == (1, "")
+    return [int(line.split(":")[2]) for line in result.stderr.splitlines()]
+
+
+# Two years of reports all end on the last day there is.
+assert refused_lines(f"acme,ann,{day},9999-12-31,8,9999-12-31,\n" for day in days[:730]) == [*range(2, 732)]
+
+# Each of 1,000 workers has a report for 0026 that was withdrawn, and ten years of monthly ones.
+months = [f"{2016 + n // 12}-{n % 12 + 1:02}" for n in range(121)]
+mistyped, monthly = [], []
+for worker in (f"acme,w{number}" for number in range(1000)):
+    mistyped.append(f"{worker},0026-01-01,0026-01-31,160,2026-02-10,\n")
+    mistyped.append(f"{worker},0026-01-01,0026-01-31,0,2026-02-11,1\n")
+    monthly += [f"{worker},{one}-01,{one}-28,160,{then}-10,\n" for one, then in zip(months, months[1:])]
+assert refused_lines(mistyped + monthly) == [*range(2, 2002)]
