@@ -21,6 +21,9 @@ pub type Arrival {
   // No employer reports for more than a quarter, so no hours land far from their period's end.
   claim periods.length(@report.subject.start, @report.subject.end) <= 100
 
+  // No report reaches back further than an audit could, so no account has centuries to replay.
+  claim @report.subject.start.year >= 1950
+
 // No revision of a report comes in two versions.
 pub spec fn has_one_version(arrivals: [Arrival]) -> Bool {
   every one in arrivals {

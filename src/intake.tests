@@ -1,3 +1,4 @@
+import ./pay_calendar { PayCalendar }
 import ./samples { date }
 
 const header = "employer,worker,start,end,hours,received,revision\n"
@@ -218,4 +219,26 @@ test "just the periods over 100 days are refused, whatever the hours, revision a
   received = end.plus_days(delay) else panic("that's in range")
   expect problem("acme,ann,{start},{end},{hours},{received},{revision}")
     == if length > 100 { "in:2: the pay period is longer than 100 days" } else { "" }
+}
+
+table Year   | text: Str {
+  two_digits | "0026"
+  too_early  | "1949"
+  earliest   | "1950"
+  usual      | "2026"
+  last       | "9999"
+}
+
+test "whatever years are typed, none before 1950 counts and Python divides only a few months" {
+  start = each(Year.all)
+  end = each(Year.all)
+  problems = problem("acme,ann,{start.text}-01-01,{end.text}-01-31,{each(0, 8)},9999-12-31,")
+  expect problems.is_empty() == (start == end and start.text >= "1950")
+
+  for call in PayCalendar.divide.calls {
+    expect call.result is some(verdicts)
+      and verdicts.all(
+        verdict => verdict is not :valid(division) or division.days_by_month.size <= 5
+      )
+  }
 }

@@ -11,7 +11,7 @@ pub type Period {
   pub readonly end: time.Date,
   days_by_month: List<Int>,
 }
-  claim @start <= @end
+  claim @start <= @end and length(@start, @end) <= 100
   claim @days_by_month.size > 0 and every days in @days_by_month { days > 0 }
   claim @days_by_month.size == months.of(@end) - months.of(@start) + 1
   claim @days_by_month.sum() == length(@start, @end)
