@@ -26,7 +26,7 @@ None.
 - A plan may have a `savings_cap` below `hours_to_qualify` or `hours_to_reinstate`.
 - A worker who is reinstated doesn't wait. A new worker's hours don't expire before they qualify.
 - One bad row, overlap or pair of names that look alike holds up the whole statement, even with `--worker` for someone else. An `--as-of` day on which two periods overlapped is still refused after one has been withdrawn.
-- A report is refused if its hours are negative or more than 24 for each day, if it was received before its period's last day, or if its period is longer than 100 days, counting both ends. That holds even if it has been corrected or withdrawn, or was received after `--as-of`.
+- A report is refused if its hours are negative or more than 24 for each day, if it was received before its period's last day, or if its period starts before 1950 or is longer than 100 days, counting both ends. That holds even if it has been corrected or withdrawn, or was received after `--as-of`.
 - A period long before its day received is accepted, since audits reach back years.
 - A revision that's sent again counts once. If its hours differ, it's refused.
 - A withdrawal that matches no report does nothing, and so does a report that's sent again after it was withdrawn. Neither gets a warning.

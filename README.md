@@ -60,7 +60,7 @@ CSV files with these columns, as in [example/reports.csv](example/reports.csv). 
 | Column | Holds |
 |-|-|
 | `employer`, `worker` | Their names or ids. |
-| `start`, `end` | The pay period's first and last days. It can be up to 100 days long, counting both. If it crosses a month's end, its hours are shared by calendar days. |
+| `start`, `end` | The pay period's first and last days. It can be up to 100 days long, counting both, and can't start before 1950. If it crosses a month's end, its hours are shared by calendar days. |
 | `hours` | All of the worker's hours for that employer in that period, to two decimal places. |
 | `received` | The day that the fund got the report. It's late if the month that it pays for had begun. |
 | `revision` | Optional, and 0 if blank. To correct a report, send the same employer, worker and period with the new total and a higher revision. To withdraw one, correct it to 0 hours. |
@@ -71,7 +71,7 @@ Headings may be in any case and order, and spaces around them don't matter. Othe
 
 **A file is refused if a heading, or a cell that spans lines, has a date such as 2026-08-07 anywhere in it.** That's how a row looks once it has run into other text: after headings with no line ending, in a file whose lines end in something other than LF or CR LF, or between ditto marks (`"`) on two rows. Other cells may span lines, and a note on one line may have a date.
 
-A period may be long before its day received, since audits reach back years. So **a year that's mistyped in both dates isn't caught.** With 2016 typed for 2026 in `start` and `end`, the hours count for 2016.
+A period may be long before its day received, since audits reach back years. So **a year that's mistyped in both dates isn't caught, unless it's before 1950.** With 2016 typed for 2026 in `start` and `end`, the hours count for 2016. A row for 0026 is bad even if it's withdrawn or was received after `--as-of`, so mend or remove the row itself.
 
 Spell each name one way. If two employers' names, or two workers', differ only in capitals or in how an accent is encoded, the run is refused, with both spellings and where each first appears. **Other misspellings aren't caught.** "Jose" and "José" are two workers, and a correction from "Acme Inc" is added to a report from "Acme".
 

@@ -235,7 +235,7 @@ fn read_rows(
   })
 }
 
-const max_period_days = 100
+const first_year = 1950
 
 fn Arrival.of(row: Row, checked: Checked, place: Str) -> Arrival {
   proved require if checked is :valid(period) {
@@ -244,8 +244,9 @@ fn Arrival.of(row: Row, checked: Checked, place: Str) -> Arrival {
 
   claim if succeeds { result.is_of(row) }
 
-  period = match checked {
-    :valid(valid) => valid
+  (start, end) = match checked {
+    :valid(valid) => (valid.start, valid.end)
+    :too_long(first, last) => (first, last)
     :invalid(reason) => fail BadRow { reason }
   }
 
@@ -253,16 +254,19 @@ fn Arrival.of(row: Row, checked: Checked, place: Str) -> Arrival {
   if employer.is_empty() { fail BadRow { reason: "the employer is blank" } }
   if unicode.trim(row.worker).is_empty() { fail BadRow { reason: "the worker is blank" } }
   if row.hours < 0 { fail BadRow { reason: "the hours are negative" } }
-  if row.hours > Hours(24 * period.days()) {
+  if row.hours > Hours(24 * (time.days_between(start, end) + 1)) {
     fail BadRow { reason: "there are more hours than the pay period has" }
   }
 
-  if row.received < period.end {
+  if row.received < end {
     fail BadRow { reason: "it was received before the pay period ended" }
   }
 
-  if period.days() > max_period_days {
-    fail BadRow { reason: "the pay period is longer than {max_period_days} days" }
+  :valid(period) = checked
+    else fail BadRow { reason: "the pay period is longer than {periods.max_days} days" }
+
+  if start.year < first_year {
+    fail BadRow { reason: "the pay period starts before {first_year}" }
   }
 
   report = Report.new(employer, period, row.revision else 0, row.hours)

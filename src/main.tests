@@ -333,7 +333,7 @@ test "days that Python puts in the wrong month exit with 3, and print no stateme
 shared type CrashingCalendar {}
 
 CrashingCalendar is PayCalendar {
-  fn divide(self, _periods: [Dates]) -> List<Verdict> { panic("MemoryError") }
+  fn divide(self, _periods: [Dates], _max_days: Int) -> List<Verdict> { panic("MemoryError") }
 }
 
 test "a crash in Python exits with 3, and prints no statement"

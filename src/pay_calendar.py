@@ -29,7 +29,7 @@ def days_by_month(start: datetime.date, end: datetime.date) -> list[int]:
     return days
 
 
-def verdict(dates: Dates) -> Verdict:
+def verdict(dates: Dates, max_days: int) -> Verdict:
     start, end = read_date(dates.start), read_date(dates.end)
     if start is None:
         return Verdict.bad_start
@@ -37,8 +37,10 @@ def verdict(dates: Dates) -> Verdict:
         return Verdict.bad_end
     if end < start:
         return Verdict.backwards
+    if (end - start).days + 1 > max_days:
+        return Verdict.too_long
     return Verdict.valid(Division(start, end, days_by_month(start, end)))
 
 
-def divide(periods: list[Dates]) -> list[Verdict]:
-    return [verdict(dates) for dates in periods]
+def divide(periods: list[Dates], max_days: int) -> list[Verdict]:
+    return [verdict(dates, max_days) for dates in periods]

@@ -6,9 +6,9 @@ import time
 pub data Dates { start: Text, end: Text }
 
 pub data Division { start: time.Date, end: time.Date, days_by_month: List<Int> }
-pub type Verdict = valid(Division) | bad_start | bad_end | backwards
+pub type Verdict = valid(Division) | bad_start | bad_end | backwards | too_long
 
 pub port PayCalendar {
-  // Returns a verdict for each period, in order.
-  divide(periods: [Dates]) readonly -> List<Verdict>
+  // Returns a verdict for each period, in order. One of more than `max_days` isn't divided.
+  divide(periods: [Dates], max_days: Int) readonly -> List<Verdict>
 }

@@ -6,6 +6,8 @@ import ./months { Month }
 import ./pay_calendar { Dates, Division, PayCalendar }
 import ./plan { Hours }
 
+pub const max_days = 100
+
 pub type Period {
   pub readonly start: time.Date,
   pub readonly end: time.Date,
@@ -51,7 +53,11 @@ pub spec fn is_shared_by_days(
   }
 }
 
-pub type Checked = valid(Period) | invalid(reason: Text)
+// A period that's too long isn't divided, since a mistyped year can give it 96,000 months.
+pub type Checked =
+  | valid(Period)
+  | too_long(start: time.Date, end: time.Date)
+  | invalid(reason: Text)
 
 pub data WrongAnswer {}
 pub data Crashed {}
@@ -71,13 +77,14 @@ pub fn check_all(all: [Dates]) -> Map<Dates, Checked> {
   claim if succeeds { has_right_dates(result) }
 
   // An exception in the Python, or the end of its process, is a panic in the call.
-  verdicts = tasks.isolated(() => PayCalendar.divide(all)) catch _ { fail Crashed {} }
+  verdicts = tasks.isolated(() => PayCalendar.divide(all, max_days)) catch _ { fail Crashed {} }
   if verdicts.size != all.size { fail WrongAnswer {} }
 
   var checked = Map<Dates, Checked>()
   for at, dates in all {
     checked[dates] = match verdicts[at] {
       :valid(division) => :valid(Period.checked(dates, division) else fail WrongAnswer {})
+      :too_long => checked_too_long(dates) else fail WrongAnswer {}
       :bad_start => :invalid("the start isn't a real date in the form YYYY-MM-DD")
       :bad_end => :invalid("the end isn't a real date in the form YYYY-MM-DD")
       :backwards => :invalid("the pay period ends before it starts")
@@ -87,12 +94,20 @@ pub fn check_all(all: [Dates]) -> Map<Dates, Checked> {
   checked
 }
 
+// Returns none unless the period really is too long.
+fn checked_too_long(dates: Dates) -> Checked? {
+  start = try time.Date.parse(dates.start)
+  end = try time.Date.parse(dates.end)
+  if time.days_between(start, end) + 1 > max_days { :too_long(start, end) } else { none }
+}
+
 // Returns none unless the division is of these dates, and has each month's days right.
 fn Period.checked(dates: Dates, division: Division) -> Period? {
   claim if result is some(period) { period.has_dates(dates) }
 
   Division { start, end, days_by_month } = division
   if "{start}" != dates.start or "{end}" != dates.end or end < start { return none }
+  if time.days_between(start, end) + 1 > max_days { return none }
   if days_by_month.size != months.of(end) - months.of(start) + 1 { return none }
   if days_by_month.is_empty() or not days_by_month.all(days => 1 <= days <= 31) { return none }
   if days_by_month.sum() != time.days_between(start, end) + 1 { return none }
@@ -108,7 +123,6 @@ fn Period.checked(dates: Dates, division: Division) -> Period? {
   Period { start, end, days_by_month }
 }
 
-pub fn Period.days(self) -> Int { @days_by_month.sum() }
 pub fn Period.first_month(self) -> Month { months.of(@start) }
 
 // Returns each month's part of the hours, in proportion to its days, from the first month on.

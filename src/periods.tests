@@ -44,6 +44,11 @@ test "a period can't end before it starts" {
 test "Python agrees with counting the days one at a time" (offset: u16, length: u8) {
   start = date("1990-01-01").plus_days(offset) else panic("that's in range")
   end = start.plus_days(length) else panic("that's in range")
+  if length >= 100 {
+    expect check("{start}", "{end}") is :too_long(first, last) and (first, last) == (start, end)
+    return
+  }
+
   var counted = Map<time.YearMonth, Int>()
   for day in start.through(end) { counted.increment(day.year_month()) }
 
@@ -72,6 +77,20 @@ test "an answer that moves a leap day to another month is refused" {
   wrong: List<Int> = each([3, 28, 2], [2, 28, 3])
   PayCalendar.divide.answer_next([:valid(Division { start, end, days_by_month: wrong })])
   expect check("2028-01-30", "2028-03-02") fails WrongAnswer {}
+}
+
+test "Python can't call a period too long when it isn't, or divide one that is" {
+  PayCalendar.divide.answer_next([:too_long])
+  expect check("2026-01-01", each("2026-04-10", "soon")) fails WrongAnswer {}
+
+  long = Division {
+    start: date("2026-01-01"),
+    end: date("2026-04-11"),
+    days_by_month: [31, 28, 31, 11],
+  }
+
+  PayCalendar.divide.answer_next([:valid(long)])
+  expect check("2026-01-01", "2026-04-11") fails WrongAnswer {}
 }
 
 test "a missing answer from Python is refused" {
