@@ -121,6 +121,9 @@ pub fn workers(
 
     invariant every at in 1..all.size { all[at - 1].name < all[at].name }
 
+    prove every earlier in names[..done] { earlier < name }
+    prove if all.last() is some(last) { last.name < name }
+
     known = by_worker[name].filter(arrival => arrival.received <= as_of)
     if known.is_empty() { continue }
 

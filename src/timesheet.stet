@@ -111,6 +111,12 @@ pub fn Timesheet.receive(edit self, report: Report) -> Bool {
       }
   }
 
+  // A correction has the same dates as the report that it replaces, so no other month changes.
+  claim every at in 0..@hours.size {
+    0 <= @first_month + at - report.first_month < report.shares.size
+      or @hours[at] == (old @hours)[at]
+  }
+
   if @in_force.get(report.subject) is some(held) {
     if held.revision >= report.revision { return false }
     post(edit @hours, @first_month, held, :debit)
