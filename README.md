@@ -150,7 +150,7 @@ The proofs start at the plan and the rows once they've been parsed, and end at t
 **Which reports count**
 - Unless the run is refused, every report is filed under its worker with its own employer, dates, hours, revision and day received, and nothing else is.
 - No accounts are produced if two workers' names, or two employers', differ only in capitals or an accent's encoding, by Unicode's default rules.
-- No report that counts has a period of more than 100 days.
+- No report that counts has a period of more than 100 days, or one that starts before 1950.
 - The rows that a statement counts as left out are exactly the reports, payments and refunds dated after its day, repeats included, and with `--worker` just that worker's. All the others are taken into account, as follows.
 - A worker is listed once if they had a report by the day, and otherwise not at all. Their account is built from the highest revision of each of their reports received by then, and from no others.
 - No accounts are produced if a revision comes in two versions, or if two of an employer's periods that count for a worker share a day. Those two checks refuse nothing else, though others may.
@@ -170,7 +170,8 @@ The proofs start at the plan and the rows once they've been parsed, and end at t
 
 **Paying for missing hours**
 
-A payment is *in time* if it came by the due day or is excused, and otherwise it's *late*. It's proved that one that came by the due day is in time. **For one that came after it, telling which it is by its excuse is only tested,** and the rules below rely on that.
+A payment is *in time* if it came by the due day or is excused, and otherwise it's *late*.
+- A payment that comes after its due day counts in full if it's excused, and otherwise not at all, if no refund is dated that day or later. Reading the excuse from the file is only tested.
 - Unless the run is refused, every payment and refund is filed under its worker with its own month, amount, day received and excuse, repeats included, and nothing else is. Each of those workers is in a report. An account has just its worker's payments and refunds up to the day.
 - The money that counts toward a month is its own payments in time, less what refunds took of them. A month that can be bought is bought exactly if that money reaches its price. The price is the missing hours times the rate, rounded up to a cent.
 - A refund comes first out of the month's late payments that had come by its day, and only then out of the money that counts. A late payment doesn't replace money that was sent back before it came. No month is bought with money that's been sent back.
@@ -180,18 +181,21 @@ A payment is *in time* if it came by the due day or is excused, and otherwise it
 - Each worker and month with a payment or a refund by the day is settled once, with all of its money. Paid is the total of its payments, and Sent of its refunds. Every cent is just one of used, held, owed back or sent back, and none of those is below 0. The price is used if the month was bought, and otherwise nothing is. What's neither used nor sent back is held through the due day, and owed after it.
 - No statement is produced if a worker has been sent more for a month by the day than they had paid for it. That check refuses nothing else.
 
+**Lost months**
+- Each time the replay brings a worker's months up to date, they follow the plan for the hours and money that it has counted so far. It finds exactly the months that went from covered to not covered, and the other way, among those that it has entered as begun. Giving it the right rows and months at each step, and printing what it finds, are only tested.
+
 ## What's checked on every run
-Nothing is proved about the Python. When it accepts a period, its answer is checked to be about the right dates, with the right number of days in each month. If it isn't, or if Python crashes, the program exits with 3. That it accepts every real period is only tested.
+Nothing is proved about the Python. When it accepts a period, its answer is checked to be about the right dates, with the right number of days in each month. When it calls one too long, that's checked too. If an answer is wrong, or if Python crashes, the program exits with 3. That it accepts every real period is only tested.
 
 ## What's only tested
 - Parsing the options, the plan and the CSV, and finding today's date.
 - That an option that's given twice is refused, and that no file, day or worker on the command line is ignored.
 - That every file's rows are read, that a row that's bad by itself stops the run, and that good rows are accepted.
 - That Turkish capitals (I for ı, and İ for i) are caught too, and that names that don't look alike are accepted.
-- That a payment after the due day counts if it's excused, and doesn't otherwise.
+- That a file is refused if rows have run into a heading or a cell, or if a heading is nearly an optional column's.
 - That sending the refunds that a statement shows leaves every month's coverage as it was. What's proved is the money that's left toward each month's price.
 - Which month gets a period's odd hundredth, and which rows a refusal names.
-- The list of months that late reports and corrections changed, including that it never counts overlapping periods together, and which payments and refunds it uses.
+- That every lost month that had begun is in the list of changes or under Lost by payments and refunds. That includes the order of a day's steps, which payments and refunds each uses, and that overlapping periods are never counted together.
 - The printing, including which figure goes in which column, which month the Needs column shows, that `--worker` shows just that worker's payments, the warning about pay periods, and the line about rows left out.
 
-The tests have worked examples, and runs of the built program on 260,000 reports, 65,000 payments and their refunds. On generated plans, reports, payments and refunds, they also compare every cell of both statements with a slow model's, for up to three workers and periods of 1 to 100 days, some of which overlap until one is withdrawn, and likewise the rows that are refused as overlaps, second versions, second spellings or refunds of more than was paid. On generated command lines, they check that changing any one report file or option changes the answer, unless the run is refused for a repeated option.
+The tests have worked examples, and runs of the built program on 260,000 reports, 65,000 payments and their refunds. On generated plans, reports, payments and refunds, they also compare every cell of both statements with a slow model's, for up to three workers and periods of 1 to 100 days, some of which overlap until one is withdrawn, and likewise the rows that are refused as overlaps, second versions, second spellings or refunds of more than was paid. They look in the statement for every month that a generated worker loses from one day to the next. On generated command lines, they check that changing any one report file or option changes the answer, unless the run is refused for a repeated option.
