@@ -171,7 +171,7 @@ The proofs start at the plan and the rows once they've been parsed, and end at t
 **Paying for missing hours**
 
 A payment is *in time* if it came by the due day or is excused, and otherwise it's *late*.
-- A payment that comes after its due day counts in full if it's excused, and otherwise not at all, if no refund is dated that day or later. Reading the excuse from the file is only tested.
+- A payment that comes after its due day, and after the worker's refunds, counts in full if it's excused, and otherwise not at all. Later refunds follow the rule for refunds, below. Reading the excuse from the file is only tested.
 - Unless the run is refused, every payment and refund is filed under its worker with its own month, amount, day received and excuse, repeats included, and nothing else is. Each of those workers is in a report. An account has just its worker's payments and refunds up to the day.
 - The money that counts toward a month is its own payments in time, less what refunds took of them. A month that can be bought is bought exactly if that money reaches its price. The price is the missing hours times the rate, rounded up to a cent.
 - A refund comes first out of the month's late payments that had come by its day, and only then out of the money that counts. A late payment doesn't replace money that was sent back before it came. No month is bought with money that's been sent back.

@@ -115,7 +115,7 @@ assert settled == [["ann", "2000-01", "none", "1200.00", "0.00", "0.00", "0.00",
 
 
 def refused_lines(rows):
-    """Returns the line of each problem. It takes a second or so, and is given more for a slow machine."""
+    """Returns the line of each problem. The time limit leaves room for a slow machine."""
     Path("reports.csv").write_text(HEADER + "".join(rows))
     Path("plan.json").write_text(PLAN.read_text().replace('"lag_months": 1', '"lag_months": 0'))
     command = [os.environ["PROGRAM"], "plan.json", "reports.csv", "--as-of", "2026-02-15"]
@@ -123,11 +123,12 @@ def refused_lines(rows):
     assert (result.returncode, result.stdout) == (1, "")
 
     # A test build also logs its own notes there, about slow calls.
-    return [int(line) for line in re.findall(r"^hourbank: reports.csv:(\d+): ", result.stderr, re.M)]
+    return [*map(int, re.findall(r"^hourbank: reports.csv:(\d+): ", result.stderr, re.M))]
 
 
 # Two years of reports all end on the last day there is.
-assert refused_lines(f"acme,ann,{day},9999-12-31,8,9999-12-31,\n" for day in days[:730]) == [*range(2, 732)]
+endless = [f"acme,ann,{day},9999-12-31,8,9999-12-31,\n" for day in days[-730:]]
+assert refused_lines(endless) == [*range(2, 732)]
 
 # Each of 1,000 workers has a report for 0026 that was withdrawn, and ten years of monthly ones.
 months = [f"{2016 + n // 12}-{n % 12 + 1:02}" for n in range(121)]
@@ -135,5 +136,6 @@ mistyped, monthly = [], []
 for worker in (f"acme,w{number}" for number in range(1000)):
     mistyped.append(f"{worker},0026-01-01,0026-01-31,160,2026-02-10,\n")
     mistyped.append(f"{worker},0026-01-01,0026-01-31,0,2026-02-11,1\n")
-    monthly += [f"{worker},{one}-01,{one}-28,160,{then}-10,\n" for one, then in zip(months, months[1:])]
+    for month, following in zip(months, months[1:]):
+        monthly.append(f"{worker},{month}-01,{month}-28,160,{following}-10,\n")
 assert refused_lines(mistyped + monthly) == [*range(2, 2002)]
