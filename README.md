@@ -29,6 +29,8 @@ The figures run to the end of the current month **as if no more hours were repor
 
 **Hours count toward Needs and Short by according to their pay period, and not the day they were worked.** All of a period's hours count if it lies within the month. If it crosses the month's start or end, only the month's share by calendar days does. Say that ann works just her 98.00 hours, and the last 8 are on August 31, in a period that runs to September 6. Then 1.14 of those count for August and 6.86 for September, and she loses October. For 8 to count, that period would need 56.
 
+The list of changes has only months that had begun by the day of the change.
+
 You can name several report files, with options before, between or after them. `--payments`, `--as-of` and `--worker` may each be given once. Giving one again is a wrong option, even with the same value.
 
 `--as-of` leaves out reports and payments received after that day, and refunds sent after it. It's today by default. If there are any, the statement ends with a line like this, so that a mistyped year stands out. It counts every such row, including repeats and corrections, or with `--worker` just that worker's.
@@ -60,7 +62,7 @@ CSV files with these columns, as in [example/reports.csv](example/reports.csv). 
 | Column | Holds |
 |-|-|
 | `employer`, `worker` | Their names or ids. |
-| `start`, `end` | The pay period's first and last days. It can be up to 100 days long, counting both, and can't start before 1950. If it crosses a month's end, its hours are shared by calendar days. |
+| `start`, `end` | The pay period's first and last days. It can be up to 100 days long, counting both, and can't start before 1950. It can't share a day with another of that employer's periods for the worker. If it crosses a month's end, its hours are shared by calendar days. |
 | `hours` | All of the worker's hours for that employer in that period, to two decimal places. |
 | `received` | The day that the fund got the report. It's late if the month that it pays for had begun. |
 | `revision` | Optional, and 0 if blank. To correct a report, send the same employer, worker and period with the new total and a higher revision. To withdraw one, correct it to 0 hours. |
@@ -71,7 +73,7 @@ Headings may be in any case and order, and spaces around them don't matter. Othe
 
 **A file is refused if a heading, or a cell that spans lines, has a date such as 2026-08-07 anywhere in it.** That's how a row looks once it has run into other text: after headings with no line ending, in a file whose lines end in something other than LF or CR LF, or between ditto marks (`"`) on two rows. Other cells may span lines, and a note on one line may have a date.
 
-A period may be long before its day received, since audits reach back years. So **a year that's mistyped in both dates isn't caught, unless it's before 1950.** With 2016 typed for 2026 in `start` and `end`, the hours count for 2016. A row for 0026 is bad even if it's withdrawn or was received after `--as-of`, so mend or remove the row itself.
+A period may be long before its day received, since audits reach back years. So **a year that's mistyped in both dates isn't caught, unless it's before 1950.** With 2016 typed for 2026 in `start` and `end`, the hours count for 2016. A row for 0026, like one whose period is too long, is bad even if it's corrected, withdrawn or was received after `--as-of`, so mend or remove the row itself.
 
 Spell each name one way. If two employers' names, or two workers', differ only in capitals or in how an accent is encoded, the run is refused, with both spellings and where each first appears. **Other misspellings aren't caught.** "Jose" and "José" are two workers, and a correction from "Acme Inc" is added to a report from "Acme".
 
