@@ -4,13 +4,37 @@ import server/scenarios { CommandResult, run_command, start_command, write_file 
 import ./pay_calendar { Dates, Division, PayCalendar, Verdict }
 import ./samples { date }
 
-const plan_file: [u8] = embed "../example/plan.json"
 const reports_file: [u8] = embed "../example/reports.csv"
-const statement_file: [u8] = embed "../example/statement.txt"
-const self_pay_file: [u8] = embed "../example/self_pay_plan.json"
-const header = "employer,worker,start,end,hours,received,revision\n"
+pub const plan_file: [u8] = embed "../example/plan.json"
+pub const self_pay_file: [u8] = embed "../example/self_pay_plan.json"
+pub const statement_file: [u8] = embed "../example/statement.txt"
 
-fn with_tool(scene: fn()) {
+pub const header = "employer,worker,start,end,hours,received,revision\n"
+pub const payment_header = "worker,month,amount,received\n"
+
+// By itself, this leaves ann 90 hours short of June, which costs 877.50.
+pub const ann_january = "{header}acme,ann,2026-01-01,2026-01-31,300,2026-02-08,\n"
+
+// Together, these leave bob 70 hours short of August, which costs 682.50.
+pub const acme_rows = """
+  acme,ann,2026-01-01,2026-01-31,300,2026-02-08,
+  acme,ann,2026-04-01,2026-04-30,200,2026-05-08,
+  acme,bob,2026-02-01,2026-02-28,300,2026-03-08,
+
+  """
+pub const bolt_rows = "bolt,bob,2026-04-01,2026-04-30,150,2026-05-08,\n"
+pub const short_of_august = "{header}{acme_rows}{bolt_rows}"
+
+// These are bob's rows in the example. The last is late, and gains him July.
+pub const bobs_reports = """
+  {header}acme,bob,2026-01-01,2026-01-31,160,2026-02-10,
+  acme,bob,2026-02-01,2026-02-28,150,2026-03-10,
+  bolt,bob,2026-05-01,2026-05-31,140,2026-08-03,
+
+  """
+
+// The machine starts with the example's files, named plan, self_pay and reports.
+pub fn with_tool(scene: fn()) {
   scenarios.run(main, autostart: false, () => {
     write_file("plan", plan_file)
     write_file("self_pay", self_pay_file)
@@ -19,7 +43,13 @@ fn with_tool(scene: fn()) {
   })
 }
 
-fn refusal(exit_code: u8, message: Str) -> CommandResult {
+pub fn run_with_payments(reports: Str, payments: Str, options: Str) -> CommandResult {
+  write_file("reports.csv", reports)
+  write_file("payments.csv", payments)
+  run_command("self_pay reports.csv --payments payments.csv {options}")
+}
+
+pub fn refusal(exit_code: u8, message: Str) -> CommandResult {
   CommandResult { exit_code, stderr: "hourbank: {message}\n" }
 }
 
@@ -364,33 +394,22 @@ test "a reader that goes away ends the tool with 141" with scenarios {
   })
 }
 
-const payment_header = "worker,month,amount,received\n"
-
-// By itself, this leaves ann 90 hours short of June, which costs 877.50.
-const ann_january = "{header}acme,ann,2026-01-01,2026-01-31,300,2026-02-08,\n"
-
-fn run_with_payments(reports: Str, paid: Str, options: Str) -> CommandResult {
-  write_file("reports.csv", reports)
-  write_file("payments.csv", paid)
-  run_command("self_pay reports.csv --payments payments.csv {options}")
-}
-
 test "both statements show the hours bought, and count the payments left out" with scenarios {
   with_tool(() => {
     reports = "{ann_january}acme,bob,2026-01-01,2026-01-31,1,2026-07-08,\n"
-    paid = """
+    payments = """
       {payment_header}ann,2026-06,877.50,2026-06-10
       ann,2026-07,5,2026-06-11
       ann,2026-07,5,2026-06-11
       bob,2026-07,5,2026-07-09
       """
 
-    fund_statement = run_with_payments(reports, paid, "--as-of 2026-06-10").stdout
+    fund_statement = run_with_payments(reports, payments, "--as-of 2026-06-10").stdout
     expect fund_statement.contains("Worker  Now      Reported   Spent  Bought  Saved  Forfeited")
     expect fund_statement.contains("ann     covered    300.00  300.00   90.00   0.00       0.00")
     expect fund_statement.ends_with("Rows left out: 4, the latest received on 2026-07-09\n")
 
-    own = run_with_payments(reports, paid, "--as-of 2026-06-10 --worker ann").stdout
+    own = run_with_payments(reports, payments, "--as-of 2026-06-10 --worker ann").stdout
     expect own.contains("Worked in  Reported   Spent  Bought  Forfeited   Saved  Short by")
     expect own.contains("2026-04        0.00   40.00   90.00       0.00    0.00      0.00")
     expect own.ends_with("Rows left out: 2, the latest received on 2026-06-11\n")
@@ -399,16 +418,16 @@ test "both statements show the hours bought, and count the payments left out" wi
 
 test "a payment from Ann isn't taken for ann's, even after the day" with scenarios {
   with_tool(() => {
-    paid = "{payment_header}ann,2026-06,877.50,2026-06-01\nAnn,2026-07,10,2026-07-01\n"
-    expect run_with_payments(ann_january, paid, "--as-of 2026-06-20")
+    payments = "{payment_header}ann,2026-06,877.50,2026-06-01\nAnn,2026-07,10,2026-07-01\n"
+    expect run_with_payments(ann_january, payments, "--as-of 2026-06-20")
       == refusal(1, "payments.csv:3: no report has the worker \"Ann\"")
   })
 }
 
 test "bad reports don't hide bad payments" with scenarios {
   with_tool(() => {
-    paid = "{payment_header}ann,2026-06,877.50,2026-06-01\nann,2026-07,0,2026-07-01\n"
-    expect run_with_payments(ann_january.replace("300", "-1"), paid, "--as-of 2026-06-20")
+    payments = "{payment_header}ann,2026-06,877.50,2026-06-01\nann,2026-07,0,2026-07-01\n"
+    expect run_with_payments(ann_january.replace("300", "-1"), payments, "--as-of 2026-06-20")
       == refusal(
         1,
         "reports.csv:2: the hours are negative\nhourbank: payments.csv:3: amount: must be above 0, or below 0 for a refund",
@@ -462,15 +481,15 @@ test "a worker who isn't listed yet has their payments shown, but not with --wor
     with scenarios {
   with_tool(() => {
     reports = "{ann_january}acme,al,2026-01-01,2026-01-31,1,2026-07-08,\n"
-    paid = "{payment_header}ann,2026-06,900,2026-06-10\nal,2026-05,5,2026-05-01\n"
-    expect run_with_payments(reports, paid, "--as-of 2026-06-10").stdout.contains("""
+    payments = "{payment_header}ann,2026-06,900,2026-06-10\nal,2026-05,5,2026-05-01\n"
+    expect run_with_payments(reports, payments, "--as-of 2026-06-10").stdout.contains("""
       Self-payments
       Worker  Month     Price    Paid    Used   Held  Refund  Sent
       al      2026-05    none    5.00    0.00   0.00    5.00  0.00
       ann     2026-06  877.50  900.00  877.50  22.50    0.00  0.00
 
       """)
-    expect run_with_payments(reports, paid, "--as-of 2026-06-10 --worker al")
+    expect run_with_payments(reports, payments, "--as-of 2026-06-10 --worker al")
       == refusal(1, "there's no report for al by 2026-06-10")
   })
 }
@@ -544,7 +563,7 @@ test "a month is bought by enough money, in time or excused, from a covered work
       acme,eve,2026-05-01,2026-05-31,140,2026-06-08,
       acme,fay,2026-04-01,2026-04-30,290,2026-05-08,
       """
-    paid = """
+    payments = """
       worker,month,amount,received,excused
       ann,2026-06,48.75,2026-06-10,
       ann,2026-06,48.75,2026-06-10,
@@ -587,7 +606,7 @@ test "a month is bought by enough money, in time or excused, from a covered work
       None
 
       """
-    expect run_with_payments(reports, paid, "--as-of 2026-06-20") == CommandResult { stdout }
+    expect run_with_payments(reports, payments, "--as-of 2026-06-20") == CommandResult { stdout }
   })
 }
 
@@ -602,7 +621,7 @@ test "one worker's bought months, up to the limit in a row" with scenarios {
       acme,ann,2026-06-01,2026-06-30,100,2026-07-08,
       acme,ann,2026-08-01,2026-08-31,120,2026-09-08,
       """
-    paid = """
+    payments = """
       worker,month,amount,received
       ann,2026-06,97.50,2026-06-01
       ann,2026-08,97.50,2026-08-01
@@ -642,7 +661,7 @@ test "one worker's bought months, up to the limit in a row" with scenarios {
       None
 
       """
-    expect run_with_payments(reports, paid, "--as-of 2026-10-05 --worker ann")
+    expect run_with_payments(reports, payments, "--as-of 2026-10-05 --worker ann")
       == CommandResult { stdout }
   })
 }
@@ -668,7 +687,7 @@ test "late reports and corrections reprice a month that was paid for" with scena
       acme,cy,2026-04-01,2026-04-30,78,2026-06-15,1
       acme,dee,2026-04-01,2026-04-30,78,2026-06-15,1
       """
-    paid = """
+    payments = """
       worker,month,amount,received,excused
       ann,2026-06,97.50,2026-06-01,
       bob,2026-06,97.50,2026-06-01,
@@ -712,7 +731,7 @@ test "late reports and corrections reprice a month that was paid for" with scena
       dee     2026-06-15  acme  none    2026-06
 
       """
-    expect run_with_payments(reports, paid, "--as-of 2026-07-25") == CommandResult { stdout }
+    expect run_with_payments(reports, payments, "--as-of 2026-07-25") == CommandResult { stdout }
   })
 }
 
@@ -726,7 +745,7 @@ test "paying ahead, in part, and before any report" with scenarios {
       acme,bob,2026-04-01,2026-04-30,90,2026-05-08,
       acme,cy,2026-03-01,2026-03-31,100,2026-06-02,
       """
-    paid = """
+    payments = """
       worker,month,amount,received
       bob,2026-08,1267.50,2026-05-15
       bob,2026-07,1267.50,2026-05-15
@@ -762,25 +781,18 @@ test "paying ahead, in part, and before any report" with scenarios {
       Rows left out: 2, the latest received on 2026-06-05
 
       """
-    expect run_with_payments(reports, paid, "--as-of 2026-05-20") == CommandResult { stdout }
+    expect run_with_payments(reports, payments, "--as-of 2026-05-20") == CommandResult { stdout }
   })
 }
 
 // bob pays for August and toward September. Reports and payments are each whole, and split in two.
 fn with_split_files(scene: fn()) {
-  acme = """
-    acme,ann,2026-01-01,2026-01-31,300,2026-02-08,
-    acme,ann,2026-04-01,2026-04-30,200,2026-05-08,
-    acme,bob,2026-02-01,2026-02-28,300,2026-03-08,
-
-    """
-  bolt = "bolt,bob,2026-04-01,2026-04-30,150,2026-05-08,\n"
   august = "bob,2026-08,700,2026-08-07\n"
   september = "bob,2026-09,500,2026-08-14\n"
   with_tool(() => {
-    write_file("acme.csv", "{header}{acme}")
-    write_file("bolt.csv", "{header}{bolt}")
-    write_file("reports.csv", "{header}{acme}{bolt}")
+    write_file("acme.csv", "{header}{acme_rows}")
+    write_file("bolt.csv", "{header}{bolt_rows}")
+    write_file("reports.csv", short_of_august)
     write_file("august.csv", "{payment_header}{august}")
     write_file("september.csv", "{payment_header}{september}")
     write_file("payments.csv", "{payment_header}{august}{september}")
@@ -931,21 +943,11 @@ test "every argument makes a difference, unless the run is refused for a repeate
   })
 }
 
-// These leave bob 70 hours short of August, which costs 682.50.
-const short_of_august = """
-  employer,worker,start,end,hours,received,revision
-  acme,ann,2026-01-01,2026-01-31,300,2026-02-08,
-  acme,ann,2026-04-01,2026-04-30,200,2026-05-08,
-  acme,bob,2026-02-01,2026-02-28,300,2026-03-08,
-  bolt,bob,2026-04-01,2026-04-30,150,2026-05-08,
-
-  """
-
 const august_unneeded = "{short_of_august}bolt,bob,2026-06-01,2026-06-30,100,2026-08-20,\n"
 
 test "a refund that's been sent is no longer owed" with scenarios {
   with_tool(() => {
-    paid = """
+    payments = """
       worker,month,amount,received
       bob,2026-08,700,2026-08-07
       bob,2026-08,-17.50,2026-08-15
@@ -975,14 +977,14 @@ test "a refund that's been sent is no longer owed" with scenarios {
       None
 
       """
-    expect run_with_payments(short_of_august, paid, "--as-of 2026-08-15")
+    expect run_with_payments(short_of_august, payments, "--as-of 2026-08-15")
       == CommandResult { stdout }
   })
 }
 
 test "refunds may be in parts, repeated and in any order" with scenarios {
   with_tool(() => {
-    paid = """
+    payments = """
       worker,month,amount,received
       bob,2026-08,-200,2026-08-28
       bob,2026-08,682.50,2026-08-07
@@ -1014,14 +1016,14 @@ test "refunds may be in parts, repeated and in any order" with scenarios {
       None
 
       """
-    expect run_with_payments(august_unneeded, paid, "--as-of 2026-08-30")
+    expect run_with_payments(august_unneeded, payments, "--as-of 2026-08-30")
       == CommandResult { stdout }
   })
 }
 
 test "a refund comes off what's held until the due day has passed" with scenarios {
   with_tool(() => {
-    paid = """
+    payments = """
       worker,month,amount,received
       bob,2026-08,700,2026-08-03
       bob,2026-08,-10,2026-08-05
@@ -1049,14 +1051,14 @@ test "a refund comes off what's held until the due day has passed" with scenario
       None
 
       """
-    expect run_with_payments(short_of_august, paid, "--as-of 2026-08-10")
+    expect run_with_payments(short_of_august, payments, "--as-of 2026-08-10")
       == CommandResult { stdout }
   })
 }
 
 test "a refund that's sent after the day is only left out" with scenarios {
   with_tool(() => {
-    paid = """
+    payments = """
       worker,month,amount,received
       bob,2026-08,700,2026-08-07
       bob,2026-08,-17.50,2026-08-16
@@ -1086,14 +1088,14 @@ test "a refund that's sent after the day is only left out" with scenarios {
       Rows left out: 1, the latest received on 2026-08-16
 
       """
-    expect run_with_payments(short_of_august, paid, "--as-of 2026-08-15")
+    expect run_with_payments(short_of_august, payments, "--as-of 2026-08-15")
       == CommandResult { stdout }
   })
 }
 
 test "with --worker, just that worker's refunds are shown or left out" with scenarios {
   with_tool(() => {
-    paid = """
+    payments = """
       worker,month,amount,received
       bob,2026-08,700,2026-08-07
       bob,2026-08,-17.50,2026-08-12
@@ -1129,14 +1131,14 @@ test "with --worker, just that worker's refunds are shown or left out" with scen
       None
 
       """
-    expect run_with_payments(short_of_august, paid, "--as-of 2026-08-15 --worker bob")
+    expect run_with_payments(short_of_august, payments, "--as-of 2026-08-15 --worker bob")
       == CommandResult { stdout }
   })
 }
 
 test "an excused refund, an amount of -0.00 and a refund of too much are refused" with scenarios {
   with_tool(() => {
-    paid = "worker,month,amount,received,excused\nbob,2026-08,700,2026-08-07,\n"
+    payments = "worker,month,amount,received,excused\nbob,2026-08,700,2026-08-07,\n"
     (row, reason) = each(
       ("bob,2026-08,-17.50,2026-08-14,yes", "a refund can't be excused"),
       ("bob,2026-08,-0.00,2026-08-14,", "amount: must be above 0, or below 0 for a refund"),
@@ -1145,7 +1147,7 @@ test "an excused refund, an amount of -0.00 and a refund of too much are refused
         "the worker's refunds for the month come to more than they had paid for it by 2026-08-15",
       ),
     )
-    expect run_with_payments(short_of_august, "{paid}{row}\n", "--as-of 2026-08-15")
+    expect run_with_payments(short_of_august, "{payments}{row}\n", "--as-of 2026-08-15")
       == refusal(1, "payments.csv:3: {reason}")
   })
 }
@@ -1154,20 +1156,20 @@ test "money that was refunded doesn't buy the month again when the late report i
     with scenarios {
   with_tool(() => {
     reports = "{august_unneeded}bolt,bob,2026-06-01,2026-06-30,0,2026-08-29,1\n"
-    paid = """
+    payments = """
       worker,month,amount,received,excused
       bob,2026-08,682.50,2026-08-07,
       bob,2026-08,-682.50,2026-08-25,
       bob,2026-08,682.50,2026-08-31,
       """
-    lost = run_with_payments(reports, paid, "--as-of 2026-08-30").stdout
+    lost = run_with_payments(reports, payments, "--as-of 2026-08-30").stdout
     expect lost.contains("2026-05 to 2026-07\n")
     expect lost.contains("bob     2026-08  682.50  682.50  0.00  0.00    0.00  682.50\n")
     expect lost.contains("bob     2026-08-29  bolt  none    2026-08\n")
 
-    expect run_with_payments(reports, paid, "--as-of 2026-08-31").stdout
+    expect run_with_payments(reports, payments, "--as-of 2026-08-31").stdout
       .contains("bob     2026-08  682.50  1365.00  0.00  0.00  682.50  682.50\n")
-    expect run_with_payments(reports, "{paid}yes", "--as-of 2026-08-31").stdout
+    expect run_with_payments(reports, "{payments}yes", "--as-of 2026-08-31").stdout
       .contains("bob     2026-08  682.50  1365.00  682.50  0.00    0.00  682.50\n")
   })
 }
@@ -1182,7 +1184,7 @@ test "a refund on the day of a correction doesn't hide the month that it lost" w
       acme,bob,2026-06-01,2026-06-30,70,2026-09-15,
       acme,bob,2026-07-01,2026-07-31,60,2026-09-15,1
       """
-    paid = """
+    payments = """
       worker,month,amount,received,excused
       bob,2026-08,682.50,2026-08-07,
       bob,2026-08,-682.50,2026-09-15,
@@ -1207,16 +1209,12 @@ test "a refund on the day of a correction doesn't hide the month that it lost" w
       bob     2026-09-15  acme  none    2026-09
 
       """
-    expect run_with_payments(reports, paid, "--as-of 2026-09-15") == CommandResult { stdout }
+    expect run_with_payments(reports, payments, "--as-of 2026-09-15") == CommandResult { stdout }
   })
 }
 
 const bob_and_eve = """
-  employer,worker,start,end,hours,received,revision
-  acme,bob,2026-01-01,2026-01-31,160,2026-02-10,
-  acme,bob,2026-02-01,2026-02-28,150,2026-03-10,
-  bolt,bob,2026-05-01,2026-05-31,140,2026-08-03,
-  acme,eve,2026-02-01,2026-02-28,390,2026-03-08,
+  {bobs_reports}acme,eve,2026-02-01,2026-02-28,390,2026-03-08,
   acme,eve,2026-04-01,2026-04-30,120,2026-05-08,
   acme,eve,2026-07-01,2026-07-31,80,2026-08-03,
   acme,eve,2026-08-01,2026-08-31,60,2026-09-03,
@@ -1269,7 +1267,7 @@ test "months that a refund or a payment took away are listed" with scenarios {
 test "with --worker, just that worker's losses are listed, even if they were won back"
     with scenarios {
   with_tool(() => {
-    paid = "{costly_payments}bob,2026-08,17.50,2026-08-21,yes\nbob,2026-08,5,2026-11-02,\n"
+    payments = "{costly_payments}bob,2026-08,17.50,2026-08-21,yes\nbob,2026-08,5,2026-11-02,\n"
     stdout = """
       Coverage on 2026-10-25, if no more hours are reported
       Worked in  Reported   Spent  Bought  Forfeited   Saved  Short by  Pays for  Standing
@@ -1305,23 +1303,15 @@ test "with --worker, just that worker's losses are listed, even if they were won
       Rows left out: 1, the latest received on 2026-11-02
 
       """
-    expect run_with_payments(bob_and_eve, paid, "--as-of 2026-10-25 --worker bob")
+    expect run_with_payments(bob_and_eve, payments, "--as-of 2026-10-25 --worker bob")
       == CommandResult { stdout }
   })
 }
 
-const bobs_reports = """
-  employer,worker,start,end,hours,received,revision
-  acme,bob,2026-01-01,2026-01-31,160,2026-02-10,
-  acme,bob,2026-02-01,2026-02-28,150,2026-03-10,
-  bolt,bob,2026-05-01,2026-05-31,140,2026-08-03,
-
-  """
-
 test "a payment that was appended to headings with no line ending is refused" with scenarios {
   with_tool(() => {
-    paid = "worker,month,amount,received,notesbob,2026-08,700,2026-08-07,\n"
-    expect run_with_payments(bobs_reports, paid, "--as-of 2026-08-15")
+    payments = "worker,month,amount,received,notesbob,2026-08,700,2026-08-07,\n"
+    expect run_with_payments(bobs_reports, payments, "--as-of 2026-08-15")
       == refusal(1, "payments.csv:1: a heading has a date, so rows may have run into the headings")
   })
 }
@@ -1336,14 +1326,14 @@ test "a file whose lines end in U+0085 is refused" with scenarios {
 
 test "ditto marks on two rows running are refused" with scenarios {
   with_tool(() => {
-    paid = """
+    payments = """
       worker,month,amount,received,notes
       bob,2026-08,200,2026-08-04,by check
       bob,2026-08,200,2026-08-05,"
       bob,2026-08,300,2026-08-07,"
 
       """
-    expect run_with_payments(bobs_reports, paid, "--as-of 2026-08-15") == refusal(
+    expect run_with_payments(bobs_reports, payments, "--as-of 2026-08-15") == refusal(
       1,
       "payments.csv:3: a cell that spans lines has a date, so its quotes may hide a row",
     )
@@ -1353,7 +1343,7 @@ test "ditto marks on two rows running are refused" with scenarios {
 test "a no-break space after the heading excused doesn't drop the excuses" with scenarios {
   with_tool(() => {
     reports = "{bobs_reports}acme,old,1950-01-01,1950-01-31,10,2026-02-10,\n"
-    paid = """
+    payments = """
       worker,month,amount,received,excused\u{a0},notes
       bob,2026-08,700,2026-08-12,yes,"in hospital,
       excused by the trustees"
@@ -1383,14 +1373,14 @@ test "a no-break space after the heading excused doesn't drop the excuses" with 
       bob     2026-08-03  bolt  2026-07  none
 
       """
-    expect run_with_payments(reports, paid, "--as-of 2026-08-15") == CommandResult { stdout }
+    expect run_with_payments(reports, payments, "--as-of 2026-08-15") == CommandResult { stdout }
   })
 }
 
 test "a heading that's nearly excused, or nearly revision, is refused" with scenarios {
   with_tool(() => {
-    paid = "worker,month,amount,received,Excused?\nbob,2026-08,700,2026-08-12,yes\n"
-    expect run_with_payments(bobs_reports, paid, "--as-of 2026-08-15") == refusal(
+    payments = "worker,month,amount,received,Excused?\nbob,2026-08,700,2026-08-12,yes\n"
+    expect run_with_payments(bobs_reports, payments, "--as-of 2026-08-15") == refusal(
       1,
       "payments.csv:1: the heading \"Excused?\" looks like excused, but no column has just that name",
     )
