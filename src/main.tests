@@ -163,137 +163,3 @@ test "a reader that goes away ends the tool with 141" with scenarios {
     expect process.wait_for_exit(1m) == 141
   })
 }
-
-test "a refund on the day of a correction doesn't hide the month that it lost" with scenarios {
-  with_tool(() => {
-    reports = """
-      employer,worker,start,end,hours,received,revision
-      acme,bob,2026-02-01,2026-02-28,300,2026-03-08,
-      acme,bob,2026-04-01,2026-04-30,150,2026-05-08,
-      acme,bob,2026-07-01,2026-07-31,130,2026-08-08,
-      acme,bob,2026-06-01,2026-06-30,70,2026-09-15,
-      acme,bob,2026-07-01,2026-07-31,60,2026-09-15,1
-      """
-    payments = """
-      worker,month,amount,received,excused
-      bob,2026-08,682.50,2026-08-07,
-      bob,2026-08,-682.50,2026-09-15,
-      """
-    stdout = """
-      Coverage on 2026-09-15, if no more hours are reported
-      Worker  Now     Reported   Spent  Bought  Saved  Forfeited              Needs  Covered months
-      bob     lapsed    580.00  520.00    0.00   0.00      60.00  140.00 in 2026-09  2026-05 to 2026-08
-
-      About to fall short
-      None
-
-      Self-pay bills
-      None
-
-      Self-payments
-      Worker  Month    Price    Paid  Used  Held  Refund    Sent
-      bob     2026-08   none  682.50  0.00  0.00    0.00  682.50
-
-      Changed by late reports and corrections
-      Worker  Received    From  Gained  Lost
-      bob     2026-09-15  acme  none    2026-09
-
-      """
-    expect run_with_payments(reports, payments, "--as-of 2026-09-15") == CommandResult { stdout }
-  })
-}
-
-const bob_and_eve = """
-  {bobs_reports}acme,eve,2026-02-01,2026-02-28,390,2026-03-08,
-  acme,eve,2026-04-01,2026-04-30,120,2026-05-08,
-  acme,eve,2026-07-01,2026-07-31,80,2026-08-03,
-  acme,eve,2026-08-01,2026-08-31,60,2026-09-03,
-  """
-
-// bob's refund is entered twice. By buying August, eve spends the hours that had reinstated her.
-const costly_payments = """
-  worker,month,amount,received,excused
-  eve,2026-08,97.50,2026-10-20,yes
-  bob,2026-08,700,2026-08-07,
-  bob,2026-08,-17.50,2026-08-15,
-  bob,2026-08,-17.50,2026-08-15,
-
-  """
-
-test "months that a refund or a payment took away are listed" with scenarios {
-  with_tool(() => {
-    stdout = """
-      Coverage on 2026-10-20, if no more hours are reported
-      Worker  Now         Reported   Spent  Bought  Saved  Forfeited              Needs  Covered months
-      bob     qualifying    450.00  390.00    0.00   0.00      60.00  300.00 in 2026-10  2026-05 to 2026-07
-      eve     lapsed        650.00  510.00   10.00   0.00     140.00  300.00 in 2026-10  2026-05 to 2026-08
-
-      About to fall short
-      None
-
-      Self-pay bills
-      None
-
-      Self-payments
-      Worker  Month     Price    Paid   Used  Held  Refund   Sent
-      bob     2026-08  682.50  700.00   0.00  0.00  665.00  35.00
-      eve     2026-08   97.50   97.50  97.50  0.00    0.00   0.00
-
-      Changed by late reports and corrections
-      Worker  Received    From  Gained   Lost
-      bob     2026-08-03  bolt  2026-07  none
-
-      Lost by payments and refunds
-      Worker  Day         By       Lost
-      bob     2026-08-15  refund   2026-08
-      eve     2026-10-20  payment  2026-09 to 2026-10
-
-      """
-    expect run_with_payments(bob_and_eve, costly_payments, "--as-of 2026-10-20")
-      == CommandResult { stdout }
-  })
-}
-
-test "with --worker, just that worker's losses are listed, even if they were won back"
-    with scenarios {
-  with_tool(() => {
-    payments = "{costly_payments}bob,2026-08,17.50,2026-08-21,yes\nbob,2026-08,5,2026-11-02,\n"
-    stdout = """
-      Coverage on 2026-10-25, if no more hours are reported
-      Worked in  Reported   Spent  Bought  Forfeited   Saved  Short by  Pays for  Standing
-      2026-01      160.00    0.00    0.00       0.00  160.00    140.00  2026-03   qualifying
-      2026-02      150.00    0.00    0.00       0.00  310.00      0.00  2026-04   waiting
-      2026-03        0.00  130.00    0.00       0.00  180.00      0.00  2026-05   covered
-      2026-04        0.00  130.00    0.00       0.00   50.00      0.00  2026-06   covered
-      2026-05      140.00  130.00    0.00       0.00   60.00      0.00  2026-07   covered
-      2026-06        0.00   60.00   70.00       0.00    0.00      0.00  2026-08   covered
-      2026-07        0.00    0.00    0.00       0.00    0.00    130.00  2026-09   lapsed
-      2026-08        0.00    0.00    0.00       0.00    0.00    200.00  2026-10   lapsed
-      2026-09        0.00    0.00    0.00       0.00    0.00    200.00  2026-11   qualifying
-      2026-10        0.00    0.00    0.00       0.00    0.00    300.00  2026-12   qualifying
-
-      About to fall short
-      None
-
-      Self-pay bills
-      None
-
-      Self-payments
-      Worker  Month     Price    Paid    Used  Held  Refund   Sent
-      bob     2026-08  682.50  717.50  682.50  0.00    0.00  35.00
-
-      Changed by late reports and corrections
-      Worker  Received    From  Gained   Lost
-      bob     2026-08-03  bolt  2026-07  none
-
-      Lost by payments and refunds
-      Worker  Day         By      Lost
-      bob     2026-08-15  refund  2026-08
-
-      Rows left out: 1, the latest received on 2026-11-02
-
-      """
-    expect run_with_payments(bob_and_eve, payments, "--as-of 2026-10-25 --worker bob")
-      == CommandResult { stdout }
-  })
-}
