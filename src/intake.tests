@@ -41,6 +41,23 @@ test "a row that can't be right is refused, with its place" {
     == "in:2: it was received before the pay period ended"
 }
 
+// Each row mends the fault that the one before was refused for.
+test "a row with several faults gets the first of them as its reason" {
+  (row, reason) = each(
+    (",,1926-01-01,1925-01-31,-1,1900-01-01,", "the pay period ends before it starts"),
+    (",,1926-01-01,1927-01-31,-1,1900-01-01,", "the employer is blank"),
+    ("acme,,1926-01-01,1927-01-31,-1,1900-01-01,", "the worker is blank"),
+    ("acme,ann,1926-01-01,1927-01-31,-1,1900-01-01,", "the hours are negative"),
+    ("acme,ann,1926-01-01,1927-01-31,9999,1900-01-01,", "there are more hours than"),
+    ("acme,ann,1926-01-01,1927-01-31,8,1900-01-01,", "it was received before"),
+    ("acme,ann,1926-01-01,1927-01-31,8,2026-01-01,", "the pay period is longer than 100 days"),
+    ("acme,ann,1926-01-01,1926-01-31,8,2026-01-01,", "the pay period starts before 1950"),
+  )
+  expect problems_in("{header}{row}\n") is [only] and only.starts_with("in:2: {reason}")
+  expect problem("acme,ann,1926-01-01,1926-01-31,8,1900-01-01,")
+    == "in:2: it was received before the pay period ended"
+}
+
 test "a cell that doesn't fit its column is refused" {
   expect problem("acme,ann,2026-01-05,2026-01-11,7.125,2026-01-12,").starts_with("in:2: hours: ")
   expect problem("acme,ann,2026-01-05,2026-01-11,,2026-01-12,").starts_with("in:2: hours: ")

@@ -179,3 +179,53 @@ test "money that was refunded doesn't buy the month again when the late report i
       .contains("bob     2026-08  682.50  1365.00  682.50  0.00    0.00  682.50\n")
   })
 }
+
+test "a refund comes out of a late payment of its own day, but not of the next" with scenarios {
+  with_tool(() => {
+    reports = """
+      employer,worker,start,end,hours,received,revision
+      acme,ann,2026-01-01,2026-01-31,300,2026-02-08,
+      acme,ann,2026-04-01,2026-04-30,80,2026-05-08,
+      acme,bob,2026-01-01,2026-01-31,300,2026-02-08,
+      acme,bob,2026-04-01,2026-04-30,80,2026-05-08,
+      """
+    payments = """
+      worker,month,amount,received,excused
+      ann,2026-06,97.50,2026-06-01,
+      ann,2026-06,97.50,2026-06-15,
+      ann,2026-06,-97.50,2026-06-15,
+      bob,2026-06,97.50,2026-06-01,
+      bob,2026-06,-97.50,2026-06-15,
+      bob,2026-06,97.50,2026-06-16,
+      """
+    stdout = """
+      Coverage on 2026-06-25, if no more hours are reported
+      Worker  Now      Reported   Spent  Bought  Saved  Forfeited              Needs  Covered months
+      ann     covered    380.00  380.00   10.00   0.00       0.00  130.00 in 2026-05  2026-04 to 2026-06
+      bob     lapsed     380.00  260.00    0.00   0.00     120.00   80.00 in 2026-06  2026-04 to 2026-05
+
+      About to fall short
+      Worker  Short by  Worked in  Would lose
+      ann       130.00  2026-05    2026-07
+      A pay period that crosses the month's start or end counts only in part, by calendar days.
+
+      Self-pay bills
+      Worker  Month     Hours   To pay  Due
+      ann     2026-07  130.00  1267.50  2026-07-10
+
+      Self-payments
+      Worker  Month    Price    Paid   Used  Held  Refund   Sent
+      ann     2026-06  97.50  195.00  97.50  0.00    0.00  97.50
+      bob     2026-06  97.50  195.00   0.00  0.00   97.50  97.50
+
+      Changed by late reports and corrections
+      None
+
+      Lost by payments and refunds
+      Worker  Day         By      Lost
+      bob     2026-06-15  refund  2026-06
+
+      """
+    expect run_with_payments(reports, payments, "--as-of 2026-06-25") == CommandResult { stdout }
+  })
+}

@@ -116,6 +116,44 @@ test "a no-break space after the heading excused doesn't drop the excuses" with 
   })
 }
 
+test "a spreadsheet's marks, blank rows, spaces and other columns are accepted" with scenarios {
+  with_tool(() => {
+    reports = "\u{feff}Worker,Job,Employer,Hours,Start,End,Received\r\n"
+      + "ann,\"pier 4,\r\nnorth side\",acme,300,2026-01-01,2026-01-31,2026-02-08\r\n"
+      + ",,,,,,\r\n"
+      + " ann ,,acme, 80 ,2026-04-01,2026-04-30,2026-05-08"
+    payments = """
+      Excused by,Received,EXCUSED,Amount,Month,Worker
+
+      trustees on 2026-06-15,2026-06-12,yes,100,2026-06,ann
+
+      """
+    stdout = """
+      Coverage on 2026-06-20, if no more hours are reported
+      Worker  Now      Reported   Spent  Bought  Saved  Forfeited              Needs  Covered months
+      ann     covered    380.00  380.00   10.00   0.00       0.00  130.00 in 2026-05  2026-04 to 2026-06
+
+      About to fall short
+      Worker  Short by  Worked in  Would lose
+      ann       130.00  2026-05    2026-07
+      A pay period that crosses the month's start or end counts only in part, by calendar days.
+
+      Self-pay bills
+      Worker  Month     Hours   To pay  Due
+      ann     2026-07  130.00  1267.50  2026-07-10
+
+      Self-payments
+      Worker  Month    Price    Paid   Used  Held  Refund  Sent
+      ann     2026-06  97.50  100.00  97.50  0.00    2.50  0.00
+
+      Changed by late reports and corrections
+      None
+
+      """
+    expect run_with_payments(reports, payments, "--as-of 2026-06-20") == CommandResult { stdout }
+  })
+}
+
 test "a period that starts in 2016 for 2026 is refused" with scenarios {
   with_tool(() => {
     write_file("a.csv", "{header}acme,ann,2016-01-01,2026-01-31,320,2026-02-10,\n")
@@ -162,6 +200,14 @@ test "a period that starts before 1950 is refused, even if it's withdrawn or cam
     )
     problems = [5, 6, 7].map(line => "a.csv:{line}: the pay period starts before 1950")
     expect run_command("plan a.csv --as-of 2026-08-15") == refusal(1, problems.join("\nhourbank: "))
+  })
+}
+
+test "a report's other faults are named before its period's length or year" with scenarios {
+  with_tool(() => {
+    write_file("a.csv", "{header}acme,ann,1926-01-01,2062-01-31,160,2026-02-10,\n")
+    expect run_command("plan a.csv --as-of 2026-03-15")
+      == refusal(1, "a.csv:2: it was received before the pay period ended")
   })
 }
 
@@ -240,5 +286,25 @@ test "an excused refund, an amount of -0.00 and a refund of too much are refused
     )
     expect run_with_payments(short_of_august, "{payments}{row}\n", "--as-of 2026-08-15")
       == refusal(1, "payments.csv:3: {reason}")
+  })
+}
+
+test "a refund of too much is refused, even if a payment after the day would cover it"
+    with scenarios {
+  with_tool(() => {
+    reports = """
+      employer,worker,start,end,hours,received,revision
+      acme,ann,2026-01-01,2026-01-31,300,2026-02-08,
+      acme,ann,2026-04-01,2026-04-30,80,2026-05-08,
+      """
+    payments = """
+      worker,month,amount,received,excused
+      ann,2026-06,97.50,2026-06-01,
+      ann,2026-06,-100,2026-06-20,
+      ann,2026-06,2.50,2026-06-26,
+      """
+    reason = "the worker's refunds for the month come to more than they had paid for it"
+    expect run_with_payments(reports, payments, "--as-of 2026-06-25")
+      == refusal(1, "payments.csv:3: {reason} by 2026-06-25")
   })
 }

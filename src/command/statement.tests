@@ -53,6 +53,41 @@ test "with no reports, each section says so" with scenarios {
   })
 }
 
+test "a plan may have no wait, no lag, no time to be reinstated and a low cap" with scenarios {
+  with_tool(() => {
+    plan = `
+      {"hours_per_month": 100, "hours_to_qualify": 200, "waiting_months": 0, "savings_cap": 150,
+       "hours_to_reinstate": 100, "reinstatement_months": 0, "lag_months": 0}
+      `
+    reports = """
+      employer,worker,start,end,hours,received,revision
+      acme,ann,2026-01-01,2026-01-30,180,2026-01-31,
+      acme,ann,2026-01-31,2026-02-01,8.01,2026-02-05,
+      acme,ann,2026-02-02,2026-02-28,56,2026-02-28,
+      acme,ann,2026-04-01,2026-04-30,30,2026-05-04,
+      """
+    stdout = """
+      Coverage on 2026-05-20, if no more hours are reported
+      Worked in  Reported   Spent  Forfeited   Saved  Short by  Pays for  Standing
+      2026-01      184.01    0.00      34.01  150.00     15.99  2026-02   qualifying
+      2026-02       60.00  100.00       0.00  110.00      0.00  2026-03   covered
+      2026-03        0.00  100.00       0.00   10.00      0.00  2026-04   covered
+      2026-04       30.00    0.00      10.00   30.00     60.00  2026-05   qualifying
+      2026-05        0.00    0.00       0.00   30.00    170.00  2026-06   qualifying
+
+      About to fall short
+      None
+
+      Changed by late reports and corrections
+      None
+
+      """
+    write_file("strict", plan)
+    write_file("a.csv", reports)
+    expect run_command("strict a.csv --as-of 2026-05-20 --worker ann") == CommandResult { stdout }
+  })
+}
+
 // On 2026-08-15, ann is told that she needs 98.00 in 2026-08. She works 90, and then 8 on the 31st.
 fn statement_with_last_period_ending(end: Str) -> Text {
   write_file(
