@@ -1,15 +1,12 @@
-import ./csv_file { Source }
-import ./samples { date, sample_plan }
+import ./samples { date, read_reports, sample_plan }
 
 // Each row has the employer, the first and last days in January, the hours and the revision.
 fn problems_with(rows: [(Str, Int, Int, Int, Int)]) -> List<Text> {
-  var text = "employer,worker,start,end,hours,received,revision\n"
-  for (employer, start, end, hours, revision) in rows {
+  by_worker = read_reports(rows.map(((employer, start, end, hours, revision)) => {
     period = "2026-01-{start.zero_pad(2)},2026-01-{end.zero_pad(2)}"
-    text.add("{employer},ann,{period},{hours},2026-02-01,{revision}\n")
-  }
+    "{employer},ann,{period},{hours},2026-02-01,{revision}"
+  }))
 
-  by_worker = intake.read([Source { name: "in", text }])
   _ = workers(sample_plan, by_worker, Map(), date("2026-02-01")) catch e { return e.problems }
   []
 }

@@ -1,7 +1,5 @@
 import ./pay_calendar { PayCalendar }
-import ./samples { date }
-
-const header = "employer,worker,start,end,hours,received,revision\n"
+import ./samples { date, header }
 
 fn problems_in_all(sources: [Source]) -> List<Text> {
   _ = read(sources) catch Refused(refused) { return refused.problems }

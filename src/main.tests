@@ -3,14 +3,13 @@
 import sim
 import server/scenarios { CommandResult, run_command, start_command, write_file }
 import ./pay_calendar { Dates, Division, PayCalendar, Verdict }
-import ./samples { date }
+import ./samples { date, header }
 
 const reports_file: [u8] = embed "../example/reports.csv"
 pub const plan_file: [u8] = embed "../example/plan.json"
 pub const self_pay_file: [u8] = embed "../example/self_pay_plan.json"
 pub const statement_file: [u8] = embed "../example/statement.txt"
 
-pub const header = "employer,worker,start,end,hours,received,revision\n"
 pub const payment_header = "worker,month,amount,received\n"
 
 // By itself, this leaves ann 90 hours short of June, which costs 877.50.

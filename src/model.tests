@@ -8,6 +8,7 @@ import ./intake
 import ./months
 import ./payments { Payment }
 import ./plan { Dollars, DueDay, Hours, Plan }
+import ./samples { read_reports }
 import ./statement
 
 type Small = Int where 0 <= it <= 3
@@ -220,13 +221,10 @@ fn read_payments(
 }
 
 fn read(all: [Sent]) -> Map<Text, List<intake.Arrival>> {
-  var text = "employer,worker,start,end,hours,received,revision\n"
-  for sent in all {
-    text.add("{sent.employer()},{sent.name.name},{day(sent.start())},{day(sent.end())},")
-    text.add("{Hours.units(sent.hundredths())},{day(sent.received())},{sent.revision}\n")
-  }
-
-  intake.read([Source { name: "in", text }])
+  read_reports(all.map(sent => {
+    "{sent.employer()},{sent.name.name},{day(sent.start())},{day(sent.end())},"
+      + "{Hours.units(sent.hundredths())},{day(sent.received())},{sent.revision}"
+  }))
 }
 
 fn run(plan: Plan, all: [Sent], today: Int, paid: [Paid] = []) -> List<Worker> {

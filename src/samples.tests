@@ -1,5 +1,7 @@
 // Values that several modules' tests use.
 import time
+import ./csv_file { Source }
+import ./intake { Arrival }
 import ./months { Month }
 import ./pay_calendar { Dates }
 import ./payments { Payment, SignedAmount }
@@ -30,6 +32,13 @@ pub fn report(employer: Str, start: Str, end: Str, hours: Hours, revision: Int =
   dates = Dates { start, end }
   some(:valid(period)) = periods.check_all([dates]).get(dates) else panic("the period is valid")
   Report.new(employer, period, revision, hours)
+}
+
+pub const header = "employer,worker,start,end,hours,received,revision\n"
+
+// Reads these rows from a file named "in", where the first is on line 2.
+pub fn read_reports(rows: [Text]) -> Map<Text, List<Arrival>> {
+  intake.read([Source { name: "in", text: header + rows.join("\n") }])
 }
 
 pub fn month(text: Str) -> Month { months.of(date("{text}-01")) }

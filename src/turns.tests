@@ -1,14 +1,13 @@
-import ./csv_file { Source }
+import ./samples { read_reports }
 
 // Each row has the first and last days in January, the hours, the day received in February and the
 // revision. Returns each turn's row and its day in February.
 fn turns_of(rows: [(Int, Int, Int, Int, Int)]) -> List<(Int, Int)> {
-  var text = "employer,worker,start,end,hours,received,revision\n"
-  for (start, end, hours, received, revision) in rows {
-    text.add("acme,ann,2026-01-0{start},2026-01-0{end},{hours},2026-02-0{received},{revision}\n")
-  }
+  by_worker = read_reports(rows.map(((start, end, hours, received, revision)) => {
+    "acme,ann,2026-01-0{start},2026-01-0{end},{hours},2026-02-0{received},{revision}"
+  }))
 
-  of(intake.read([Source { name: "in", text }])["ann"]).map(turn => (turn.at, turn.day.day))
+  of(by_worker["ann"]).map(turn => (turn.at, turn.day.day))
 }
 
 test "a report is held exactly if it shares a day with one that counts" {

@@ -1,8 +1,7 @@
 // Rows that are dated after the statement's day, and the line that counts them.
 import server/scenarios { CommandResult, run_command, write_file }
-import ../main {
-  ann_january, header, payment_header, run_with_payments, short_of_august, with_tool,
-}
+import ../main { ann_january, payment_header, run_with_payments, short_of_august, with_tool }
+import ../samples { header }
 
 test "a report counts from the day that it's received" with scenarios {
   with_tool(() => {

@@ -1,9 +1,10 @@
 // What the command line may say, and that none of it is ignored.
 import server/scenarios { CommandResult, run_command, write_file }
 import ../main {
-  acme_rows, ann_january, bolt_rows, header, payment_header, refusal, self_pay_file,
-  short_of_august, statement_file, with_tool,
+  acme_rows, ann_january, bolt_rows, payment_header, refusal, self_pay_file, short_of_august,
+  statement_file, with_tool,
 }
+import ../samples { header }
 
 fn given_twice(option: Str) -> CommandResult { refusal(2, "{option} was given twice (see --help)") }
 

@@ -1,9 +1,10 @@
 // The files, rows and names that the command refuses, and the nearest ones that it accepts.
 import server/scenarios { CommandResult, run_command, write_file }
 import ../main {
-  ann_january, bobs_reports, header, payment_header, plan_file, refusal, run_with_payments,
-  short_of_august, with_tool,
+  ann_january, bobs_reports, payment_header, plan_file, refusal, run_with_payments, short_of_august,
+  with_tool,
 }
+import ../samples { header }
 
 test "bad input prints its problems, and no statement" with scenarios {
   with_tool(() => {

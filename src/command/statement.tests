@@ -1,6 +1,7 @@
 // Both statements, under a plan without self-pay.
 import server/scenarios { CommandResult, run_command, write_file }
-import ../main { header, refusal, statement_file, with_tool }
+import ../main { refusal, statement_file, with_tool }
+import ../samples { header }
 
 test "the example's statement" with scenarios {
   with_tool(() => {
