@@ -235,8 +235,6 @@ fn read_rows(
   })
 }
 
-const first_year = 1950
-
 fn Arrival.of(row: Row, checked: Checked, place: Str) -> Arrival {
   proved require if checked is :valid(period) {
     period.has_dates(Dates { start: row.start, end: row.end })
@@ -244,33 +242,29 @@ fn Arrival.of(row: Row, checked: Checked, place: Str) -> Arrival {
 
   claim if succeeds { result.is_of(row) }
 
-  (start, end) = match checked {
-    :valid(valid) => (valid.start, valid.end)
-    :too_long(first, last) => (first, last)
+  // A row gets one reason, and its other faults come before the limits on a period.
+  match checked {
     :invalid(reason) => fail BadRow { reason }
+    :beyond_limits(start, end, reason) => fail BadRow { reason: row.fault(start, end) else reason }
+    :valid(period) => {
+      if row.fault(period.start, period.end) is some(reason) { fail BadRow { reason } }
+      report = Report.new(unicode.trim(row.employer), period, row.revision else 0, row.hours)
+      Arrival { report, received: row.received, place }
+    }
+  }
+}
+
+// Returns the first thing that's wrong with a row whose period has these real dates.
+fn Row.fault(self, start: time.Date, end: time.Date) -> Text? {
+  if unicode.trim(@employer).is_empty() { return "the employer is blank" }
+  if unicode.trim(@worker).is_empty() { return "the worker is blank" }
+  if @hours < 0 { return "the hours are negative" }
+  if @hours > Hours(24 * periods.day_count(start, end)) {
+    return "there are more hours than the pay period has"
   }
 
-  employer = unicode.trim(row.employer)
-  if employer.is_empty() { fail BadRow { reason: "the employer is blank" } }
-  if unicode.trim(row.worker).is_empty() { fail BadRow { reason: "the worker is blank" } }
-  if row.hours < 0 { fail BadRow { reason: "the hours are negative" } }
-  if row.hours > Hours(24 * (time.days_between(start, end) + 1)) {
-    fail BadRow { reason: "there are more hours than the pay period has" }
-  }
-
-  if row.received < end {
-    fail BadRow { reason: "it was received before the pay period ended" }
-  }
-
-  :valid(period) = checked
-    else fail BadRow { reason: "the pay period is longer than {periods.max_days} days" }
-
-  if start.year < first_year {
-    fail BadRow { reason: "the pay period starts before {first_year}" }
-  }
-
-  report = Report.new(employer, period, row.revision else 0, row.hours)
-  Arrival { report, received: row.received, place }
+  if @received < end { return "it was received before the pay period ended" }
+  none
 }
 
 // If one revision came in two versions, the order of arrival would decide a worker's coverage.

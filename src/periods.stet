@@ -6,14 +6,16 @@ import ./months { Month }
 import ./pay_calendar { Dates, Division, PayCalendar }
 import ./plan { Hours }
 
-pub const max_days = 100
+// The limits on a period. The claims spell them out, so that a slip here can't change those too.
+const max_days = 100
+const first_year = 1950
 
 pub type Period {
   pub readonly start: time.Date,
   pub readonly end: time.Date,
   days_by_month: List<Int>,
 }
-  claim @start <= @end and length(@start, @end) <= 100
+  claim @start <= @end and length(@start, @end) <= 100 and @start.year >= 1950
   claim @days_by_month.size > 0 and every days in @days_by_month { days > 0 }
   claim @days_by_month.size == months.of(@end) - months.of(@start) + 1
   claim @days_by_month.sum() == length(@start, @end)
@@ -23,6 +25,13 @@ pub type Period {
 
 pub spec fn length(start: time.Date, end: time.Date) -> Int {
   time.epoch_day(end) - time.epoch_day(start) + 1
+}
+
+// Counts both ends.
+pub fn day_count(start: time.Date, end: time.Date) -> Int {
+  claim result == length(start, end)
+
+  time.days_between(start, end) + 1
 }
 
 // How many of the days from `start` to `end` lie in this month.
@@ -53,10 +62,9 @@ pub spec fn is_shared_by_days(
   }
 }
 
-// A period that's too long isn't divided, since a mistyped year can give it 96,000 months.
 pub type Checked =
   | valid(Period)
-  | too_long(start: time.Date, end: time.Date)
+  | beyond_limits(start: time.Date, end: time.Date, reason: Text)  // real, but too long or too old
   | invalid(reason: Text)
 
 pub data WrongAnswer {}
@@ -83,7 +91,7 @@ pub fn check_all(all: [Dates]) -> Map<Dates, Checked> {
   var checked = Map<Dates, Checked>()
   for at, dates in all {
     checked[dates] = match verdicts[at] {
-      :valid(division) => :valid(Period.checked(dates, division) else fail WrongAnswer {})
+      :valid(division) => checked_division(dates, division) else fail WrongAnswer {}
       :too_long => checked_too_long(dates) else fail WrongAnswer {}
       :bad_start => :invalid("the start isn't a real date in the form YYYY-MM-DD")
       :bad_end => :invalid("the end isn't a real date in the form YYYY-MM-DD")
@@ -94,23 +102,25 @@ pub fn check_all(all: [Dates]) -> Map<Dates, Checked> {
   checked
 }
 
-// Returns none unless the period really is too long.
+// Python doesn't divide a period that's too long, since a mistyped year can give it 96,000 months.
+// Returns none unless the period really is.
 fn checked_too_long(dates: Dates) -> Checked? {
   start = try time.Date.parse(dates.start)
   end = try time.Date.parse(dates.end)
-  if time.days_between(start, end) + 1 > max_days { :too_long(start, end) } else { none }
+  if day_count(start, end) <= max_days { return none }
+  :beyond_limits(start, end, "the pay period is longer than {max_days} days")
 }
 
 // Returns none unless the division is of these dates, and has each month's days right.
-fn Period.checked(dates: Dates, division: Division) -> Period? {
-  claim if result is some(period) { period.has_dates(dates) }
+fn checked_division(dates: Dates, division: Division) -> Checked? {
+  claim if result is some(:valid(period)) { period.has_dates(dates) }
 
   Division { start, end, days_by_month } = division
   if "{start}" != dates.start or "{end}" != dates.end or end < start { return none }
-  if time.days_between(start, end) + 1 > max_days { return none }
+  if day_count(start, end) > max_days { return none }
   if days_by_month.size != months.of(end) - months.of(start) + 1 { return none }
   if days_by_month.is_empty() or not days_by_month.all(days => 1 <= days <= 31) { return none }
-  if days_by_month.sum() != time.days_between(start, end) + 1 { return none }
+  if days_by_month.sum() != day_count(start, end) { return none }
 
   for at, days in days_by_month {
     month = months.of(start) + at
@@ -120,7 +130,11 @@ fn Period.checked(dates: Dates, division: Division) -> Period? {
     if days != last_day - days_before { return none }
   }
 
-  Period { start, end, days_by_month }
+  if start.year < first_year {
+    return :beyond_limits(start, end, "the pay period starts before {first_year}")
+  }
+
+  :valid(Period { start, end, days_by_month })
 }
 
 pub fn Period.first_month(self) -> Month { months.of(@start) }

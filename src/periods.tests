@@ -45,7 +45,8 @@ test "Python agrees with counting the days one at a time" (offset: u16, length: 
   start = date("1990-01-01").plus_days(offset) else panic("that's in range")
   end = start.plus_days(length) else panic("that's in range")
   if length >= 100 {
-    expect check("{start}", "{end}") is :too_long(first, last) and (first, last) == (start, end)
+    expect check("{start}", "{end}")
+      == :beyond_limits(start, end, "the pay period is longer than 100 days")
     return
   }
 
