@@ -6,11 +6,9 @@ Sample is csv.Csv
 
 fn read(text: Str) -> (List<Sample>, List<Text>) {
   var rows = List<Sample>(), problems = List<Text>()
-  each_row<Sample>(Source { name: "in", text }, "excused", edit problems, (_, reader) => {
-    rows.push(decode<Sample>(reader, "excused"))
-  }) catch e {
-    problems.push("in: {e}")
-  }
+  each_row<Sample>(Source { name: "in", text }, "excused", edit problems, found => {
+    if found is :good(placed) { rows.push(placed.row) }
+  })
 
   (rows, problems)
 }

@@ -2,7 +2,7 @@
 import csv
 import time
 import unicode
-import ./csv_file { BadRow, Source }
+import ./csv_file { BadRow, Placed, Source }
 import ./months
 import ./names { Spellings, is_spelled_once }
 import ./pay_calendar { Dates }
@@ -53,11 +53,6 @@ data Row {
 
 Row is csv.Csv
 
-// A row's names can be read even if its other cells can't.
-data Names { employer: Text, worker: Text }
-
-Names is csv.Csv
-
 // Every spelling in the reports, including those in bad rows.
 data Roster { employers: Spellings, workers: Spellings }
 
@@ -66,9 +61,10 @@ fn Roster.note(edit self, employer: Str, worker: Str, place: Str) {
   _ = @workers.get_or_insert_by(unicode.trim(worker), () => place)
 }
 
-spec fn Roster.has_names_of(self, rows: [(Text, Row)]) -> Bool {
+spec fn Roster.has_names_of(self, rows: [Placed<Row>]) -> Bool {
   every placed in rows {
-    @employers.has(unicode.trim(placed.1.employer)) and @workers.has(unicode.trim(placed.1.worker))
+    @employers.has(unicode.trim(placed.row.employer))
+      and @workers.has(unicode.trim(placed.row.worker))
   }
 }
 
@@ -98,14 +94,9 @@ pub fn read(sources: [Source]) -> Map<Text, List<Arrival>> {
     last file_by_worker returned filed and identical(filed, result)
   }
 
-  var rows = List<(Text, Row)>(), problems = List<Text>()
+  var rows = List<Placed<Row>>(), problems = List<Text>()
   var roster = Roster { employers: Map(), workers: Map() }
-  for source in sources {
-    read_rows(source, edit rows, edit roster, edit problems) catch e {
-      problems.push("{source.name}: {e}")
-    }
-  }
-
+  for source in sources { read_rows(source, edit rows, edit roster, edit problems) }
   problems.append(names.lookalikes("employer", roster.employers))
   problems.append(names.lookalikes("worker", roster.workers))
   by_worker = file_by_worker(rows, problems)
@@ -138,31 +129,34 @@ spec fn is_filed(row: Row, by_worker: Map<Text, List<Arrival>>) -> Bool {
     and any arrival in arrivals { arrival.is_of(row) }
 }
 
-spec fn are_all_from(by_worker: Map<Text, List<Arrival>>, rows: [(Text, Row)]) -> Bool {
+spec fn are_all_from(by_worker: Map<Text, List<Arrival>>, rows: [Placed<Row>]) -> Bool {
   every name, arrivals in by_worker {
     every arrival in arrivals {
       any placed in rows {
-        arrival.is_of(placed.1) and unicode.trim(placed.1.worker) == name
+        arrival.is_of(placed.row) and unicode.trim(placed.row.worker) == name
       }
     }
   }
 }
 
-spec fn has_as_many(by_worker: Map<Text, List<Arrival>>, rows: [(Text, Row)]) -> Bool {
+spec fn has_as_many(by_worker: Map<Text, List<Arrival>>, rows: [Placed<Row>]) -> Bool {
   every name: Text {
     every day: time.Date {
       (if by_worker.get(name) is some(arrivals) {
         arrivals.count(arrival => arrival.received == day)
       } else {
         0
-      }) == rows.count(placed => unicode.trim(placed.1.worker) == name and placed.1.received == day)
+      })
+        == rows.count(
+          placed => unicode.trim(placed.row.worker) == name and placed.row.received == day
+        )
     }
   }
 }
 
 // Files each row under its worker, or fails with these problems and any more that it finds.
 fn file_by_worker(
-  take rows: List<(Text, Row)>,
+  take rows: List<Placed<Row>>,
   take problems: List<Text>,
 ) -> Map<Text, List<Arrival>> {
   claim if succeeds { (old problems).is_empty() }
@@ -172,7 +166,7 @@ fn file_by_worker(
 
   // No row is dropped, made up, altered or given to another worker.
   claim if succeeds {
-    every placed in old rows { is_filed(placed.1, result) }
+    every placed in old rows { is_filed(placed.row, result) }
   }
 
   claim if succeeds { are_all_from(result, old rows) }
@@ -184,13 +178,13 @@ fn file_by_worker(
   claim if succeeds { has_as_many(result, old rows) }
 
   var distinct_dates = Set<Dates>()
-  for (_, row) in rows { distinct_dates.add(row.dates()) }
+  for placed in rows { distinct_dates.add(placed.row.dates()) }
   checked = periods.check_all(distinct_dates.keys())
 
   var by_worker = Map<Text, List<Arrival>>()
-  for done, (place, row) in take rows {
+  for done, Placed { place, row } in take rows {
     invariant if problems.is_empty() {
-      every placed in (old rows)[..done] { is_filed(placed.1, by_worker) }
+      every placed in (old rows)[..done] { is_filed(placed.row, by_worker) }
     }
 
     invariant if problems.is_empty() { has_as_many(by_worker, (old rows)[..done]) }
@@ -213,7 +207,7 @@ fn Row.dates(self) -> Dates { Dates { start: @start, end: @end } }
 
 fn read_rows(
   source: Source,
-  edit rows: List<(Text, Row)>,
+  edit rows: List<Placed<Row>>,
   edit roster: Roster,
   edit problems: List<Text>,
 ) {
@@ -221,17 +215,20 @@ fn read_rows(
 
   claim roster.has_names_of(rows)
 
-  csv_file.each_row<Row>(source, "revision", edit problems, (place, reader) => {
+  csv_file.each_row<Row>(source, "revision", edit problems, found => {
     invariant roster.has_names_of(rows)
 
-    row = csv_file.decode<Row>(reader, "revision") catch bad_row {
-      named = reader.decode<Names>() catch _ { panic("the row has both columns, of any text") }
-      roster.note(named.employer, named.worker, place)
-      fail bad_row
+    match take found {
+      :good(placed) => {
+        roster.note(placed.row.employer, placed.row.worker, placed.place)
+        rows.push(placed)
+      }
+      :bad(place, cells) => {
+        (some(employer), some(worker)) =
+          (cells.get("employer"), cells.get("worker")) else panic("the file has both columns")
+        roster.note(employer, worker, place)
+      }
     }
-
-    roster.note(row.employer, row.worker, place)
-    rows.push((place, row))
   })
 }
 

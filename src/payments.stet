@@ -2,7 +2,7 @@
 import csv
 import time
 import unicode
-import ./csv_file { BadRow, Source }
+import ./csv_file { BadRow, Placed, Source }
 import ./intake { Arrival, Refused }
 import ./months { Month }
 import ./plan { Dollars, Plan }
@@ -169,7 +169,7 @@ pub fn read(
   // There's no telling which of a month's refunds is the wrong one.
   reason = "the worker's refunds for the month come to more than they had paid for it by {as_of}"
   var refused = List<Text>()
-  for (place, row) in rows {
+  for Placed { place, row } in rows {
     payment = row.payment()
     if payment.is_refund()
         and payment.received <= as_of
@@ -211,18 +211,16 @@ fn oversent_months(payments: [Payment]) -> List<Month> {
 // Returns the problems that can be found without any reports.
 pub fn problems_in(source: Source) -> List<Text> { read_rows(source).1 }
 
-fn read_rows(source: Source) -> (List<(Text, Row)>, List<Text>) {
-  var rows = List<(Text, Row)>(), problems = List<Text>()
-  csv_file.each_row<Row>(source, "excused", edit problems, (place, reader) => {
-    row = csv_file.decode<Row>(reader, "excused")
-    if row.amount < 0 and row.excused is :yes {
+fn read_rows(source: Source) -> (List<Placed<Row>>, List<Text>) {
+  var rows = List<Placed<Row>>(), problems = List<Text>()
+  csv_file.each_row<Row>(source, "excused", edit problems, found => {
+    :good(placed) = take found else return
+    if placed.row.amount < 0 and placed.row.excused is :yes {
       fail BadRow { reason: "a refund can't be excused" }
     }
 
-    rows.push((place, row))
-  }) catch e {
-    problems.push("{source.name}: {e}")
-  }
+    rows.push(placed)
+  })
 
   (rows, problems)
 }
@@ -240,13 +238,13 @@ fn Row.payment(self) -> Payment {
   }
 }
 
-spec fn payments_of(name: Text, rows: [(Text, Row)]) -> List<Payment> {
-  rows.filter(placed => unicode.trim(placed.1.worker) == name).map(placed => placed.1.payment())
+spec fn payments_of(name: Text, rows: [Placed<Row>]) -> List<Payment> {
+  rows.filter(placed => unicode.trim(placed.row.worker) == name).map(placed => placed.row.payment())
 }
 
 // Files each row under its worker, or fails with these problems and any more that it finds.
 fn file_by_worker(
-  rows: [(Text, Row)],
+  rows: [Placed<Row>],
   reports: Map<Text, List<Arrival>>,
   take problems: List<Text>,
 ) -> Map<Text, List<Payment>> {
@@ -261,7 +259,7 @@ fn file_by_worker(
   }
 
   var by_worker = Map<Text, List<Payment>>(), totals = Map<(Text, Month, Bool), Dollars>()
-  for done, (place, row) in rows {
+  for done, Placed { place, row } in rows {
     invariant if problems.is_empty() {
       every name: Text {
         (by_worker.get(name) else []) == payments_of(name, rows[..done])
