@@ -1,12 +1,12 @@
 // What a worker can still pay to keep their coverage.
 import time
 import ./bank
+import ./counted_money { is_in_time, paid_in_time, taken_back }
 import ./coverage { Coverage }
 import ./ledger
 import ./months { Month }
 import ./payments { Payment }
 import ./plan { Dollars, DueDay, Hours }
-import ./refunds
 
 // `month` is the month to be covered, and the bill is due in it.
 pub data Bill { month: Month, hours: Hours, to_pay: Dollars, due_day: DueDay }
@@ -16,13 +16,13 @@ spec fn is_billable(coverage: Coverage, month: Int, as_of: time.Date) -> Bool {
   coverage.can_buy(month)
     and not coverage.has_paid_for(month)
     and month - 1 - coverage.plan.lag_months < months.of(as_of)
-    and payments.is_by_due_day(coverage.plan, month, as_of)
+    and coverage.plan.is_by_due_day(month, as_of)
 }
 
 // A bill is for the missing hours, and asks for their price less what's been paid and not sent
 // back.
 pub spec fn Bill.is_right(self, coverage: Coverage, as_of: time.Date) -> Bool {
-  paid = refunds.counted_for(coverage.plan, coverage.payments, @month)
+  paid = counted_money.counted_for(coverage.plan, coverage.payments, @month)
   is_billable(coverage, @month, as_of)
     and coverage.plan.self_pay_day == @due_day
     and @hours == coverage.missing_for(@month)
@@ -44,7 +44,7 @@ pub fn of(coverage: Coverage, as_of: time.Date) -> Bill? {
     price = coverage.price_of(month) else continue
     if entry.bought == 0
         and coverage.work_month(at) < months.of(as_of)
-        and payments.is_by_due_day(coverage.plan, month, as_of) {
+        and coverage.plan.is_by_due_day(month, as_of) {
       return Bill { month, hours: coverage.short_by(at), to_pay: price - entry.paid, due_day }
     }
   }
@@ -72,7 +72,7 @@ pub proof fn bill_is_exact(
   require every payment in more {
     payment.month == bill.month
       and not payment.is_refund()
-      and payments.is_by_due_day(told.plan, bill.month, payment.received)
+      and told.plan.is_by_due_day(bill.month, payment.received)
   }
 
   claim later.has_paid_for(bill.month) == (payments.paid_for(more, bill.month) >= bill.to_pay)
@@ -80,24 +80,23 @@ pub proof fn bill_is_exact(
   spec plan = told.plan
   spec at = told.payer_of(bill.month)
   prove every month: Int {
-    payments.paid_in_time(plan, later.payments, month)
-      == payments.paid_in_time(plan, told.payments, month)
+    paid_in_time(plan, later.payments, month)
+      == paid_in_time(plan, told.payments, month)
         + if month == bill.month { payments.paid_for(more, month) } else { 0 }
   } by {
-    prove payments.paid_in_time(plan, later.payments, month)
-      == payments.paid_in_time(plan, told.payments + more, month)
-    prove payments.paid_in_time(plan, more, month)
+    prove paid_in_time(plan, later.payments, month)
+      == paid_in_time(plan, told.payments + more, month)
+    prove paid_in_time(plan, more, month)
       == if month == bill.month { payments.paid_for(more, month) } else { 0 }
   }
 
   prove every month: Int {
-    refunds.taken_back(plan, later.payments, month)
-      == refunds.taken_back(plan, told.payments, month)
+    taken_back(plan, later.payments, month) == taken_back(plan, told.payments, month)
   } by {
-    prove more.filter(row => not row.is_in_time(plan)) == []
-    prove (told.payments + more).filter(row => not row.is_in_time(plan))
-      == told.payments.filter(row => not row.is_in_time(plan))
-    refunds.only_refunds_and_late_money_matter(plan, later.payments, told.payments, month)
+    prove more.filter(row => not is_in_time(plan, row)) == []
+    prove (told.payments + more).filter(row => not is_in_time(plan, row))
+      == told.payments.filter(row => not is_in_time(plan, row))
+    counted_money.only_refunds_and_late_money_matter(plan, later.payments, told.payments, month)
   }
 
   ledger.hours_decide_entries(plan, told.entries, later.entries, at)

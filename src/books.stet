@@ -1,11 +1,11 @@
 // One worker's months of coverage that have begun, kept up to date as rows come in. A long history
 // has many steps, so each one works out again only the months that it can have changed.
 import ./bank { Entry }
+import ./counted_money { Tally }
 import ./ledger
 import ./months { Month }
 import ./payments { Payment }
 import ./plan { Plan }
-import ./refunds { Tally }
 import ./reports { Report }
 import ./timesheet { Timesheet }
 

@@ -1,11 +1,11 @@
 // One worker's coverage, if no more hours are reported for this month or earlier ones.
 // It's worked out from the reports and payments alone, and is never told when a report arrived.
 import ./bank { Entry, Standing }
+import ./counted_money { counted_by_month, counted_for }
 import ./ledger
 import ./months { Month }
 import ./payments { Payment }
 import ./plan { Dollars, Hours, Plan }
-import ./refunds { counted_by_month, counted_for }
 import ./reports { Report }
 import ./timesheet { Timesheet }
 

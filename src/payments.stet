@@ -5,7 +5,7 @@ import unicode
 import ./csv_file { BadRow, Placed, Source }
 import ./intake { Arrival, Refused }
 import ./months { Month }
-import ./plan { Dollars, Plan }
+import ./plan { Dollars }
 
 pub type SignedAmount = Dollars where it != 0, "must be above 0, or below 0 for a refund"
 
@@ -13,23 +13,6 @@ pub type SignedAmount = Dollars where it != 0, "must be above 0, or below 0 for 
 pub data Payment { month: Month, amount: SignedAmount, received: time.Date, is_excused: Bool }
 
 pub fn Payment.is_refund(self) -> Bool { @amount < 0 }
-
-// Whether this day is no later than the one on which the price of this month is due.
-pub fn is_by_due_day(plan: Plan, month: Month, day: time.Date) -> Bool {
-  claim result
-    == (plan.self_pay_day is some(last)
-      and (months.of(day) < month or (months.of(day) == month and day.day <= last)))
-
-  due_day = plan.self_pay_day else return false
-  (months.of(day), Int(day.day)) <= (month, Int(due_day))
-}
-
-// Whether this is money paid in, by the due day or with an excuse.
-pub fn Payment.is_in_time(self, plan: Plan) -> Bool {
-  claim if not @is_refund() and not is_by_due_day(plan, @month, @received) { result == @is_excused }
-
-  not @is_refund() and (@is_excused or is_by_due_day(plan, @month, @received))
-}
 
 pub spec fn paid_for(payments: [Payment], month: Int) -> Dollars {
   payments.sum(payment => if payment.month == month and not payment.is_refund() {
@@ -77,22 +60,6 @@ pub fn total_by_month(payments: [Payment]) -> Map<Month, Total> {
   }
 
   totals
-}
-
-// The part of what was paid that came in time to buy the month.
-pub spec fn paid_in_time(plan: Plan, payments: [Payment], month: Int) -> Dollars {
-  payments.sum(payment => if payment.month == month and payment.is_in_time(plan) {
-    Dollars(payment.amount)
-  } else {
-    0
-  })
-}
-
-// Until a month's due day has passed, all that has been received for it is in time.
-pub proof fn all_is_in_time(plan: Plan, payments: [Payment], month: Month, as_of: time.Date) {
-  require is_by_due_day(plan, month, as_of), every payment in payments { payment.received <= as_of }
-
-  claim paid_in_time(plan, payments, month) == paid_for(payments, month)
 }
 
 pub fn received_by(payments: [Payment], day: time.Date) -> List<Payment> {

@@ -1,5 +1,6 @@
 // The thresholds that a fund's plan sets.
 import json { Json }
+import time
 import ./months { Month }
 
 pub type Hours = Decimal(2)
@@ -43,3 +44,13 @@ pub fn Plan.read(source: [u8]) -> Plan { json.decode_strict<Plan>(source) }
 pub fn Plan.month_paid_by(self, work_month: Month) -> Month { work_month + 1 + @lag_months }
 
 pub fn Plan.has_self_pay(self) -> Bool { @self_pay_rate is not none }
+
+// Whether this day is no later than the one on which the price of this month is due.
+pub fn Plan.is_by_due_day(self, month: Month, day: time.Date) -> Bool {
+  claim result
+    == (@self_pay_day is some(last)
+      and (months.of(day) < month or (months.of(day) == month and day.day <= last)))
+
+  due_day = @self_pay_day else return false
+  (months.of(day), Int(day.day)) <= (month, Int(due_day))
+}

@@ -1,13 +1,13 @@
 // What became of the money that a worker paid for each month.
 import time
 import ./bank
+import ./counted_money
 import ./coverage { Coverage }
 import ./months { Month }
 import ./payments {
-  Payment, Total, is_by_due_day, paid_for, sends_back_no_more_than_paid, sent_for, total_by_month,
+  Payment, Total, paid_for, sends_back_no_more_than_paid, sent_for, total_by_month,
 }
 import ./plan { Dollars, Plan }
-import ./refunds
 
 pub type Settlement {
   pub readonly month: Month,
@@ -26,7 +26,7 @@ pub type Settlement {
 // Money is used just if it bought the month. What's left is held through the due day, and then
 // owed.
 pub spec fn Settlement.is_right(self, plan: Plan, account: Coverage?, as_of: time.Date) -> Bool {
-  (if is_by_due_day(plan, @month, as_of) { @refund == 0 } else { @held == 0 })
+  (if plan.is_by_due_day(@month, as_of) { @refund == 0 } else { @held == 0 })
     and if account is some(coverage) and coverage.can_buy(@month) {
       @price is some(price)
         and bank.is_price_of(plan, price, coverage.missing_for(@month))
@@ -119,7 +119,7 @@ fn settle(
 
     // The money that bought the month is part of what was paid for it and not sent back.
     prove if coverage.has_paid_for(month) { asked <= paid - sent } by {
-      refunds.only_kept_money_counts(plan, coverage.payments, month)
+      counted_money.only_kept_money_counts(plan, coverage.payments, month)
       spec entry = coverage.entries[coverage.payer_of(month)]
       prove bank.pays_for(plan, entry.paid, coverage.missing_for(month))
     }
@@ -128,6 +128,6 @@ fn settle(
   }
 
   left = paid - sent - used
-  held: Dollars = if is_by_due_day(plan, month, as_of) { left } else { 0 }
+  held: Dollars = if plan.is_by_due_day(month, as_of) { left } else { 0 }
   Settlement { month, price, paid, used, held, refund: left - held, sent }
 }

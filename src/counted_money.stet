@@ -1,12 +1,38 @@
-// Money that has been sent back can't also buy a month. This works out how much still counts.
+// How much of a worker's money counts toward buying each month. That's what they paid by the due
+// day or with an excuse, less any of it that has been sent back.
 import time
 import ./months { Month }
-import ./payments { Payment, is_by_due_day, paid_for, paid_in_time, sent_for }
+import ./payments { Payment, paid_for, sent_for }
 import ./plan { Dollars, Plan }
+
+// Whether this is money paid in, by the due day or with an excuse.
+pub fn is_in_time(plan: Plan, row: Payment) -> Bool {
+  claim if not row.is_refund() and not plan.is_by_due_day(row.month, row.received) {
+    result == row.is_excused
+  }
+
+  not row.is_refund() and (row.is_excused or plan.is_by_due_day(row.month, row.received))
+}
+
+// The part of what was paid that came in time to buy the month.
+pub spec fn paid_in_time(plan: Plan, payments: [Payment], month: Int) -> Dollars {
+  payments.sum(payment => if payment.month == month and is_in_time(plan, payment) {
+    Dollars(payment.amount)
+  } else {
+    0
+  })
+}
+
+// Until a month's due day has passed, all that has been received for it is in time.
+pub proof fn all_is_in_time(plan: Plan, payments: [Payment], month: Month, as_of: time.Date) {
+  require plan.is_by_due_day(month, as_of), every payment in payments { payment.received <= as_of }
+
+  claim paid_in_time(plan, payments, month) == paid_for(payments, month)
+}
 
 // A month's refunds up to this day, less its payments up to this day that came too late to count.
 spec fn sent_beyond_late(plan: Plan, payments: [Payment], month: Int, day: time.Date) -> Dollars {
-  payments.sum(row => if row.month == month and row.received <= day and not row.is_in_time(plan) {
+  payments.sum(row => if row.month == month and row.received <= day and not is_in_time(plan, row) {
     -Dollars(row.amount)
   } else {
     0
@@ -15,7 +41,7 @@ spec fn sent_beyond_late(plan: Plan, payments: [Payment], month: Int, day: time.
 
 // The same, whatever the day.
 spec fn all_sent_beyond_late(plan: Plan, payments: [Payment], month: Int) -> Dollars {
-  payments.sum(row => if row.month == month and not row.is_in_time(plan) {
+  payments.sum(row => if row.month == month and not is_in_time(plan, row) {
     -Dollars(row.amount)
   } else {
     0
@@ -76,7 +102,7 @@ pub fn Tally.add(edit self, row: Payment) {
   at = row.month - @first_month
   if at < 0 or at >= @counted.size { return }
 
-  if row.is_in_time(@plan) {
+  if is_in_time(@plan, row) {
     @counted[at] += row.amount
     return
   }
@@ -183,13 +209,13 @@ pub proof fn only_refunds_and_late_money_matter(
   month: Int,
 ) {
   require is_permutation(
-    one.filter(row => not row.is_in_time(plan)),
-    other.filter(row => not row.is_in_time(plan)),
+    one.filter(row => not is_in_time(plan, row)),
+    other.filter(row => not is_in_time(plan, row)),
   )
 
   claim taken_back(plan, one, month) == taken_back(plan, other, month)
 
-  spec ones = one.filter(row => not row.is_in_time(plan))
+  spec ones = one.filter(row => not is_in_time(plan, row))
   prove every day: time.Date {
     sent_beyond_late(plan, one, month, day) == sent_beyond_late(plan, other, month, day)
   } by {
@@ -242,9 +268,7 @@ pub proof fn only_an_excuse_counts_after_the_due_day(
   row: Payment,
   after: [Payment],
 ) {
-  require after == payments + [row],
-    row.amount > 0,
-    not is_by_due_day(plan, row.month, row.received)
+  require after == payments + [row], row.amount > 0, not plan.is_by_due_day(row.month, row.received)
   require every earlier in payments { earlier.amount > 0 or earlier.received < row.received }
 
   claim counted_for(plan, after, row.month)
@@ -265,7 +289,7 @@ pub proof fn late_money_replaces_nothing(
   after: [Payment],
   month: Int,
 ) {
-  require after == payments + [late], not late.is_refund(), not late.is_in_time(plan)
+  require after == payments + [late], not late.is_refund(), not is_in_time(plan, late)
   require every earlier in payments { not earlier.is_refund() or earlier.received < late.received }
 
   claim counted_for(plan, after, month) == counted_for(plan, payments, month)
