@@ -7,6 +7,7 @@ import ./ledger
 import ./months { Month }
 import ./payments { Payment }
 import ./plan { Dollars, DueDay, Hours }
+import ./totals { paid_for }
 
 // `month` is the month to be covered, and the bill is due in it.
 pub data Bill { month: Month, hours: Hours, to_pay: Dollars, due_day: DueDay }
@@ -75,19 +76,19 @@ pub proof fn bill_is_exact(
       and told.plan.is_by_due_day(bill.month, payment.received)
   }
 
-  claim later.has_paid_for(bill.month) == (payments.paid_for(more, bill.month) >= bill.to_pay)
+  claim later.has_paid_for(bill.month) == (paid_for(more, bill.month) >= bill.to_pay)
 
   spec plan = told.plan
   spec at = told.payer_of(bill.month)
   prove every month: Int {
     paid_in_time(plan, later.payments, month)
       == paid_in_time(plan, told.payments, month)
-        + if month == bill.month { payments.paid_for(more, month) } else { 0 }
+        + if month == bill.month { paid_for(more, month) } else { 0 }
   } by {
     prove paid_in_time(plan, later.payments, month)
       == paid_in_time(plan, told.payments + more, month)
     prove paid_in_time(plan, more, month)
-      == if month == bill.month { payments.paid_for(more, month) } else { 0 }
+      == if month == bill.month { paid_for(more, month) } else { 0 }
   }
 
   prove every month: Int {
@@ -101,7 +102,7 @@ pub proof fn bill_is_exact(
 
   ledger.hours_decide_entries(plan, told.entries, later.entries, at)
   prove ledger.opening_account(told.entries, at) == ledger.opening_account(later.entries, at)
-  prove later.entries[at].paid == told.entries[at].paid + payments.paid_for(more, bill.month)
+  prove later.entries[at].paid == told.entries[at].paid + paid_for(more, bill.month)
   prove later.has_paid_for(bill.month)
     == bank.pays_for(plan, later.entries[at].paid, told.missing_for(bill.month))
   prove bank.is_price_of(plan, bill.to_pay + told.entries[at].paid, told.missing_for(bill.month))

@@ -2,8 +2,9 @@
 // day or with an excuse, less any of it that has been sent back.
 import time
 import ./months { Month }
-import ./payments { Payment, paid_for, sent_for }
+import ./payments { Payment }
 import ./plan { Dollars, Plan }
+import ./totals { paid_for, sent_for }
 
 // Whether this is money paid in, by the due day or with an excuse.
 pub fn is_in_time(plan: Plan, row: Payment) -> Bool {

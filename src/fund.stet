@@ -11,6 +11,7 @@ import ./replay { History }
 import ./reports { Report }
 import ./settlements { Settlement }
 import ./timesheet { Timesheet }
+import ./totals
 
 pub data Worker { name: Text, coverage: Coverage, history: History }
 pub data Payer { name: Text, settlements: List<Settlement> }
@@ -150,7 +151,7 @@ pub fn payers(
       and worker.coverage.payments == payments_by(paid, worker.name, as_of)
   }
 
-  proved require payments.can_be_settled(paid, as_of)
+  proved require totals.can_be_settled(paid, as_of)
 
   claim result.map(payer => payer.name) == paid.keys().sorted()
   claim every payer in result {

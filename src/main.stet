@@ -10,10 +10,12 @@ import zone
 import ./csv_file { Source }
 import ./fund
 import ./intake { Arrival }
+import ./payment_intake
 import ./payments { Payment }
 import ./periods
 import ./plan { Plan }
 import ./statement
+import ./totals
 
 // Turns reported hours into months of benefit coverage.
 data Options {
@@ -57,7 +59,7 @@ fn read_payments(
     if source is none {
       result.is_empty()
     } else {
-      last payments.read returned filed and identical(filed, result)
+      last payment_intake.read returned filed and identical(filed, result)
     }
   }
 
@@ -65,9 +67,9 @@ fn read_payments(
     every name, _ in result { reports.has(name) }
   }
 
-  claim if succeeds { payments.can_be_settled(result, as_of) }
+  claim if succeeds { totals.can_be_settled(result, as_of) }
 
-  payments.read(source else return Map(), reports, as_of) catch refused {
+  payment_intake.read(source else return Map(), reports, as_of) catch refused {
     fail Failure { cause: :bad_input, messages: refused.problems }
   }
 }
@@ -157,7 +159,7 @@ fn run(options: Options) {
     fail match e {
       intake.Refused(refused) => Failure {
         cause: :bad_input,
-        messages: refused.problems + (payment_source.map(payments.problems_in) else []),
+        messages: refused.problems + (payment_source.map(payment_intake.problems_in) else []),
       }
       periods.WrongAnswer(_) => Failure {
         cause: :cannot_finish,

@@ -6,6 +6,7 @@ import ./csv_file { Source }
 import ./fund { Worker }
 import ./intake
 import ./months
+import ./payment_intake
 import ./payments { Payment }
 import ./plan { Dollars, DueDay, Hours, Plan }
 import ./samples { read_reports }
@@ -217,7 +218,7 @@ fn read_payments(
     text.add("{day(each.received)},{if each.is_excused { "yes" } else { "" }}\n")
   }
 
-  payments.read(Source { name: "paid", text }, reports, day(today))
+  payment_intake.read(Source { name: "paid", text }, reports, day(today))
 }
 
 fn read(all: [Sent]) -> Map<Text, List<intake.Arrival>> {

@@ -4,10 +4,9 @@ import ./bank
 import ./counted_money
 import ./coverage { Coverage }
 import ./months { Month }
-import ./payments {
-  Payment, Total, paid_for, sends_back_no_more_than_paid, sent_for, total_by_month,
-}
+import ./payments { Payment }
 import ./plan { Dollars, Plan }
+import ./totals { Total, paid_for, sends_back_no_more_than_paid, sent_for }
 
 pub type Settlement {
   pub readonly month: Month,
@@ -69,16 +68,16 @@ pub fn of(
 
   claim are_right(result, plan, account, payments, as_of)
 
-  totals = total_by_month(payments)
-  prove every month, total in totals {
+  by_month = totals.by_month(payments)
+  prove every month, total in by_month {
     total.paid == paid_for(payments, month)
       and total.sent == sent_for(payments, month)
       and total.sent <= total.paid
       and total.paid > 0
   }
 
-  in_order = totals.keys().sorted()
-  all = in_order.map(month => settle(plan, account, month, totals[month], as_of))
+  in_order = by_month.keys().sorted()
+  all = in_order.map(month => settle(plan, account, month, by_month[month], as_of))
   prove every at, each in all { each.month == in_order[at] }
   prove every each in all {
     each.paid == paid_for(payments, each.month)

@@ -1,3 +1,4 @@
+import ./plan { Dollars }
 import ./samples { date, month }
 
 const header = "worker,month,amount,received,excused\n"
