@@ -9,13 +9,12 @@ import unicode
 import zone
 import ./csv_file { Source }
 import ./fund
-import ./intake { Arrival }
-import ./payment_intake
-import ./payments { Payment }
+import ./inputs { Inputs }
+import ./intake { Refused }
+import ./payments
 import ./periods
 import ./plan { Plan }
 import ./statement
-import ./totals
 
 // Turns reported hours into months of benefit coverage.
 data Options {
@@ -36,64 +35,53 @@ Options is cli.Cli {
   worker as "--worker NAME"
 }
 
-table Cause     | exit_code: u8 {
-  bad_input     | 1
-  cannot_start  | 2
-  cannot_finish | 3
-}
-
-data Failure { cause: Cause, messages: List<Text> }
+data CannotStart { reason: Text }
+data CannotFinish { reason: Text }
 
 fn read_text(file: cli.File) -> Text {
-  io.read_text(file.path()) catch e { fail Failure { cause: :cannot_start, messages: ["{e}"] } }
+  io.read_text(file.path()) catch e { fail CannotStart { reason: "{e}" } }
 }
 
 fn read_source(file: cli.File) -> Source { Source { name: file.text(), text: read_text(file) } }
 
-fn read_payments(
-  source: Source?,
-  reports: Map<Text, List<Arrival>>,
-  as_of: time.Date,
-) -> Map<Text, List<Payment>> {
-  claim if succeeds {
-    if source is none {
-      result.is_empty()
-    } else {
-      last payment_intake.read returned filed and identical(filed, result)
-    }
-  }
-
-  claim if succeeds {
-    every name, _ in result { reports.has(name) }
-  }
-
-  claim if succeeds { totals.can_be_settled(result, as_of) }
-
-  payment_intake.read(source else return Map(), reports, as_of) catch refused {
-    fail Failure { cause: :bad_input, messages: refused.problems }
-  }
+fn today() -> time.Date {
+  local = zone.local(system.time_zone()) catch e { fail CannotStart { reason: "{e}" } }
+  local.to_local(Clock.now()).date
 }
 
-fn today() -> time.Date {
-  local = zone.local(system.time_zone()) catch e {
-    fail Failure { cause: :cannot_start, messages: ["{e}"] }
+fn read_plan(file: cli.File) -> Plan {
+  claim if succeeds { last Plan.read returned found and found == result }
+
+  text = read_text(file)
+  Plan.read(text) catch e { fail Refused { problems: ["{file.text()}: {e}"] } }
+}
+
+fn read_inputs(options: Options) -> Inputs {
+  // These are the plan and the rows that were read, and the day that was asked for.
+  claim if succeeds { options.as_of is none or options.as_of == result.as_of }
+  claim if succeeds { last read_plan returned found and found == result.plan }
+
+  claim if succeeds { last Inputs.read returned found and identical(found, result) }
+
+  as_of = options.as_of else today()
+  plan = read_plan(options.plan)
+  if options.payments is not none and not plan.has_self_pay() {
+    fail Refused { problems: ["{options.plan.text()}: --payments needs a plan with self-pay"] }
   }
 
-  local.to_local(Clock.now()).date
+  report_files = options.reports.map(file => read_source(file))
+  payment_file = options.payments.map(file => read_source(file))
+  Inputs.read(plan, as_of, report_files, payment_file)
 }
 
 fn run(options: Options) {
   // The accounts come from the plan and the rows that were read, on the day that was asked for.
   claim before fund.workers(terms, arrivals, paid, day) {
-    (options.as_of is none or options.as_of == day)
-      and (last Plan.read returned read_plan and read_plan == terms)
-      and (last intake.read returned read_arrivals and identical(read_arrivals, arrivals))
-      and (last read_payments returned read_paid and identical(read_paid, paid))
-  }
-
-  // Everyone who paid is in those reports.
-  claim before fund.workers(_, arrivals, paid, _) {
-    every name, _ in paid { arrivals.has(name) }
+    (last read_inputs returned given)
+      and terms == given.plan
+      and day == given.as_of
+      and identical(arrivals, given.reports)
+      and identical(paid, given.payments)
   }
 
   // The statement is of those accounts.
@@ -123,65 +111,31 @@ fn run(options: Options) {
 
   // It's told of the rows that those accounts leave out: all of them, or the one worker's.
   claim before statement.of_fund(_, _, _, days, day) {
-    (last intake.read returned filed)
-      and (last read_payments returned read_paid)
-      and (last fund.all_left_out(by_worker: filed, as_of: day) returned reports)
-      and (last payments.all_left_out(paid: read_paid, as_of: day) returned others)
+    (last read_inputs returned given)
+      and (last fund.all_left_out(by_worker: given.reports, as_of: day) returned reports)
+      and (last payments.all_left_out(paid: given.payments, as_of: day) returned others)
       and days == reports + others
   }
 
   claim before statement.of_worker(shown, _, days, day) {
-    (last intake.read returned filed)
-      and filed.get(shown.name) is some(own)
-      and (last read_payments returned read_paid)
+    (last read_inputs returned given)
+      and given.reports.get(shown.name) is some(own)
       and (last fund.left_out(arrivals: own, as_of: day) returned reports)
       and (last payments.left_out(
-        payments: read_paid.get(shown.name) else [],
+        payments: given.payments.get(shown.name) else [],
         as_of: day,
       ) returned others)
       and days == reports + others
   }
 
-  as_of = options.as_of else today()
-  plan_text = read_text(options.plan)
-  plan = Plan.read(plan_text) catch e {
-    fail Failure { cause: :bad_input, messages: ["{options.plan.text()}: {e}"] }
-  }
-
-  if options.payments is not none and not plan.has_self_pay() {
-    message = "{options.plan.text()}: --payments needs a plan with self-pay"
-    fail Failure { cause: :bad_input, messages: [message] }
-  }
-
-  sources = options.reports.map(file => read_source(file))
-  payment_source = options.payments.map(file => read_source(file))
-  by_worker = intake.read(sources) catch e {
-    fail match e {
-      intake.Refused(refused) => Failure {
-        cause: :bad_input,
-        messages: refused.problems + (payment_source.map(payment_intake.problems_in) else []),
-      }
-      periods.WrongAnswer(_) => Failure {
-        cause: :cannot_finish,
-        messages: ["Python divided a pay period wrongly"],
-      }
-      periods.Crashed(_) => Failure {
-        cause: :cannot_finish,
-        messages: ["Python stopped before it had divided the pay periods"],
-      }
-    }
-  }
-
-  paid = read_payments(payment_source, by_worker, as_of)
-  workers = fund.workers(plan, by_worker, paid, as_of) catch refused {
-    fail Failure { cause: :bad_input, messages: refused.problems }
-  }
-
+  inputs = read_inputs(options)
+  Inputs { plan, as_of, reports: by_worker, payments: paid } = inputs
+  workers = fund.workers(plan, by_worker, paid, as_of)
   payers = fund.payers(plan, workers, paid, as_of)
   output = if options.worker is some(typed) {
     name = unicode.trim(typed)
     worker = workers.first_where(worker => worker.name == name)
-      else fail Failure { cause: :bad_input, messages: ["there's no report for {name} by {as_of}"] }
+      else fail Refused { problems: ["there's no report for {name} by {as_of}"] }
     left_out =
       fund.left_out(by_worker[name], as_of) + payments.left_out(paid.get(name) else [], as_of)
     statement.of_worker(worker, payers, left_out, as_of)
@@ -191,16 +145,26 @@ fn run(options: Options) {
   }
 
   io.with_stdout(add => add(output)) catch e {
-    fail Failure { cause: :cannot_finish, messages: ["the output is incomplete: {e}"] }
+    fail CannotFinish { reason: "the output is incomplete: {e}" }
   }
+}
+
+fn report(exit_code: u8, messages: [Text]) -> u8 {
+  for message in messages { Log.line("hourbank: {system.unquoted_line(message)}") }
+  exit_code
 }
 
 fn main() -> u8 {
   // By default, a repeated option would keep its last value and silently drop the others.
   options = cli.read<Options>("hourbank", reject_repeats: true) catch e { return cli.report(e) }
-  run(options) catch failure {
-    for message in failure.messages { Log.line("hourbank: {system.unquoted_line(message)}") }
-    return failure.cause.exit_code
+  run(options) catch e {
+    return match e {
+      Refused(refused) => report(1, refused.problems)
+      CannotStart(failure) => report(2, [failure.reason])
+      CannotFinish(failure) => report(3, [failure.reason])
+      periods.WrongAnswer(_) => report(3, ["Python divided a pay period wrongly"])
+      periods.Crashed(_) => report(3, ["Python stopped before it had divided the pay periods"])
+    }
   }
 
   0
