@@ -183,33 +183,6 @@ fn account_of(listed: [Worker], name: Text) -> Coverage? {
   if worker.name == name { worker.coverage } else { none }
 }
 
-// Returns the day received of each of these rows that an account on this day leaves out.
-pub fn left_out(arrivals: [Arrival], as_of: time.Date) -> List<time.Date> {
-  // Every row is either taken into account or counted here.
-  claim reports_by(arrivals, as_of).size + result.size == arrivals.size
-  claim every day: time.Date {
-    result.has(day) == (day > as_of and any arrival in arrivals { arrival.received == day })
-  }
-
-  arrivals.filter(arrival => arrival.received > as_of).map(arrival => arrival.received)
-}
-
-// The same for every worker, including those who aren't listed yet.
-pub fn all_left_out(by_worker: Map<Text, List<Arrival>>, as_of: time.Date) -> List<time.Date> {
-  claim result.size
-    == by_worker.values().sum(arrivals => arrivals.size - reports_by(arrivals, as_of).size)
-  claim every day: time.Date {
-    result.has(day)
-      == (day > as_of and any _, arrivals in by_worker {
-        any arrival in arrivals { arrival.received == day }
-      })
-  }
-
-  var days = List<time.Date>()
-  for _, arrivals in by_worker { days.append(left_out(arrivals, as_of)) }
-  days
-}
-
 // If the same reports for a worker have come by the day, it doesn't matter when, in what order or
 // how often they came, or what came later or for anyone else. With the same payments, every
 // month's account is the same.

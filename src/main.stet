@@ -5,16 +5,13 @@ import cli
 import io
 import system
 import time
-import unicode
 import zone
 import ./csv_file { Source }
-import ./fund
 import ./inputs { Inputs }
 import ./intake { Refused }
-import ./payments
 import ./periods
 import ./plan { Plan }
-import ./statement
+import ./request
 
 // Turns reported hours into months of benefit coverage.
 data Options {
@@ -75,75 +72,14 @@ fn read_inputs(options: Options) -> Inputs {
 }
 
 fn run(options: Options) {
-  // The accounts come from the plan and the rows that were read, on the day that was asked for.
-  claim before fund.workers(terms, arrivals, paid, day) {
-    (last read_inputs returned given)
-      and terms == given.plan
-      and day == given.as_of
-      and identical(arrivals, given.reports)
-      and identical(paid, given.payments)
+  // The statement is of the inputs that were read, and of the worker who was asked for.
+  claim before request.answer(given, asked_for) {
+    asked_for == options.worker
+      and last read_inputs(options: options) returned found
+      and identical(found, given)
   }
 
-  // The statement is of those accounts.
-  claim before statement.of_fund(terms, listed, _, _, day) {
-    last fund.workers(plan: terms, as_of: day) returned found and identical(found, listed)
-  }
-
-  claim before statement.of_worker(shown, _, _, day) {
-    (options.worker is some(asked) and unicode.trim(asked) == shown.name)
-      and (last fund.workers(as_of: day) returned found
-        and any each in found { identical(each, shown) })
-  }
-
-  // The money that it shows is the money that was read, settled against the same accounts.
-  claim before fund.payers(terms, listed, given, day) {
-    last fund.workers(plan: terms, paid: given, as_of: day) returned found
-      and identical(found, listed)
-  }
-
-  claim before statement.of_fund(_, _, settled, _, day) {
-    last fund.payers(as_of: day) returned found and found == settled
-  }
-
-  claim before statement.of_worker(_, settled, _, day) {
-    last fund.payers(as_of: day) returned found and found == settled
-  }
-
-  // It's told of the rows that those accounts leave out: all of them, or the one worker's.
-  claim before statement.of_fund(_, _, _, days, day) {
-    (last read_inputs returned given)
-      and (last fund.all_left_out(by_worker: given.reports, as_of: day) returned reports)
-      and (last payments.all_left_out(paid: given.payments, as_of: day) returned others)
-      and days == reports + others
-  }
-
-  claim before statement.of_worker(shown, _, days, day) {
-    (last read_inputs returned given)
-      and given.reports.get(shown.name) is some(own)
-      and (last fund.left_out(arrivals: own, as_of: day) returned reports)
-      and (last payments.left_out(
-        payments: given.payments.get(shown.name) else [],
-        as_of: day,
-      ) returned others)
-      and days == reports + others
-  }
-
-  inputs = read_inputs(options)
-  Inputs { plan, as_of, reports: by_worker, payments: paid } = inputs
-  workers = fund.workers(plan, by_worker, paid, as_of)
-  payers = fund.payers(plan, workers, paid, as_of)
-  output = if options.worker is some(typed) {
-    name = unicode.trim(typed)
-    worker = workers.first_where(worker => worker.name == name)
-      else fail Refused { problems: ["there's no report for {name} by {as_of}"] }
-    left_out =
-      fund.left_out(by_worker[name], as_of) + payments.left_out(paid.get(name) else [], as_of)
-    statement.of_worker(worker, payers, left_out, as_of)
-  } else {
-    left_out = fund.all_left_out(by_worker, as_of) + payments.all_left_out(paid, as_of)
-    statement.of_fund(plan, workers, payers, left_out, as_of)
-  }
-
+  output = request.answer(read_inputs(options), options.worker)
   io.with_stdout(add => add(output)) catch e {
     fail CannotFinish { reason: "the output is incomplete: {e}" }
   }

@@ -4,13 +4,12 @@
 import time
 import ./csv_file { Source }
 import ./fund { Worker }
+import ./inputs { Inputs }
 import ./intake
 import ./months
-import ./payment_intake
-import ./payments { Payment }
 import ./plan { Dollars, DueDay, Hours, Plan }
-import ./samples { read_reports }
-import ./statement
+import ./request
+import ./samples
 
 type Small = Int where 0 <= it <= 3
 type Name = ann | bob | cy
@@ -206,11 +205,14 @@ fn Paid.is_too_much(self, all: [Paid], today: Int) -> Bool {
   @cents < 0 and @received <= today and known.sum(each => each.cents) < 0
 }
 
-fn read_payments(
-  paid: [Paid],
-  reports: Map<Text, List<intake.Arrival>>,
-  today: Int,
-) -> Map<Text, List<Payment>> {
+fn report_file(all: [Sent]) -> Source {
+  samples.file_of(all.map(sent => {
+    "{sent.employer()},{sent.name.name},{day(sent.start())},{day(sent.end())},"
+      + "{Hours.units(sent.hundredths())},{day(sent.received())},{sent.revision}"
+  }))
+}
+
+fn payment_file(paid: [Paid]) -> Source {
   var text = "worker,month,amount,received,excused\n"
   for each in paid {
     sign = if each.cents < 0 { "-" } else { "" }
@@ -218,19 +220,16 @@ fn read_payments(
     text.add("{day(each.received)},{if each.is_excused { "yes" } else { "" }}\n")
   }
 
-  payment_intake.read(Source { name: "paid", text }, reports, day(today))
+  Source { name: "paid", text }
 }
 
-fn read(all: [Sent]) -> Map<Text, List<intake.Arrival>> {
-  read_reports(all.map(sent => {
-    "{sent.employer()},{sent.name.name},{day(sent.start())},{day(sent.end())},"
-      + "{Hours.units(sent.hundredths())},{day(sent.received())},{sent.revision}"
-  }))
+fn read(plan: Plan, all: [Sent], today: Int, paid: [Paid]) -> Inputs {
+  Inputs.read(plan, day(today), [report_file(all)], payment_file(paid))
 }
 
 fn run(plan: Plan, all: [Sent], today: Int, paid: [Paid] = []) -> List<Worker> {
-  by_worker = read(all)
-  fund.workers(plan, by_worker, read_payments(paid, by_worker, today), day(today))
+  inputs = read(plan, all, today, paid)
+  fund.workers(plan, inputs.reports, inputs.payments, inputs.as_of)
 }
 
 // Returns the first copy of the highest revision of each report.
@@ -598,11 +597,7 @@ fn self_pay_sections(plan: Plan, bills: List<Text>, settled: List<Text>) -> List
 }
 
 fn expect_model_statements(plan: Plan, all: [Sent], today: Int, all_paid: [Paid] = []) {
-  as_of = day(today)
-  by_worker = read(all)
-  filed = read_payments(all_paid, by_worker, today)
-  workers = fund.workers(plan, by_worker, filed, as_of)
-  payers = fund.payers(plan, workers, filed, as_of)
+  inputs = read(plan, all, today, all_paid)
   var summary = List<Text>(), warnings = List<Text>(), changes = List<Text>()
   var bills = List<Text>(), settled = List<Text>(), losses = List<Text>()
   for name in Name.all {
@@ -616,10 +611,7 @@ fn expect_model_statements(plan: Plan, all: [Sent], today: Int, all_paid: [Paid]
     own_warnings = warning_rows(plan, name, hours, paid)
     own_bills = bill_rows(plan, name, hours, paid, today)
     (own_changes, own_losses) = history_rows(plan, name, known, paid)
-    worker = workers.first_where(worker => worker.name == name.name) else panic("they're listed")
-    own_left_out = fund.left_out(by_worker[name.name], as_of)
-      + payments.left_out(filed.get(name.name) else [], as_of)
-    expect printed_rows(statement.of_worker(worker, payers, own_left_out, as_of))
+    expect printed_rows(request.answer(inputs, name.name))
       == [month_rows(plan, known, hours, paid), with_caution(own_warnings)]
         + self_pay_sections(plan, own_bills, own_settled)
         + [own_changes]
@@ -637,8 +629,7 @@ fn expect_model_statements(plan: Plan, all: [Sent], today: Int, all_paid: [Paid]
     losses.append(own_losses)
   }
 
-  left_out = fund.all_left_out(by_worker, as_of) + payments.all_left_out(filed, as_of)
-  expect printed_rows(statement.of_fund(plan, workers, payers, left_out, as_of))
+  expect printed_rows(request.answer(inputs, none))
     == [summary, with_caution(warnings)]
       + self_pay_sections(plan, bills, settled)
       + [changes]
@@ -839,7 +830,7 @@ test "sending the refunds that are owed leaves none owed, and costs nobody a mon
 
 // Returns a row for each refund that the program says is owed to ann, as if it were sent today.
 fn refunds_owed(plan: Plan, all: [Sent], today: Int, paid: [Paid]) -> List<Paid> {
-  filed = read_payments(paid, read(all), today)
+  filed = read(plan, all, today, paid).payments
   fund.payers(plan, run(plan, all, today, paid), filed, day(today))
     .flat_map(payer => payer.settlements.filter(settlement => settlement.refund > 0))
     .map(settlement => Paid {
@@ -935,12 +926,12 @@ test "a month that has begun and is lost overnight is listed for that day, whate
 ) {
   plan = SelfPay { rate: :usual, limit, due_day: 10 }.plan(terms)
   (all, paid) = mailed(plan, drawn)
-  by_worker = read(all)
-  filed = read_payments(paid, by_worker, 600)
-  final = statement.of_fund(plan, fund.workers(plan, by_worker, filed, day(600)), [], [], day(600))
+  inputs = read(plan, all, 600, paid)
+  final = request.answer(inputs, none)
   for today in 2 * mail_days..=600 by mail_days {
-    [before] = fund.workers(plan, by_worker, filed, day(today - 1)) else panic("it's ann")
-    [after] = fund.workers(plan, by_worker, filed, day(today)) else panic("it's ann")
+    [before] =
+      fund.workers(plan, inputs.reports, inputs.payments, day(today - 1)) else panic("it's ann")
+    [after] = fund.workers(plan, inputs.reports, inputs.payments, day(today)) else panic("it's ann")
     lost_cells = final.lines()
       .filter(line => line.starts_with("ann     {day(today)}"))
       .map(line => line.split_text("  ").last() else panic("it has cells"))

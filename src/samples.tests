@@ -36,10 +36,10 @@ pub fn report(employer: Str, start: Str, end: Str, hours: Hours, revision: Int =
 
 pub const header = "employer,worker,start,end,hours,received,revision\n"
 
-// Reads these rows from a file named "in", where the first is on line 2.
-pub fn read_reports(rows: [Text]) -> Map<Text, List<Arrival>> {
-  intake.read([Source { name: "in", text: header + rows.join("\n") }])
-}
+// The file is named "in", and the first of these reports is on its line 2.
+pub fn file_of(rows: [Text]) -> Source { Source { name: "in", text: header + rows.join("\n") } }
+
+pub fn read_reports(rows: [Text]) -> Map<Text, List<Arrival>> { intake.read([file_of(rows)]) }
 
 pub fn month(text: Str) -> Month { months.of(date("{text}-01")) }
 
