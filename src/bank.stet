@@ -12,8 +12,8 @@ pub data Account { standing: Standing, saved: Hours, bought_in_a_row: Int = 0 }
 // One month of work. `account` has the standing in the month that this work pays for.
 pub data Entry {
   worked: Hours,
-  paid: Dollars,  // what was paid in time for that month of coverage and not sent back, used or not
-  spent: Hours,   // this leaves out the bought hours
+  counted: Dollars,  // what was paid in time for that month of coverage and not sent back
+  spent: Hours,      // this leaves out the bought hours
   bought: Hours,
   forfeited: Hours,
   account: Account,
@@ -43,7 +43,7 @@ pub spec fn keeps_rules(plan: Plan, before: Account, entry: Entry) -> Bool {
 // A month that's paid for in full is bought, by buying just the missing hours. Less buys nothing.
 pub spec fn keeps_self_pay(plan: Plan, before: Account, entry: Entry) -> Bool {
   missing = plan.hours_per_month - before.saved - entry.worked
-  if can_buy(plan, before, entry.worked) and pays_for(plan, entry.paid, missing) {
+  if can_buy(plan, before, entry.worked) and pays_for(plan, entry.counted, missing) {
     entry.bought == missing and entry.account.bought_in_a_row == before.bought_in_a_row + 1
   } else {
     entry.bought == 0 and entry.account.bought_in_a_row == 0
@@ -143,10 +143,10 @@ pub fn price(plan: Plan, before: Account, worked: Hours) -> Dollars? {
   rate.mul(missing, :ceiling) else panic("a whole month's price fits")
 }
 
-pub fn close_month(plan: Plan, before: Account, worked: Hours, paid: Dollars) -> Entry {
+pub fn close_month(plan: Plan, before: Account, worked: Hours, counted: Dollars) -> Entry {
   proved require is_sound(plan, before) and worked >= 0
 
-  claim result.worked == worked and result.paid == paid and keeps_rules(plan, before, result)
+  claim result.worked == worked and result.counted == counted and keeps_rules(plan, before, result)
 
   // Nobody loses coverage that they have the hours to pay for.
   claim if before.standing is :covered {
@@ -173,7 +173,7 @@ pub fn close_month(plan: Plan, before: Account, worked: Hours, paid: Dollars) ->
         or (before.standing is :covered and plan.reinstatement_months == 0))
   }
 
-  is_bought = price(plan, before, worked) is some(asked) and paid >= asked
+  is_bought = price(plan, before, worked) is some(asked) and counted >= asked
   bought: Hours = if is_bought { plan.hours_per_month - before.saved - worked } else { 0 }
   bought_in_a_row = if is_bought { before.bought_in_a_row + 1 } else { 0 }
 
@@ -187,14 +187,14 @@ pub fn close_month(plan: Plan, before: Account, worked: Hours, paid: Dollars) ->
   left = before.saved - expired + worked - spent
   saved = min(left, plan.savings_cap)
   account = Account { standing, saved, bought_in_a_row }
-  Entry { worked, paid, spent, bought, forfeited: expired + (left - saved), account }
+  Entry { worked, counted, spent, bought, forfeited: expired + (left - saved), account }
 }
 
 // Whether these hours alone leave a worker covered or, if they're new, waiting to be.
 pub fn is_enough(plan: Plan, before: Account, worked: Hours) -> Bool {
   proved require is_sound(plan, before) and worked >= 0
 
-  standing = close_month(plan, before, worked, paid: 0).account.standing
+  standing = close_month(plan, before, worked, counted: 0).account.standing
   standing is :covered or (standing is :waiting(_) and before.standing is :qualifying | :waiting(_))
 }
 
@@ -222,7 +222,7 @@ pub proof fn hours_needed_are_exact(plan: Plan, before: Account, worked: Hours) 
 // Money that bought a month is still enough if more hours are reported for it.
 pub proof fn more_hours_keep_a_bought_month(plan: Plan, before: Account, one: Entry, more: Entry) {
   require keeps_rules(plan, before, one), keeps_rules(plan, before, more)
-  require one.bought > 0, more.worked >= one.worked, more.paid == one.paid
+  require one.bought > 0, more.worked >= one.worked, more.counted == one.counted
 
   claim more.account.standing is :covered
 }

@@ -7,7 +7,7 @@ fn after(
   worked: Hours,
   plan: Plan = sample_plan,
 ) -> (Standing, Hours, Hours, Hours) {
-  entry = close_month(plan, Account { standing, saved }, worked, paid: 0)
+  entry = close_month(plan, Account { standing, saved }, worked, counted: 0)
   (entry.account.standing, entry.spent, entry.account.saved, entry.forfeited)
 }
 
@@ -67,20 +67,20 @@ test "a month's price is the missing hours times the rate, rounded up to a cent"
 }
 
 test "a worker who pays the price spends all their hours, and buys just the missing ones" {
-  entry = close_month(self_pay_plan, covered, 80, paid: each(97.50, 5000))
+  entry = close_month(self_pay_plan, covered, 80, counted: each(97.50, 5000))
   expect (entry.spent, entry.bought, entry.forfeited) == (120, 10, 0)
   expect entry.account == Account { standing: :covered, saved: 0, bought_in_a_row: 1 }
 }
 
 test "a cent less buys nothing" {
-  entry = close_month(self_pay_plan, covered, 80, paid: 97.49)
+  entry = close_month(self_pay_plan, covered, 80, counted: 97.49)
   expect (entry.spent, entry.bought) == (0, 0)
   expect entry.account == Account { standing: :lapsed(2), saved: 120 }
 }
 
 test "nobody pays to qualify or be reinstated" {
   before = Account { standing: each(Standing.qualifying, :lapsed(2)), saved: 40 }
-  entry = close_month(self_pay_plan, before, 80, paid: 5000)
+  entry = close_month(self_pay_plan, before, 80, counted: 5000)
   expect price(self_pay_plan, before, 80) is none
   expect entry.bought == 0 and not entry.account.is_covered()
 }

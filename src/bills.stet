@@ -23,12 +23,12 @@ spec fn is_billable(coverage: Coverage, month: Int, as_of: time.Date) -> Bool {
 // A bill is for the missing hours, and asks for their price less what's been paid and not sent
 // back.
 pub spec fn Bill.is_right(self, coverage: Coverage, as_of: time.Date) -> Bool {
-  paid = counted_money.counted_for(coverage.plan, coverage.payments, @month)
+  counted = counted_money.counted_for(coverage.plan, coverage.payments, @month)
   is_billable(coverage, @month, as_of)
     and coverage.plan.self_pay_day == @due_day
     and @hours == coverage.missing_for(@month)
     and @to_pay > 0
-    and bank.is_price_of(coverage.plan, paid + @to_pay, @hours)
+    and bank.is_price_of(coverage.plan, counted + @to_pay, @hours)
 }
 
 // Returns the bill for the first month that can have one.
@@ -46,7 +46,7 @@ pub fn of(coverage: Coverage, as_of: time.Date) -> Bill? {
     if entry.bought == 0
         and coverage.work_month(at) < months.of(as_of)
         and coverage.plan.is_by_due_day(month, as_of) {
-      return Bill { month, hours: coverage.short_by(at), to_pay: price - entry.paid, due_day }
+      return Bill { month, hours: coverage.short_by(at), to_pay: price - entry.counted, due_day }
     }
   }
 
@@ -66,7 +66,7 @@ pub proof fn bill_is_exact(
   require told.plan == later.plan, told.sheet.first_month == later.sheet.first_month
   require told.entries.size <= later.entries.size
   require every at, worked in told.sheet.hours {
-    at > told.payer_of(bill.month) or worked == later.sheet.hours[at]
+    at > told.position_for(bill.month) or worked == later.sheet.hours[at]
   }
 
   require is_permutation(later.payments, told.payments + more)
@@ -79,7 +79,7 @@ pub proof fn bill_is_exact(
   claim later.has_paid_for(bill.month) == (paid_for(more, bill.month) >= bill.to_pay)
 
   spec plan = told.plan
-  spec at = told.payer_of(bill.month)
+  spec at = told.position_for(bill.month)
   prove every month: Int {
     paid_in_time(plan, later.payments, month)
       == paid_in_time(plan, told.payments, month)
@@ -102,8 +102,8 @@ pub proof fn bill_is_exact(
 
   ledger.hours_decide_entries(plan, told.entries, later.entries, at)
   prove ledger.opening_account(told.entries, at) == ledger.opening_account(later.entries, at)
-  prove later.entries[at].paid == told.entries[at].paid + paid_for(more, bill.month)
+  prove later.entries[at].counted == told.entries[at].counted + paid_for(more, bill.month)
   prove later.has_paid_for(bill.month)
-    == bank.pays_for(plan, later.entries[at].paid, told.missing_for(bill.month))
-  prove bank.is_price_of(plan, bill.to_pay + told.entries[at].paid, told.missing_for(bill.month))
+    == bank.pays_for(plan, later.entries[at].counted, told.missing_for(bill.month))
+  prove bank.is_price_of(plan, bill.to_pay + told.entries[at].counted, told.missing_for(bill.month))
 }

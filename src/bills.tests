@@ -2,12 +2,22 @@ import ./plan { Plan }
 import ./samples { date, month, monthly_reports, payment, sample_plan, self_pay_plan }
 
 // The hours are those of each month from January 2026.
-fn coverage(hours: [Hours], as_of: Str, paid: [Payment], plan: Plan = self_pay_plan) -> Coverage {
-  Coverage.of(plan, monthly_reports(hours), paid, months.of(date(as_of)))
+fn coverage(
+  hours: [Hours],
+  as_of: Str,
+  payments: [Payment],
+  plan: Plan = self_pay_plan,
+) -> Coverage {
+  Coverage.of(plan, monthly_reports(hours), payments, months.of(date(as_of)))
 }
 
-fn billed(hours: [Hours], as_of: Str, paid: [Payment] = [], plan: Plan = self_pay_plan) -> Text {
-  bill = of(coverage(hours, as_of, paid, plan), date(as_of)) else return "none"
+fn billed(
+  hours: [Hours],
+  as_of: Str,
+  payments: [Payment] = [],
+  plan: Plan = self_pay_plan,
+) -> Text {
+  bill = of(coverage(hours, as_of, payments, plan), date(as_of)) else return "none"
   "{months.name(bill.month)} {bill.hours} {bill.to_pay}"
 }
 
@@ -29,8 +39,8 @@ test "a bill is for what's left to pay, and buying a month brings on the next on
 }
 
 test "money that was sent back is billed again" {
-  paid = [payment("2026-06", 97.50, "2026-06-01"), payment("2026-06", -20, "2026-06-02")]
-  expect billed([300, 0, 0, 80], "2026-06-05", paid) == "2026-06 10.00 20.00"
+  payments = [payment("2026-06", 97.50, "2026-06-01"), payment("2026-06", -20, "2026-06-02")]
+  expect billed([300, 0, 0, 80], "2026-06-05", payments) == "2026-06 10.00 20.00"
 }
 
 test "of two months that could be billed, it's the first whose due day hasn't passed" {

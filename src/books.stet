@@ -24,7 +24,7 @@ pub type Books {
   claim 0 <= @stale_start
   claim every at, entry in @entries {
     @stale_start <= at < @stale_end
-      or (entry.worked == @sheet.hours[at] and entry.paid == @tally.counted[at])
+      or (entry.worked == @sheet.hours[at] and entry.counted == @tally.counted[at])
   }
 
 pub data Difference { gained: List<Month> = [], lost: List<Month> = [] }
@@ -52,10 +52,10 @@ pub fn Books.add_report(edit self, report: Report) {
 
   at = report.first_month - @sheet.first_month
   @mark_stale(at, at + report.shares.size)
-  _ = @sheet.receive(report)
+  @sheet.receive(report)
 }
 
-pub fn Books.add_payment(edit self, row: Payment) {
+pub fn Books.add_payment_or_refund(edit self, row: Payment) {
   at = row.month - @tally.first_month
   if 0 <= at < @entries.size { @mark_stale(at, at + 1) }
   @tally.add(row)
@@ -79,7 +79,7 @@ pub fn Books.revise(edit self) -> Difference {
     and @tally == old @tally
     and @entries.size == old @entries.size
   claim every at, entry in @entries {
-    entry.worked == @sheet.hours[at] and entry.paid == @tally.counted[at]
+    entry.worked == @sheet.hours[at] and entry.counted == @tally.counted[at]
   }
 
   // No month is lost or gained without being listed, and none is listed that wasn't.

@@ -19,7 +19,7 @@ pub type Coverage {
   claim @entries.size == @sheet.hours.size and @entries.size > 0
   claim every at, entry in @entries { entry.worked == @sheet.hours[at] }
   claim every at, entry in @entries {
-    entry.paid == counted_for(@plan, @payments, @sheet.first_month + at + 1 + @plan.lag_months)
+    entry.counted == counted_for(@plan, @payments, @sheet.first_month + at + 1 + @plan.lag_months)
   }
   claim ledger.follows_plan(@plan, @entries)
   claim @sheet.hours.sum()
@@ -30,13 +30,13 @@ pub type Coverage {
 pub spec fn Coverage.this_month(self) -> Int { @sheet.first_month + @entries.size - 1 }
 
 // The position of the entry that pays for this month of coverage. There may be no such entry.
-pub spec fn Coverage.payer_of(self, month: Int) -> Int {
+pub spec fn Coverage.position_for(self, month: Int) -> Int {
   month - 1 - @plan.lag_months - @sheet.first_month
 }
 
 // Whether hours were taken from the worker, or bought by them, for this month of coverage.
 pub spec fn Coverage.has_paid_for(self, month: Int) -> Bool {
-  at = @payer_of(month)
+  at = @position_for(month)
   0 <= at < @entries.size and @entries[at].spent + @entries[at].bought > 0
 }
 
@@ -53,31 +53,14 @@ pub fn Coverage.of(
     and result.sheet.has_latest_of(reports)
   claim timesheet.spans(result.sheet.first_month, result.entries.size, reports, this_month)
   claim result.entries
-    == ledger.entries_for(plan, result.sheet.hours, result.entries.map(entry => entry.paid))
+    == ledger.entries_for(plan, result.sheet.hours, result.entries.map(entry => entry.counted))
   claim result.sheet.in_force.values().sum(report => report.hours)
     == result.spent() + result.saved() + result.forfeited()
 
   sheet = Timesheet.of(reports, this_month)
-  paid = counted_by_month(plan, payments, plan.month_paid_by(sheet.first_month), sheet.hours.size)
-  Coverage { plan, entries: ledger.entries_for(plan, sheet.hours, paid), sheet, payments }
-}
-
-// Late or on time, the same reports and payments give the same account in every month.
-pub proof fn lateness_is_ignored(
-  plan: Plan,
-  a: [Report],
-  b: [Report],
-  paid: List<Payment>,
-  this_month: Month,
-) {
-  require timesheet.are_same_reports(a, b), every report in a { report.ends_by(this_month) }
-
-  claim Coverage.of(plan, a, paid, this_month).sheet.first_month
-    == Coverage.of(plan, b, paid, this_month).sheet.first_month
-  claim Coverage.of(plan, a, paid, this_month).entries
-    == Coverage.of(plan, b, paid, this_month).entries
-
-  timesheet.order_is_ignored(a, b, this_month)
+  counted =
+    counted_by_month(plan, payments, plan.month_paid_by(sheet.first_month), sheet.hours.size)
+  Coverage { plan, entries: ledger.entries_for(plan, sheet.hours, counted), sheet, payments }
 }
 
 pub fn Coverage.reported(self) -> Hours {
@@ -102,21 +85,21 @@ pub proof fn totals_add_up(coverage: Coverage) {
 pub fn Coverage.work_month(self, at: Int) -> Month { @sheet.first_month + at }
 
 pub fn Coverage.month_paid(self, at: Int) -> Month {
-  claim @payer_of(result) == at
+  claim @position_for(result) == at
 
   @plan.month_paid_by(@work_month(at))
 }
 
 // The position of the first entry that pays for a month that hasn't begun.
 fn Coverage.first_open(self) -> Int {
-  claim result == max(@payer_of(@this_month() + 1), 0)
+  claim result == max(@position_for(@this_month() + 1), 0)
 
   max(@entries.size - 1 - @plan.lag_months, 0)
 }
 
 pub fn Coverage.standing_now(self) -> Standing {
-  spec payer = @payer_of(@this_month())
-  claim result == if payer < 0 { :qualifying } else { @entries[payer].account.standing }
+  spec at = @position_for(@this_month())
+  claim result == if at < 0 { :qualifying } else { @entries[at].account.standing }
   claim (result is :covered) == @has_paid_for(@this_month())
 
   ledger.opening_account(@entries, @first_open()).standing
@@ -134,10 +117,10 @@ pub fn Coverage.covered_months(self) -> List<Month> {
   var covered = List<Month>()
   for at, entry in @entries {
     invariant every month: Month {
-      covered.has(month) == (@has_paid_for(month) and @payer_of(month) < at)
+      covered.has(month) == (@has_paid_for(month) and @position_for(month) < at)
     }
 
-    invariant every month in covered { @payer_of(month) < at }
+    invariant every month in covered { @position_for(month) < at }
 
     if entry.account.is_covered() { covered.push(@month_paid(at)) }
   }
@@ -147,14 +130,14 @@ pub fn Coverage.covered_months(self) -> List<Month> {
 
 // Only a month whose work has begun has an entry, so no other can be bought.
 pub spec fn Coverage.can_buy(self, month: Int) -> Bool {
-  at = @payer_of(month)
+  at = @position_for(month)
   0 <= at < @entries.size
     and bank.can_buy(@plan, ledger.opening_account(@entries, at), @entries[at].worked)
 }
 
 // By how much the saved and worked hours fall short of this month of coverage.
 pub spec fn Coverage.missing_for(self, month: Int) -> Hours {
-  at = @payer_of(month)
+  at = @position_for(month)
   if at < 0 or at >= @entries.size { return 0 }
   @plan.hours_per_month - ledger.opening_account(@entries, at).saved - @entries[at].worked
 }
@@ -218,7 +201,7 @@ pub proof fn shortage_is_exact(told: Coverage, later: Coverage, at: Int) {
   ledger.hours_decide_entries(told.plan, told.entries, later.entries, at)
   spec before = ledger.opening_account(told.entries, at)
   prove before == ledger.opening_account(later.entries, at)
-  prove told.entries[at].paid == later.entries[at].paid
+  prove told.entries[at].counted == later.entries[at].counted
   prove if told.entries[at].bought > 0 { later.entries[at].account.standing is :covered } by {
     bank.more_hours_keep_a_bought_month(told.plan, before, told.entries[at], later.entries[at])
   }

@@ -58,8 +58,8 @@ test "a worker who isn't covered needs the hours to qualify or to be reinstated"
 }
 
 // April's work leaves this worker 10 hours short of June, which costs 97.50.
-fn short_of_june(paid: [Payment]) -> Coverage {
-  Coverage.of(self_pay_plan, monthly_reports([300, 0, 0, 80]), paid, month("2026-06"))
+fn short_of_june(payments: [Payment]) -> Coverage {
+  Coverage.of(self_pay_plan, monthly_reports([300, 0, 0, 80]), payments, month("2026-06"))
 }
 
 test "a month is bought by its own payments that came by the due day, or are excused" {

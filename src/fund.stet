@@ -5,7 +5,7 @@ import ./intake { Arrival, Refused }
 import ./ledger
 import ./months
 import ./overlaps
-import ./payments { Payment }
+import ./payments { Payment, received_by }
 import ./plan { Plan }
 import ./replay { History }
 import ./reports { Report }
@@ -25,11 +25,11 @@ pub spec fn reports_by(arrivals: [Arrival], as_of: time.Date) -> List<Report> {
 }
 
 pub spec fn payments_by(
-  paid: Map<Text, List<Payment>>,
+  payments: Map<Text, List<Payment>>,
   name: Text,
   as_of: time.Date,
 ) -> List<Payment> {
-  (paid.get(name) else []).filter(payment => payment.received <= as_of)
+  (payments.get(name) else []).filter(payment => payment.received <= as_of)
 }
 
 // The account runs under this plan up to this day's month, on the highest revision of each report
@@ -50,7 +50,7 @@ pub spec fn is_built_from(
 pub fn workers(
   plan: Plan,
   by_worker: Map<Text, List<Arrival>>,
-  paid: Map<Text, List<Payment>>,
+  payments: Map<Text, List<Payment>>,
   as_of: time.Date,
 ) -> List<Worker> {
   proved require is_unambiguous(by_worker)
@@ -69,7 +69,7 @@ pub fn workers(
   // An account has just the worker's own payments that had been received by the day.
   claim if succeeds {
     every worker in result {
-      worker.coverage.payments == payments_by(paid, worker.name, as_of)
+      worker.coverage.payments == payments_by(payments, worker.name, as_of)
     }
   }
 
@@ -104,7 +104,7 @@ pub fn workers(
     }
 
     invariant every worker in all {
-      worker.coverage.payments == payments_by(paid, worker.name, as_of)
+      worker.coverage.payments == payments_by(payments, worker.name, as_of)
     }
 
     invariant if problems.is_empty() {
@@ -128,7 +128,7 @@ pub fn workers(
     known = by_worker[name].filter(arrival => arrival.received <= as_of)
     if known.is_empty() { continue }
 
-    own = payments.received_by(paid.get(name) else [], as_of)
+    own = received_by(payments.get(name) else [], as_of)
     coverage = Coverage.of(plan, known.map(arrival => arrival.report), own, months.of(as_of))
     problems.append(overlaps.find(known, coverage.sheet))
     all.push(Worker { name, coverage, history: replay.history(plan, known, own, months.of(as_of)) })
@@ -142,30 +142,30 @@ pub fn workers(
 pub fn payers(
   plan: Plan,
   listed: [Worker],
-  paid: Map<Text, List<Payment>>,
+  payments: Map<Text, List<Payment>>,
   as_of: time.Date,
 ) -> List<Payer> {
   proved require every at in 1..listed.size { listed[at - 1].name < listed[at].name }
   proved require every worker in listed {
     worker.coverage.plan == plan
-      and worker.coverage.payments == payments_by(paid, worker.name, as_of)
+      and worker.coverage.payments == payments_by(payments, worker.name, as_of)
   }
 
-  proved require totals.can_be_settled(paid, as_of)
+  proved require totals.can_be_settled(payments, as_of)
 
-  claim result.map(payer => payer.name) == paid.keys().sorted()
+  claim result.map(payer => payer.name) == payments.keys().sorted()
   claim every payer in result {
     settlements.are_right(
       payer.settlements,
       plan,
       account_of(listed, payer.name),
-      payments_by(paid, payer.name, as_of),
+      payments_by(payments, payer.name, as_of),
       as_of,
     )
   }
 
-  paid.keys().sorted().map(name => {
-    own = payments.received_by(paid[name], as_of)
+  payments.keys().sorted().map(name => {
+    own = received_by(payments[name], as_of)
     Payer { name, settlements: settlements.of(plan, account_of(listed, name), own, as_of) }
   })
 }
@@ -190,7 +190,7 @@ pub proof fn lateness_is_ignored(
   plan: Plan,
   late: Map<Text, List<Arrival>>,
   on_time: Map<Text, List<Arrival>>,
-  paid: Map<Text, List<Payment>>,
+  payments: Map<Text, List<Payment>>,
   as_of: time.Date,
   name: Text,
 ) {
@@ -203,8 +203,8 @@ pub proof fn lateness_is_ignored(
     reports_by(late[name], as_of).has(report)
   }
 
-  claim if workers(plan, late, paid, as_of) returns ones
-      and workers(plan, on_time, paid, as_of) returns others {
+  claim if workers(plan, late, payments, as_of) returns ones
+      and workers(plan, on_time, payments, as_of) returns others {
     every one in ones {
       every other in others {
         if one.name == name and other.name == name { is_same_account(one.coverage, other.coverage) }

@@ -27,19 +27,19 @@ pub spec fn follows_plan(plan: Plan, entries: [Entry]) -> Bool {
   }
 }
 
-// Returns an entry for each of these consecutive months of work. `paid` has the money that counts
-// toward the month of coverage that each pays for.
-pub fn entries_for(plan: Plan, hours: [Hours], paid: [Dollars]) -> List<Entry> {
-  proved require paid.size == hours.size
+// Returns an entry for each of these consecutive months of work. `counted` has the money that
+// counts toward the month of coverage that each pays for.
+pub fn entries_for(plan: Plan, hours: [Hours], counted: [Dollars]) -> List<Entry> {
+  proved require counted.size == hours.size
   proved require every worked in hours { worked >= 0 }
 
   claim result.size == hours.size and follows_plan(plan, result)
   claim hours.sum() == spent(result) + saved(result) + forfeited(result)
-  claim every at, entry in result { entry.worked == hours[at] and entry.paid == paid[at] }
+  claim every at, entry in result { entry.worked == hours[at] and entry.counted == counted[at] }
   claim every entry in result { 0 <= entry.account.saved <= plan.savings_cap }
   claim every at, entry in result {
     bank.is_sound(plan, opening_account(result, at))
-      and entry == bank.close_month(plan, opening_account(result, at), hours[at], paid[at])
+      and entry == bank.close_month(plan, opening_account(result, at), hours[at], counted[at])
   }
 
   var entries = List<Entry>(), account = bank.new_account
@@ -48,7 +48,7 @@ pub fn entries_for(plan: Plan, hours: [Hours], paid: [Dollars]) -> List<Entry> {
     invariant hours[..done].sum()
       == entries.sum(entry => entry.spent) + account.saved + entries.sum(entry => entry.forfeited)
 
-    entry = bank.close_month(plan, account, worked, paid[done])
+    entry = bank.close_month(plan, account, worked, counted[done])
     account = entry.account
     entries.push(entry)
   }
@@ -61,7 +61,7 @@ pub proof fn hours_decide_entries(plan: Plan, one: [Entry], other: [Entry], coun
   require follows_plan(plan, one), follows_plan(plan, other)
   require 0 <= count <= min(one.size, other.size)
   require every at in 0..count {
-    one[at].worked == other[at].worked and one[at].paid == other[at].paid
+    one[at].worked == other[at].worked and one[at].counted == other[at].counted
   }
 
   claim every at in 0..count { one[at] == other[at] }
@@ -82,29 +82,40 @@ pub proof fn wait_is_exact(plan: Plan, entries: [Entry], start: Int, waited: Int
   if waited > 0 { wait_is_exact(plan, entries, start, waited - 1) }
 }
 
-// The worker was covered by the work of month `paid`, and by none after it and before month `end`.
-pub spec fn is_uncovered_since(entries: [Entry], paid: Int, end: Int) -> Bool {
-  0 <= paid < end <= entries.size
-    and entries[paid].account.standing is :covered
-    and every at in paid + 1..end { entries[at].account.standing is not :covered }
+// The worker was covered by the work of month `last_covered`, and by none after it and before month
+// `end`.
+pub spec fn is_uncovered_since(entries: [Entry], last_covered: Int, end: Int) -> Bool {
+  0 <= last_covered < end <= entries.size
+    and entries[last_covered].account.standing is :covered
+    and every at in last_covered + 1..end { entries[at].account.standing is not :covered }
 }
 
 // After the month that fell short, a worker has just the plan's number of months to be reinstated.
 // In each, they're covered exactly if they reach the threshold. After the last they start over.
 // Only the first of these months can have bought hours, as `close_month` claims.
-pub proof fn reinstatement_is_exact(plan: Plan, entries: [Entry], paid: Int, at: Int) {
-  require follows_plan(plan, entries), is_uncovered_since(entries, paid, at), at < entries.size
-  require at <= paid + 1 + plan.reinstatement_months
+pub proof fn reinstatement_is_exact(plan: Plan, entries: [Entry], last_covered: Int, at: Int) {
+  require follows_plan(plan, entries),
+    is_uncovered_since(entries, last_covered, at),
+    at < entries.size
+  require at <= last_covered + 1 + plan.reinstatement_months
 
   spec hours = entries[at - 1].account.saved + entries[at].worked + entries[at].bought
-  spec threshold = if at == paid + 1 { plan.hours_per_month } else { plan.hours_to_reinstate }
+  spec threshold = if at == last_covered + 1 {
+    plan.hours_per_month
+  } else {
+    plan.hours_to_reinstate
+  }
+
   claim if hours >= threshold {
     entries[at].account.standing is :covered
   } else {
-    bank.starts_over_in(paid + 1 + plan.reinstatement_months - at, entries[at].account.standing)
+    bank.starts_over_in(
+      last_covered + 1 + plan.reinstatement_months - at,
+      entries[at].account.standing,
+    )
   }
 
-  if at > paid + 1 { reinstatement_is_exact(plan, entries, paid, at - 1) }
+  if at > last_covered + 1 { reinstatement_is_exact(plan, entries, last_covered, at - 1) }
 }
 
 // Nobody's savings are taken early. A worker who forfeits hours that would fit under the cap fell

@@ -9,7 +9,7 @@ pub type Dollars = Decimal(2)
 // The limit of a century is only there to keep arithmetic on months in range.
 pub type MonthCount = Int where 0 <= it <= 1200
 
-pub type Amount = Dollars where it > 0, "must be above 0"
+pub type Rate = Dollars where it > 0, "must be above 0"
 pub type MonthLimit = Int where 1 <= it <= 1200
 pub type DueDay = Int where 1 <= it <= 28
 
@@ -21,7 +21,7 @@ pub data Plan {
   hours_to_reinstate: Hours,  // what a worker whose coverage lapsed has to build up
   reinstatement_months: MonthCount,  // how long they have for that
   lag_months: MonthCount,  // how many months lie between work and the coverage that it pays for
-  self_pay_rate: Amount? = none,  // what a missing hour costs to buy
+  self_pay_rate: Rate? = none,  // what a missing hour costs to buy
   self_pay_months: MonthLimit? = none,  // how many months in a row can be bought
   self_pay_day: DueDay? = none,  // the day of the month to be covered on which its price is due
 }

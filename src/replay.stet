@@ -41,7 +41,7 @@ pub fn history(plan: Plan, arrivals: [Arrival], payments: [Payment], this_month:
     for event in step {
       match kind {
         :report => books.add_report(arrivals[event.at].report)
-        :payment | :refund => books.add_payment(payments[event.at])
+        :payment | :refund => books.add_payment_or_refund(payments[event.at])
       }
     }
 

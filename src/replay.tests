@@ -3,17 +3,17 @@ import ./samples { date, month, payment, read_reports, sample_plan, self_pay_pla
 // By themselves, January's hours cover April and May, and leave 40 saved.
 const january = "acme,ann,2026-01-01,2026-01-31,300,2026-02-10,0"
 
-fn history_of(rows: [Str], plan: Plan, paid: [Payment]) -> History {
-  history(plan, read_reports(rows.map(row => "{row}"))["ann"], paid, month("2026-12"))
+fn history_of(rows: [Str], plan: Plan, payments: [Payment]) -> History {
+  history(plan, read_reports(rows.map(row => "{row}"))["ann"], payments, month("2026-12"))
 }
 
-fn losses(rows: [Str], paid: [Payment]) -> List<Text> {
-  history_of(rows, self_pay_plan, paid).losses
+fn losses(rows: [Str], payments: [Payment]) -> List<Text> {
+  history_of(rows, self_pay_plan, payments).losses
     .map(loss => "{loss.day} {loss.kind.name} {months.list(loss.lost)}")
 }
 
-fn replayed(rows: [Str], plan: Plan = sample_plan, paid: [Payment] = []) -> List<Text> {
-  history_of(rows, plan, paid).changes.map(change => {
+fn replayed(rows: [Str], plan: Plan = sample_plan, payments: [Payment] = []) -> List<Text> {
+  history_of(rows, plan, payments).changes.map(change => {
     employers = change.employers.join(" ")
     "{change.received} {employers} +{months.list(change.gained)} -{months.list(change.lost)}"
   })

@@ -17,7 +17,7 @@ pub fn answer(inputs: Inputs, asked_for: Text?) -> Text {
   }
 
   claim before fund.payers(terms, listed, money, day) {
-    last fund.workers(plan: terms, paid: money, as_of: day) returned found
+    last fund.workers(plan: terms, payments: money, as_of: day) returned found
       and identical(found, listed)
   }
 

@@ -119,8 +119,8 @@ fn settle(
     // The money that bought the month is part of what was paid for it and not sent back.
     prove if coverage.has_paid_for(month) { asked <= paid - sent } by {
       counted_money.only_kept_money_counts(plan, coverage.payments, month)
-      spec entry = coverage.entries[coverage.payer_of(month)]
-      prove bank.pays_for(plan, entry.paid, coverage.missing_for(month))
+      spec entry = coverage.entries[coverage.position_for(month)]
+      prove bank.pays_for(plan, entry.counted, coverage.missing_for(month))
     }
 
     if coverage.has_bought(month) { used = asked }

@@ -10,10 +10,10 @@ fn figures(all: [Settlement]) -> List<Text> {
 }
 
 // April's work leaves this worker 10 hours short of June, which costs 97.50.
-fn settled(paid: [Payment], as_of: Str) -> List<Text> {
+fn settled(payments: [Payment], as_of: Str) -> List<Text> {
   reports = monthly_reports([300, 0, 0, 80])
-  coverage = Coverage.of(self_pay_plan, reports, paid, months.of(date(as_of)))
-  figures(of(self_pay_plan, coverage, paid, date(as_of)))
+  coverage = Coverage.of(self_pay_plan, reports, payments, months.of(date(as_of)))
+  figures(of(self_pay_plan, coverage, payments, date(as_of)))
 }
 
 test "what isn't used is held through the due day, and then owed" {
@@ -27,14 +27,14 @@ test "what isn't used is held through the due day, and then owed" {
 }
 
 test "money that came too late is owed back with the rest" {
-  paid = [payment("2026-06", 50, "2026-06-10"), payment("2026-06", 50, "2026-06-11")]
-  expect settled(paid, "2026-06-11") == ["2026-06 97.50 100.00 0.00 0.00 100.00 0.00"]
+  payments = [payment("2026-06", 50, "2026-06-10"), payment("2026-06", 50, "2026-06-11")]
+  expect settled(payments, "2026-06-11") == ["2026-06 97.50 100.00 0.00 0.00 100.00 0.00"]
 }
 
 test "money never moves to another month, however far off its own is" {
-  paid =
+  payments =
     ["9999-12", "2026-07", "0000-01", "2026-05"].map(month => payment(month, 500, "2026-05-01"))
-  expect settled(paid, "2026-06-01") == [
+  expect settled(payments, "2026-06-01") == [
     "0000-01 none 500.00 0.00 0.00 500.00 0.00",
     "2026-05 none 500.00 0.00 0.00 500.00 0.00",
     "2026-07 none 500.00 0.00 500.00 0.00 0.00",
@@ -43,27 +43,27 @@ test "money never moves to another month, however far off its own is" {
 }
 
 test "a worker with no account can buy nothing" {
-  paid = [payment("2026-06", 20, "2026-05-01")]
-  expect figures(of(self_pay_plan, none, paid, date("2026-05-01")))
+  payments = [payment("2026-06", 20, "2026-05-01")]
+  expect figures(of(self_pay_plan, none, payments, date("2026-05-01")))
     == ["2026-06 none 20.00 0.00 20.00 0.00 0.00"]
 }
 
 test "what's sent back comes off what's held, and then off what's owed" {
-  paid = [payment("2026-06", 100, "2026-06-01"), payment("2026-06", -2, "2026-06-05")]
-  expect settled(paid, "2026-06-10") == ["2026-06 97.50 100.00 97.50 0.50 0.00 2.00"]
-  expect settled(paid, "2026-06-11") == ["2026-06 97.50 100.00 97.50 0.00 0.50 2.00"]
+  payments = [payment("2026-06", 100, "2026-06-01"), payment("2026-06", -2, "2026-06-05")]
+  expect settled(payments, "2026-06-10") == ["2026-06 97.50 100.00 97.50 0.50 0.00 2.00"]
+  expect settled(payments, "2026-06-11") == ["2026-06 97.50 100.00 97.50 0.00 0.50 2.00"]
 }
 
 test "a cent that's sent back isn't also used" {
-  paid = [payment("2026-06", 100, "2026-06-01"), payment("2026-06", -2.51, "2026-06-20")]
-  expect settled(paid, "2026-06-20") == ["2026-06 97.50 100.00 0.00 0.00 97.49 2.51"]
+  payments = [payment("2026-06", 100, "2026-06-01"), payment("2026-06", -2.51, "2026-06-20")]
+  expect settled(payments, "2026-06-20") == ["2026-06 97.50 100.00 0.00 0.00 97.49 2.51"]
 }
 
 test "sending back a late payment leaves the month bought" {
-  paid = [
+  payments = [
     payment("2026-06", 97.50, "2026-06-01"),
     payment("2026-06", 97.50, "2026-06-11"),
     payment("2026-06", -97.50, "2026-06-20"),
   ]
-  expect settled(paid, "2026-06-20") == ["2026-06 97.50 195.00 97.50 0.00 0.00 97.50"]
+  expect settled(payments, "2026-06-20") == ["2026-06 97.50 195.00 97.50 0.00 0.00 97.50"]
 }

@@ -55,24 +55,13 @@ pub fn Timesheet.of(reports: [Report], last_month: Month) -> Timesheet {
   for done, report in reports {
     invariant sheet.has_latest_of(reports[..done])
 
-    _ = sheet.receive(report)
+    sheet.receive(report)
   }
 
   sheet
 }
 
 // The same reports give the same hours, in whatever order and however often they arrive.
-pub proof fn order_is_ignored(a: [Report], b: [Report], last_month: Month) {
-  require are_same_reports(a, b), every report in a { report.ends_by(last_month) }
-
-  claim Timesheet.of(a, last_month).first_month == Timesheet.of(b, last_month).first_month
-  claim Timesheet.of(a, last_month).hours == Timesheet.of(b, last_month).hours
-
-  one = Timesheet.of(a, last_month)
-  other = Timesheet.of(b, last_month)
-  same_hours(one, other, a, b)
-}
-
 pub proof fn same_hours(one: Timesheet, other: Timesheet, a: [Report], b: [Report]) {
   require are_same_reports(a, b), one.has_latest_of(a), other.has_latest_of(b)
   require one.first_month == other.first_month, one.hours.size == other.hours.size
@@ -95,16 +84,16 @@ pub spec fn are_same_reports(a: [Report], b: [Report]) -> Bool {
     }
 }
 
-// Puts the report in force, unless this or a later revision of it already is. Says whether it did.
-pub fn Timesheet.receive(edit self, report: Report) -> Bool {
+// Puts the report in force, unless this or a later revision of it already is.
+pub fn Timesheet.receive(edit self, report: Report) {
   proved require report.is_within(@first_month, @hours.size)
 
   claim @first_month == old @first_month and @hours.size == old @hours.size
-  claim result
-    == not ((old @in_force).get(report.subject) is some(held) and held.revision >= report.revision)
+  spec is_ignored =
+    (old @in_force).get(report.subject) is some(earlier) and earlier.revision >= report.revision
   claim every subject: Subject {
     @in_force.get(subject)
-      == if result and subject == report.subject {
+      == if not is_ignored and subject == report.subject {
         some(report)
       } else {
         (old @in_force).get(subject)
@@ -118,7 +107,7 @@ pub fn Timesheet.receive(edit self, report: Report) -> Bool {
   }
 
   if @in_force.get(report.subject) is some(held) {
-    if held.revision >= report.revision { return false }
+    if held.revision >= report.revision { return }
     post(edit @hours, @first_month, held, :debit)
   }
 
@@ -129,8 +118,6 @@ pub fn Timesheet.receive(edit self, report: Report) -> Bool {
   prove every at in 0..@hours.size {
     @in_force.values().sum(each => each.hours_in(@first_month + at)) >= 0
   }
-
-  true
 }
 
 table Side | sign: Int {

@@ -62,19 +62,19 @@ pub fn by_month(payments: [Payment]) -> Map<Month, Total> {
 }
 
 // Nobody has been sent more for a month by this day than they had paid for it.
-pub spec fn can_be_settled(paid: Map<Text, List<Payment>>, as_of: time.Date) -> Bool {
-  every _, own in paid {
+pub spec fn can_be_settled(by_worker: Map<Text, List<Payment>>, as_of: time.Date) -> Bool {
+  every _, own in by_worker {
     sends_back_no_more_than_paid(own.filter(payment => payment.received <= as_of))
   }
 }
 
 // Returns each worker and month for which more had been sent back by the day than had been paid.
-pub fn oversent(paid: Map<Text, List<Payment>>, as_of: time.Date) -> Set<(Text, Month)> {
-  claim result.is_empty() == can_be_settled(paid, as_of)
+pub fn oversent(by_worker: Map<Text, List<Payment>>, as_of: time.Date) -> Set<(Text, Month)> {
+  claim result.is_empty() == can_be_settled(by_worker, as_of)
 
   var found = Set<(Text, Month)>()
-  for name, own in paid {
-    invariant found.is_empty() == every other, rows in paid {
+  for name, own in by_worker {
+    invariant found.is_empty() == every other, rows in by_worker {
       _rest.has(other)
         or sends_back_no_more_than_paid(rows.filter(payment => payment.received <= as_of))
     }
