@@ -9,7 +9,7 @@ pub data BadRow { reason: Text }
 pub data Placed<Row> { place: Text, row: Row }
 
 // A bad row's problem has been listed, but some of its cells may still be worth reading.
-pub type Found<Row> = good(Placed<Row>) | bad(place: Text, cells: Cells)
+pub type Found<Row> = good(Placed<Row>) | bad(place: Str, cells: Cells)
 
 pub type Cells { reader: read csv.LineReader }
 

@@ -13,9 +13,9 @@ pub fn of_worker(inputs: Inputs, name: Text) -> List<time.Date> {
     result.has(day) == (day > inputs.as_of and has_row(inputs, name, day))
   }
 
-  days = inputs.reports[name].map(arrival => arrival.received)
-    + (inputs.payments.get(name) else []).map(payment => payment.received)
-  days.filter(day => day > inputs.as_of)
+  arrivals = inputs.reports[name].filter(arrival => arrival.received > inputs.as_of)
+  payments = (inputs.payments.get(name) else []).filter(payment => payment.received > inputs.as_of)
+  arrivals.map(arrival => arrival.received) + payments.map(payment => payment.received)
 }
 
 // The same for every worker, including those who aren't listed yet. All who paid are in a report.
