@@ -29,7 +29,7 @@ table Length | days: Int {
   long       | 100
 }
 
-data Sent {
+data ReportRow {
   name: Name,
   slot: Slot,
   length: Length,
@@ -52,7 +52,7 @@ data SelfPay { rate: Rate, limit: Small, due_day: DueDay }
 
 // `month` is the index of the month to be covered, and `received` is the number of a day.
 // A refund's cents are below 0.
-data Paid { name: Name, month: Int, cents: Int, received: Int, is_excused: Bool }
+data PaymentRow { name: Name, month: Int, cents: Int, received: Int, is_excused: Bool }
 
 type FirstMonth = Int where 0 <= it <= 20
 type Lateness = Int where -60 <= it <= 20
@@ -85,33 +85,33 @@ fn month_name(index: Int) -> Text {
   "{first_day.year_month().plus_months(index) else panic("that's in range")}"
 }
 
-fn Sent.start(self) -> Int { @slot * 20 }
-fn Sent.end(self) -> Int { @start() + @length.days - 1 }
-fn Sent.received(self) -> Int { @end() + @delay }
+fn ReportRow.start(self) -> Int { @slot * 20 }
+fn ReportRow.end(self) -> Int { @start() + @length.days - 1 }
+fn ReportRow.received(self) -> Int { @end() + @delay }
 
-fn Sent.employer(self) -> Text {
+fn ReportRow.employer(self) -> Text {
   if @is_acme { "acme" } else { "bolt" }
 }
 
 // The program refuses more than 24 hours a day.
-fn Sent.hundredths(self) -> Int { min(@tens * 1000 + @odd, 2400 * @length.days) }
+fn ReportRow.hundredths(self) -> Int { min(@tens * 1000 + @odd, 2400 * @length.days) }
 
-fn Sent.shares_a_day(self, other: Sent) -> Bool {
+fn ReportRow.shares_a_day(self, other: ReportRow) -> Bool {
   @name == other.name
     and @is_acme == other.is_acme
     and max(@start(), other.start()) <= min(@end(), other.end())
 }
 
-fn Sent.is_about(self, other: Sent) -> Bool {
+fn ReportRow.is_about(self, other: ReportRow) -> Bool {
   @shares_a_day(other) and @slot == other.slot and @length == other.length
 }
 
 // The program refuses periods that overlap, so a report that would takes the other one's dates.
-fn without_overlaps(all: [Sent]) -> List<Sent> {
-  var kept = List<Sent>()
-  for sent in all {
-    first = kept.first_where(other => other.shares_a_day(sent)) else sent
-    kept.push(Sent { ..sent, slot: first.slot, length: first.length })
+fn without_overlaps(all: [ReportRow]) -> List<ReportRow> {
+  var kept = List<ReportRow>()
+  for report in all {
+    first = kept.first_where(other => other.shares_a_day(report)) else report
+    kept.push(ReportRow { ..report, slot: first.slot, length: first.length })
   }
 
   kept
@@ -119,14 +119,14 @@ fn without_overlaps(all: [Sent]) -> List<Sent> {
 
 // Or the employer withdraws the report later, so that the periods overlap only for a time.
 // These have to leave revision 3 free for that.
-fn with_overlaps_withdrawn(all: [Sent]) -> List<Sent> {
-  var kept = List<Sent>(), withdrawals = List<Sent>()
-  for sent in all {
-    if kept.all(other => other.is_about(sent) or not other.shares_a_day(sent)) {
-      kept.push(sent)
+fn with_overlaps_withdrawn(all: [ReportRow]) -> List<ReportRow> {
+  var kept = List<ReportRow>(), withdrawals = List<ReportRow>()
+  for report in all {
+    if kept.all(other => other.is_about(report) or not other.shares_a_day(report)) {
+      kept.push(report)
     } else {
-      delay = min(sent.delay + 4 * sent.tens, 250)
-      withdrawals.push(Sent { ..sent, revision: 3, tens: 0, odd: 0, delay })
+      delay = min(report.delay + 4 * report.tens, 250)
+      withdrawals.push(ReportRow { ..report, revision: 3, tens: 0, odd: 0, delay })
     }
   }
 
@@ -134,11 +134,11 @@ fn with_overlaps_withdrawn(all: [Sent]) -> List<Sent> {
 }
 
 // The program refuses two versions of one revision, so a repeat gets the hours of the first.
-fn without_conflicts(all: [Sent]) -> List<Sent> {
-  all.map(sent => {
-    first = all.first_where(other => other.is_about(sent) and other.revision == sent.revision)
+fn without_conflicts(all: [ReportRow]) -> List<ReportRow> {
+  all.map(report => {
+    first = all.first_where(other => other.is_about(report) and other.revision == report.revision)
       else panic("it's in the list")
-    Sent { ..sent, tens: first.tens, odd: first.odd }
+    ReportRow { ..report, tens: first.tens, odd: first.odd }
   })
 }
 
@@ -169,9 +169,9 @@ fn due_day(plan: Plan, month: Int) -> Int {
 }
 
 // The program refuses a payment from someone who is in no report.
-fn payments_from(plan: Plan, habits: [Habit], all: [Sent]) -> List<Paid> {
-  habits.filter(habit => all.any(sent => sent.name == habit.name)).flat_map(habit => {
-    List.filled_by(habit.more_months + 1, later => Paid {
+fn payments_from(plan: Plan, habits: [Habit], all: [ReportRow]) -> List<PaymentRow> {
+  habits.filter(habit => all.any(report => report.name == habit.name)).flat_map(habit => {
+    List.filled_by(habit.more_months + 1, later => PaymentRow {
       name: habit.name,
       month: habit.first_month + later,
       cents: max(habit.tens * 1000, 1),
@@ -182,77 +182,86 @@ fn payments_from(plan: Plan, habits: [Habit], all: [Sent]) -> List<Paid> {
 }
 
 // One payment may be picked more than once, so these may send back more than was paid.
-fn with_refunds(paid: [Paid], drawn: [Returned]) -> List<Paid> {
-  if paid.is_empty() { return [] }
+fn with_refunds(payments: [PaymentRow], drawn: [Returned]) -> List<PaymentRow> {
+  if payments.is_empty() { return [] }
 
-  var rows = List<Paid>()
+  var rows = List<PaymentRow>()
   for returned in drawn {
-    payment = paid[returned.which % paid.size]
+    payment = payments[returned.which % payments.size]
     cents = (payment.cents * returned.quarters).ceil_div(4)
     sent = payment.received + returned.wait
-    rows.push(Paid { ..payment, cents: -cents, received: sent, is_excused: false })
+    rows.push(PaymentRow { ..payment, cents: -cents, received: sent, is_excused: false })
     if returned.repaid_after is some(days) {
-      rows.push(Paid { ..payment, cents, received: sent + days, is_excused: returned.is_excused })
+      rows.push(PaymentRow {
+        ..payment,
+        cents,
+        received: sent + days,
+        is_excused: returned.is_excused,
+      })
     }
   }
 
-  rows + paid
+  rows + payments
 }
 
 // Whether this is a refund, by today, for a month that has had more sent back than paid.
-fn Paid.is_too_much(self, all: [Paid], today: Int) -> Bool {
-  known = all.filter(each => each.name == @name and each.month == @month and each.received <= today)
-  @cents < 0 and @received <= today and known.sum(each => each.cents) < 0
+fn is_too_much(row: PaymentRow, all: [PaymentRow], today: Int) -> Bool {
+  known =
+    all.filter(each => each.name == row.name and each.month == row.month and each.received <= today)
+  row.cents < 0 and row.received <= today and known.sum(each => each.cents) < 0
 }
 
-fn report_file(all: [Sent]) -> Source {
-  samples.file_of(all.map(sent => {
-    "{sent.employer()},{sent.name.name},{day(sent.start())},{day(sent.end())},"
-      + "{Hours.units(sent.hundredths())},{day(sent.received())},{sent.revision}"
+fn report_file(all: [ReportRow]) -> Source {
+  samples.file_of(all.map(report => {
+    "{report.employer()},{report.name.name},{day(report.start())},{day(report.end())},"
+      + "{Hours.units(report.hundredths())},{day(report.received())},{report.revision}"
   }))
 }
 
-fn payment_file(paid: [Paid]) -> Source {
+fn payment_file(payments: [PaymentRow]) -> Source {
   var text = "worker,month,amount,received,excused\n"
-  for each in paid {
+  for each in payments {
     sign = if each.cents < 0 { "-" } else { "" }
     text.add("{each.name.name},{month_name(each.month)},{sign}{amount(each.cents.abs())},")
     text.add("{day(each.received)},{if each.is_excused { "yes" } else { "" }}\n")
   }
 
-  Source { name: "paid", text }
+  Source { name: "payments", text }
 }
 
-fn read(plan: Plan, all: [Sent], today: Int, paid: [Paid]) -> Inputs {
-  Inputs.read(plan, day(today), [report_file(all)], payment_file(paid))
+fn read(plan: Plan, all: [ReportRow], today: Int, payments: [PaymentRow]) -> Inputs {
+  Inputs.read(plan, day(today), [report_file(all)], payment_file(payments))
 }
 
-fn run(plan: Plan, all: [Sent], today: Int, paid: [Paid] = []) -> List<Worker> {
-  inputs = read(plan, all, today, paid)
+fn run(plan: Plan, all: [ReportRow], today: Int, payments: [PaymentRow] = []) -> List<Worker> {
+  inputs = read(plan, all, today, payments)
   fund.workers(plan, inputs.reports, inputs.payments, inputs.as_of)
 }
 
 // Returns the first copy of the highest revision of each report.
-fn in_force(known: [Sent]) -> List<Sent> {
-  var counted = List<Sent>()
-  for sent in known {
-    is_replaced = known.any(other => other.is_about(sent) and other.revision > sent.revision)
-    if not is_replaced and not counted.any(other => other.is_about(sent)) { counted.push(sent) }
+fn in_force(known: [ReportRow]) -> List<ReportRow> {
+  var counted = List<ReportRow>()
+  for report in known {
+    is_replaced = known.any(other => other.is_about(report) and other.revision > report.revision)
+    if not is_replaced and not counted.any(other => other.is_about(report)) { counted.push(report) }
   }
 
   counted
 }
 
-fn monthly_hours(known: [Sent], today: Int) -> List<Int> {
+fn monthly_hours(known: [ReportRow], today: Int) -> List<Int> {
   var hours = List.filled(month_index(today) + 1, 0)
-  for sent in in_force(known) {
+  for report in in_force(known) {
     // Each day adds its part to its month, in fractions of a hundredth.
-    var parts = List.filled(hours.size, 0), left = sent.hundredths()
-    for number in sent.start()..=sent.end() { parts[month_index(number)] += sent.hundredths() }
+    var parts = List.filled(hours.size, 0), left = report.hundredths()
+    for number in report.start()..=report.end() {
+      parts[month_index(number)] += report.hundredths()
+    }
+
     for month, edit part in parts {
-      hours[month] += part / sent.length.days
-      left -= part / sent.length.days
-      part %= sent.length.days
+      hours[month] += part / report.length.days
+      left -= part / report.length.days
+      part %= report.length.days
     }
 
     // The odd hundredths go to the largest remainders, and in a tie to the earlier month.
@@ -270,8 +279,8 @@ fn monthly_hours(known: [Sent], today: Int) -> List<Int> {
 data Outcome { standing: Text, spent: Int, bought: Int, saved: Int, forfeited: Int, price: Int? }
 
 // Payments in time add to this, but at the end of a day it's never more than the fund still has.
-fn cents_counted(plan: Plan, paid: [Paid], month: Int) -> Int {
-  own = paid.filter(each => each.month == month)
+fn cents_counted(plan: Plan, payments: [PaymentRow], month: Int) -> Int {
+  own = payments.filter(each => each.month == month)
   var counted = 0
   for today in Set.of(own.map(each => each.received)).keys().sorted() {
     for each in own.filter(each => each.received == today and each.cents > 0) {
@@ -284,7 +293,7 @@ fn cents_counted(plan: Plan, paid: [Paid], month: Int) -> Int {
   counted
 }
 
-fn outcomes(plan: Plan, hours: [Int], paid: [Paid]) -> List<Outcome> {
+fn outcomes(plan: Plan, hours: [Int], payments: [PaymentRow]) -> List<Outcome> {
   var all = List<Outcome>(), saved = 0, starts_in: Int? = none, last_paid: Int? = none
   for month, worked in hours {
     saved += worked
@@ -296,7 +305,7 @@ fn outcomes(plan: Plan, hours: [Int], paid: [Paid]) -> List<Outcome> {
         and all.last_items(limit).count(outcome => outcome.bought > 0) < limit {
       cents = (missing * rate.units + 99) / 100
       price = cents
-      if cents_counted(plan, paid, month + 1 + plan.lag_months) >= cents { bought = missing }
+      if cents_counted(plan, payments, month + 1 + plan.lag_months) >= cents { bought = missing }
     }
 
     if last_paid is some(last) {
@@ -340,9 +349,9 @@ fn outcomes(plan: Plan, hours: [Int], paid: [Paid]) -> List<Outcome> {
   all
 }
 
-fn covered_months(plan: Plan, hours: [Int], paid: [Paid]) -> List<Int> {
+fn covered_months(plan: Plan, hours: [Int], payments: [PaymentRow]) -> List<Int> {
   var covered = List<Int>()
-  for month, outcome in outcomes(plan, hours, paid) {
+  for month, outcome in outcomes(plan, hours, payments) {
     if outcome.standing == "covered" { covered.push(month + 1 + plan.lag_months) }
   }
 
@@ -351,10 +360,10 @@ fn covered_months(plan: Plan, hours: [Int], paid: [Paid]) -> List<Int> {
 
 // The fewest hundredths that, added to this month, leave the worker covered or waiting.
 // Unless the month was bought, that's without its payments.
-fn short_by(plan: Plan, hours: [Int], paid: [Paid], month: Int) -> Int {
-  if outcomes(plan, hours, paid)[month].bought > 0 { return 0 }
+fn short_by(plan: Plan, hours: [Int], payments: [PaymentRow], month: Int) -> Int {
+  if outcomes(plan, hours, payments)[month].bought > 0 { return 0 }
 
-  others = paid.filter(each => each.month != month + 1 + plan.lag_months)
+  others = payments.filter(each => each.month != month + 1 + plan.lag_months)
   var low = 0, high = 100_000
   while low < high {
     middle = (low + high) / 2
@@ -368,8 +377,8 @@ fn short_by(plan: Plan, hours: [Int], paid: [Paid], month: Int) -> Int {
 }
 
 // The month of work that would first cost the worker a month that hasn't begun.
-fn shortfall(plan: Plan, hours: [Int], paid: [Paid]) -> Int? {
-  covered = covered_months(plan, hours, paid)
+fn shortfall(plan: Plan, hours: [Int], payments: [PaymentRow]) -> Int? {
+  covered = covered_months(plan, hours, payments)
   this_month = hours.size - 1
   last_covered = try covered.first_where(
     month => this_month <= month <= this_month + plan.lag_months and not covered.has(month + 1)
@@ -378,34 +387,34 @@ fn shortfall(plan: Plan, hours: [Int], paid: [Paid]) -> Int? {
 }
 
 // The covered months that had begun by `today`, going by these reports, payments and refunds.
-fn begun_months(plan: Plan, counted: [Sent], paid: [Paid], today: Int) -> List<Int> {
+fn begun_months(plan: Plan, counted: [ReportRow], payments: [PaymentRow], today: Int) -> List<Int> {
   if counted.is_empty() { return [] }
-  covered_months(plan, monthly_hours(counted, today), paid)
+  covered_months(plan, monthly_hours(counted, today), payments)
     .filter(month => month <= month_index(today))
 }
 
 // A day's reports come after its payments, and before its refunds.
-fn before_reports(paid: [Paid], today: Int) -> List<Paid> {
-  paid.filter(each => each.received < today or (each.received == today and each.cents > 0))
+fn before_reports(payments: [PaymentRow], today: Int) -> List<PaymentRow> {
+  payments.filter(each => each.received < today or (each.received == today and each.cents > 0))
 }
 
 // The reports that count on a day. No two of those with hours share a day. A period that counted
 // the day before keeps its place, and the others get theirs in order of their dates.
-fn counted_on(today: Int, known: [Sent], day_before: [Sent]) -> List<Sent> {
-  var counted = List<Sent>()
-  current = in_force(known.filter(sent => sent.received() <= today).sorted_by(Sent.received))
-  for sent in current.sorted_by(sent => {
-    is_new = not day_before.any(other => other.is_about(sent) and other.hundredths() > 0)
-    (is_new, sent.start(), sent.end())
+fn counted_on(today: Int, known: [ReportRow], day_before: [ReportRow]) -> List<ReportRow> {
+  var counted = List<ReportRow>()
+  current =
+    in_force(known.filter(report => report.received() <= today).sorted_by(ReportRow.received))
+  for report in current.sorted_by(report => {
+    is_new = not day_before.any(other => other.is_about(report) and other.hundredths() > 0)
+    (is_new, report.start(), report.end())
   }) {
-    is_free = not counted.any(other => other.shares_a_day(sent) and other.hundredths() > 0)
-    if is_free or sent.hundredths() == 0 { counted.push(sent) }
+    is_free = not counted.any(other => other.shares_a_day(report) and other.hundredths() > 0)
+    if is_free or report.hundredths() == 0 { counted.push(report) }
   }
 
   counted
 }
 
-// The rest of the model gives a statement's rows, with " | " between their cells.
 fn row(cells: [Text]) -> Text { cells.join(" | ") }
 
 fn amount(hundredths: Int) -> Text { "{hundredths / 100}.{(hundredths % 100).zero_pad(2)}" }
@@ -428,10 +437,10 @@ fn spent_cells(plan: Plan, all: [Outcome]) -> Text {
   row([spent, amount(all.sum(outcome => outcome.bought))])
 }
 
-fn summary_row(plan: Plan, name: Name, hours: [Int], paid: [Paid]) -> Text {
-  all = outcomes(plan, hours, paid)
+fn summary_row(plan: Plan, name: Name, hours: [Int], payments: [PaymentRow]) -> Text {
+  all = outcomes(plan, hours, payments)
   this_month = hours.size - 1
-  needy_month = shortfall(plan, hours, paid) else this_month
+  needy_month = shortfall(plan, hours, payments) else this_month
   row([
     name.name,
     all.get(this_month - 1 - plan.lag_months)?.standing else "qualifying",
@@ -439,22 +448,22 @@ fn summary_row(plan: Plan, name: Name, hours: [Int], paid: [Paid]) -> Text {
     spent_cells(plan, all),
     amount(all[this_month].saved),
     amount(all.sum(outcome => outcome.forfeited)),
-    "{amount(short_by(plan, hours, paid, needy_month))} in {month_name(needy_month)}",
-    month_list(covered_months(plan, hours, paid)),
+    "{amount(short_by(plan, hours, payments, needy_month))} in {month_name(needy_month)}",
+    month_list(covered_months(plan, hours, payments)),
   ])
 }
 
-fn month_rows(plan: Plan, known: [Sent], hours: [Int], paid: [Paid]) -> List<Text> {
+fn month_rows(plan: Plan, known: [ReportRow], hours: [Int], payments: [PaymentRow]) -> List<Text> {
   var rows = List<Text>()
-  for month, outcome in outcomes(plan, hours, paid) {
-    if known.all(sent => month < month_index(sent.start())) { continue }
+  for month, outcome in outcomes(plan, hours, payments) {
+    if known.all(report => month < month_index(report.start())) { continue }
     rows.push(row([
       month_name(month),
       amount(hours[month]),
       spent_cells(plan, [outcome]),
       amount(outcome.forfeited),
       amount(outcome.saved),
-      amount(short_by(plan, hours, paid, month)),
+      amount(short_by(plan, hours, payments, month)),
       month_name(month + 1 + plan.lag_months),
       outcome.standing,
     ]))
@@ -463,10 +472,10 @@ fn month_rows(plan: Plan, known: [Sent], hours: [Int], paid: [Paid]) -> List<Tex
   rows
 }
 
-fn warning_rows(plan: Plan, name: Name, hours: [Int], paid: [Paid]) -> List<Text> {
-  month = shortfall(plan, hours, paid) else return []
+fn warning_rows(plan: Plan, name: Name, hours: [Int], payments: [PaymentRow]) -> List<Text> {
+  month = shortfall(plan, hours, payments) else return []
   month_lost = month_name(month + 1 + plan.lag_months)
-  [row([name.name, amount(short_by(plan, hours, paid, month)), month_name(month), month_lost])]
+  [row([name.name, amount(short_by(plan, hours, payments, month)), month_name(month), month_lost])]
 }
 
 fn with_caution(warnings: [Text]) -> List<Text> {
@@ -476,22 +485,28 @@ fn with_caution(warnings: [Text]) -> List<Text> {
 }
 
 // The bill that a worker has, as the payment that would settle it on its due day.
-fn bill(plan: Plan, name: Name, hours: [Int], paid: [Paid], today: Int) -> Paid? {
-  for worked_in, outcome in outcomes(plan, hours, paid)[..month_index(today)] {
+fn bill(plan: Plan, name: Name, hours: [Int], payments: [PaymentRow], today: Int) -> PaymentRow? {
+  for worked_in, outcome in outcomes(plan, hours, payments)[..month_index(today)] {
     price = outcome.price else continue
     month = worked_in + 1 + plan.lag_months
     if outcome.bought > 0 or today > due_day(plan, month) { continue }
 
-    cents = price - paid.filter(each => each.month == month).sum(each => each.cents)
-    return Paid { name, month, cents, received: due_day(plan, month), is_excused: false }
+    cents = price - payments.filter(each => each.month == month).sum(each => each.cents)
+    return PaymentRow { name, month, cents, received: due_day(plan, month), is_excused: false }
   }
 
   none
 }
 
-fn bill_rows(plan: Plan, name: Name, hours: [Int], paid: [Paid], today: Int) -> List<Text> {
-  owed = bill(plan, name, hours, paid, today) else return []
-  missing = short_by(plan, hours, paid, owed.month - 1 - plan.lag_months)
+fn bill_rows(
+  plan: Plan,
+  name: Name,
+  hours: [Int],
+  payments: [PaymentRow],
+  today: Int,
+) -> List<Text> {
+  owed = bill(plan, name, hours, payments, today) else return []
+  missing = short_by(plan, hours, payments, owed.month - 1 - plan.lag_months)
   [
     row([
       name.name,
@@ -503,12 +518,18 @@ fn bill_rows(plan: Plan, name: Name, hours: [Int], paid: [Paid], today: Int) -> 
   ]
 }
 
-fn payment_rows(plan: Plan, name: Name, hours: [Int], paid: [Paid], today: Int) -> List<Text> {
-  all = outcomes(plan, hours, paid)
-  Set.of(paid.map(each => each.month)).keys().sorted().map(month => {
+fn payment_rows(
+  plan: Plan,
+  name: Name,
+  hours: [Int],
+  payments: [PaymentRow],
+  today: Int,
+) -> List<Text> {
+  all = outcomes(plan, hours, payments)
+  Set.of(payments.map(each => each.month)).keys().sorted().map(month => {
     outcome = all.get(month - 1 - plan.lag_months)
-    total = paid.filter(each => each.month == month and each.cents > 0).sum(each => each.cents)
-    sent = paid.filter(each => each.month == month and each.cents < 0).sum(each => -each.cents)
+    total = payments.filter(each => each.month == month and each.cents > 0).sum(each => each.cents)
+    sent = payments.filter(each => each.month == month and each.cents < 0).sum(each => -each.cents)
     used = if outcome is some(it) and it.bought > 0 { it.price else panic("it had one") } else { 0 }
     left = total - used - sent
     rest = if today <= due_day(plan, month) { [left, 0] } else { [0, left] }
@@ -526,30 +547,36 @@ fn payment_rows(plan: Plan, name: Name, hours: [Int], paid: [Paid], today: Int) 
 }
 
 // Returns the worker's rows in the list of changes, and under Lost by payments and refunds.
-fn history_rows(plan: Plan, name: Name, known: [Sent], paid: [Paid]) -> (List<Text>, List<Text>) {
-  var changes = List<Text>(), losses = List<Text>(), counted = List<Sent>()
-  for received in Set.of(known.map(Sent.received) + paid.map(each => each.received))
+fn history_rows(
+  plan: Plan,
+  name: Name,
+  known: [ReportRow],
+  payments: [PaymentRow],
+) -> (List<Text>, List<Text>) {
+  var changes = List<Text>(), losses = List<Text>(), counted = List<ReportRow>()
+  for received in Set.of(known.map(ReportRow.received) + payments.map(each => each.received))
       .keys()
       .sorted() {
     day_before = counted
     counted = counted_on(received, known, day_before)
     at_start =
-      begun_months(plan, day_before, paid.filter(each => each.received < received), received)
-    before = begun_months(plan, day_before, before_reports(paid, received), received)
-    after = begun_months(plan, counted, before_reports(paid, received), received)
-    at_end = begun_months(plan, counted, paid.filter(each => each.received <= received), received)
+      begun_months(plan, day_before, payments.filter(each => each.received < received), received)
+    before = begun_months(plan, day_before, before_reports(payments, received), received)
+    after = begun_months(plan, counted, before_reports(payments, received), received)
+    at_end =
+      begun_months(plan, counted, payments.filter(each => each.received <= received), received)
     losses.append(loss_rows(name, received, "payment", at_start, before))
     losses.append(loss_rows(name, received, "refund", after, at_end))
     if before == after { continue }
 
     late = counted.filter(
-      sent => not day_before.has(sent)
-        and month_index(sent.start()) + plan.lag_months < month_index(received)
+      report => not day_before.has(report)
+        and month_index(report.start()) + plan.lag_months < month_index(received)
     )
     changes.push(row([
       name.name,
       "{day(received)}",
-      Set.of(late.map(sent => sent.employer())).keys().sorted().join(", "),
+      Set.of(late.map(report => report.employer())).keys().sorted().join(", "),
       month_list(after.filter(month => not before.has(month))),
       month_list(before.filter(month => not after.has(month))),
     ]))
@@ -568,8 +595,8 @@ fn unless_empty(rows: List<Text>) -> List<List<Text>> {
 }
 
 // Every row that isn't known by today is counted, in a section of its own.
-fn ending(all: [Sent], paid: [Paid], today: Int) -> List<List<Text>> {
-  days = (all.map(Sent.received) + paid.map(each => each.received)).sorted()
+fn ending(all: [ReportRow], payments: [PaymentRow], today: Int) -> List<List<Text>> {
+  days = (all.map(ReportRow.received) + payments.map(each => each.received)).sorted()
   known_count = days.count(received => received <= today)
   if known_count == days.size { return [] }
   latest = days[days.size - 1]
@@ -596,33 +623,38 @@ fn self_pay_sections(plan: Plan, bills: List<Text>, settled: List<Text>) -> List
   if plan.self_pay_rate is none { [] } else { [bills, settled] }
 }
 
-fn expect_model_statements(plan: Plan, all: [Sent], today: Int, all_paid: [Paid] = []) {
-  inputs = read(plan, all, today, all_paid)
+fn expect_model_statements(
+  plan: Plan,
+  all: [ReportRow],
+  today: Int,
+  all_payments: [PaymentRow] = [],
+) {
+  inputs = read(plan, all, today, all_payments)
   var summary = List<Text>(), warnings = List<Text>(), changes = List<Text>()
   var bills = List<Text>(), settled = List<Text>(), losses = List<Text>()
   for name in Name.all {
-    known = all.filter(sent => sent.name == name and sent.received() <= today)
-    paid = all_paid.filter(each => each.name == name and each.received <= today)
+    known = all.filter(report => report.name == name and report.received() <= today)
+    payments = all_payments.filter(each => each.name == name and each.received <= today)
     hours = monthly_hours(known, today)
-    own_settled = payment_rows(plan, name, hours, paid, today)
+    own_settled = payment_rows(plan, name, hours, payments, today)
     settled.append(own_settled)
     if known.is_empty() { continue }
 
-    own_warnings = warning_rows(plan, name, hours, paid)
-    own_bills = bill_rows(plan, name, hours, paid, today)
-    (own_changes, own_losses) = history_rows(plan, name, known, paid)
+    own_warnings = warning_rows(plan, name, hours, payments)
+    own_bills = bill_rows(plan, name, hours, payments, today)
+    (own_changes, own_losses) = history_rows(plan, name, known, payments)
     expect printed_rows(request.answer(inputs, name.name))
-      == [month_rows(plan, known, hours, paid), with_caution(own_warnings)]
+      == [month_rows(plan, known, hours, payments), with_caution(own_warnings)]
         + self_pay_sections(plan, own_bills, own_settled)
         + [own_changes]
         + unless_empty(own_losses)
         + ending(
-          all.filter(sent => sent.name == name),
-          all_paid.filter(each => each.name == name),
+          all.filter(report => report.name == name),
+          all_payments.filter(each => each.name == name),
           today,
         )
 
-    summary.push(summary_row(plan, name, hours, paid))
+    summary.push(summary_row(plan, name, hours, payments))
     warnings.append(own_warnings)
     bills.append(own_bills)
     changes.append(own_changes)
@@ -634,14 +666,14 @@ fn expect_model_statements(plan: Plan, all: [Sent], today: Int, all_paid: [Paid]
       + self_pay_sections(plan, bills, settled)
       + [changes]
       + unless_empty(losses)
-      + ending(all, all_paid, today)
+      + ending(all, all_payments, today)
 }
 
 type Today = Int where 0 <= it <= 600
 
 test "coverage, needs, warnings and replayed changes match the model" (
   terms: Terms,
-  drawn: List<Sent>,
+  drawn: List<ReportRow>,
   today: Today,
 ) {
   expect_model_statements(terms.plan(), without_conflicts(without_overlaps(drawn)), today)
@@ -650,24 +682,27 @@ test "coverage, needs, warnings and replayed changes match the model" (
 // With all of the reports, a worker's corrections and reinstatements are much more common.
 test "one busy worker's statements match the model" (
   terms: Terms,
-  drawn: List<Sent>,
+  drawn: List<ReportRow>,
   today: Today,
 ) {
-  all = drawn.map(sent => Sent { ..sent, name: :ann })
+  all = drawn.map(report => ReportRow { ..report, name: :ann })
   expect_model_statements(terms.plan(), without_conflicts(without_overlaps(all)), today)
 }
 
 test "statements match the model when periods overlapped until one was withdrawn" (
   terms: Terms,
-  drawn: List<Sent>,
+  drawn: List<ReportRow>,
 ) {
-  all = drawn.map(sent => Sent { ..sent, name: :ann, revision: sent.revision % 3 })
+  all = drawn.map(report => ReportRow { ..report, name: :ann, revision: report.revision % 3 })
   expect_model_statements(terms.plan(), with_overlaps_withdrawn(without_conflicts(all)), 600)
 }
 
-test "late reports end with the same accounts as ones on time" (terms: Terms, drawn: List<Sent>) {
+test "late reports end with the same accounts as ones on time" (
+  terms: Terms,
+  drawn: List<ReportRow>,
+) {
   late = without_conflicts(without_overlaps(drawn))
-  on_time = late.reversed().map(sent => Sent { ..sent, delay: 0 })
+  on_time = late.reversed().map(report => ReportRow { ..report, delay: 0 })
   expect run(terms.plan(), late, 600).map(worker => (worker.name, worker.coverage.entries))
     == run(terms.plan(), on_time, 600).map(worker => (worker.name, worker.coverage.entries))
 }
@@ -675,7 +710,7 @@ test "late reports end with the same accounts as ones on time" (terms: Terms, dr
 test "with payments, both statements match the model" (
   terms: Terms,
   self_pay: SelfPay,
-  drawn: List<Sent>,
+  drawn: List<ReportRow>,
   habits: List<Habit>,
   today: Today,
 ) {
@@ -688,64 +723,64 @@ test "with payments, both statements match the model" (
 test "a worker who pays each bill on its due day is covered, but not for a cent less" (
   terms: Terms,
   self_pay: SelfPay,
-  drawn: List<Sent>,
+  drawn: List<ReportRow>,
   returned: List<Returned>,
 ) {
   plan = self_pay.plan(terms)
-  all = without_conflicts(without_overlaps(drawn.map(sent => Sent { ..sent, name: :ann })))
-  var paid = List<Paid>(), today = 0
+  all = without_conflicts(without_overlaps(drawn.map(report => ReportRow { ..report, name: :ann })))
+  var payments = List<PaymentRow>(), today = 0
   while today < 600 {
-    known = all.filter(sent => sent.received() <= today)
-    owed = bill(plan, :ann, monthly_hours(known, today), paid, today) else {
+    known = all.filter(report => report.received() <= today)
+    owed = bill(plan, :ann, monthly_hours(known, today), payments, today) else {
       today += 15
       continue
     }
 
     for cents in max(owed.cents - 1, 1)..=owed.cents {
-      [worker] =
-        run(plan, known, owed.received, paid + [Paid { ..owed, cents }]) else panic("it's ann")
+      [worker] = run(plan, known, owed.received, payments + [PaymentRow { ..owed, cents }])
+        else panic("it's ann")
       expect worker.coverage.covered_months().map(months.name).has(month_name(owed.month))
         == (cents == owed.cents)
     }
 
     // Half of the first bill leaves a bill for the rest.
-    if paid.is_empty() {
+    if payments.is_empty() {
       expect_model_statements(plan, all, owed.received, [
-        Paid { ..owed, cents: owed.cents.ceil_div(2) },
+        PaymentRow { ..owed, cents: owed.cents.ceil_div(2) },
       ])
     }
 
-    paid.push(owed)
+    payments.push(owed)
     today = owed.received
   }
 
   // By now, late reports and corrections have repriced some of those months.
-  expect_model_statements(plan, all, 600, paid)
+  expect_model_statements(plan, all, 600, payments)
 
   // With so little to spare, it matters which money a refund came out of.
-  rows = with_refunds(paid, returned)
-  expect_model_statements(plan, all, 600, rows.filter(each => not each.is_too_much(rows, 600)))
+  rows = with_refunds(payments, returned)
+  expect_model_statements(plan, all, 600, rows.filter(each => not is_too_much(each, rows, 600)))
 }
 
 test "with the same payments, late reports end with the same accounts as ones on time" (
   terms: Terms,
   self_pay: SelfPay,
-  drawn: List<Sent>,
+  drawn: List<ReportRow>,
   habits: List<Habit>,
 ) {
   plan = self_pay.plan(terms)
   late = without_conflicts(without_overlaps(drawn))
-  on_time = late.reversed().map(sent => Sent { ..sent, delay: 0 })
-  paid = payments_from(plan, habits, late)
-  expect run(plan, late, 600, paid).map(worker => (worker.name, worker.coverage.entries))
-    == run(plan, on_time, 600, paid.reversed())
+  on_time = late.reversed().map(report => ReportRow { ..report, delay: 0 })
+  payments = payments_from(plan, habits, late)
+  expect run(plan, late, 600, payments).map(worker => (worker.name, worker.coverage.entries))
+    == run(plan, on_time, 600, payments.reversed())
       .map(worker => (worker.name, worker.coverage.entries))
 }
 
 // Returns the line of each row that the program refuses, in order.
-fn refused_lines(all: [Sent], today: Int, paid: [Paid] = []) -> List<Int> {
+fn refused_lines(all: [ReportRow], today: Int, payments: [PaymentRow] = []) -> List<Int> {
   plan = Terms { qualify: 0, wait: 0, cap: 0, reinstate: 0, window: 0, lag: 0 }.plan()
-  _ = run(plan, all, today, paid) catch intake.Refused(refused) {
+  _ = run(plan, all, today, payments) catch intake.Refused(refused) {
     return refused.problems
       .map(problem => problem.split(':').get(1)?.to_int() else panic("it has a line"))
       .sorted()
@@ -764,23 +799,26 @@ fn lines_where<Row>(all: [Row], is_bad: fn(Int) -> Bool) -> List<Int> {
   lines
 }
 
-test "just the periods that overlap an earlier one are refused" (drawn: List<Sent>, today: Today) {
+test "just the periods that overlap an earlier one are refused" (
+  drawn: List<ReportRow>,
+  today: Today,
+) {
   all = without_conflicts(drawn)
-  counted =
-    in_force(all.filter(sent => sent.received() <= today)).filter(sent => sent.hundredths() > 0)
+  counted = in_force(all.filter(report => report.received() <= today))
+    .filter(report => report.hundredths() > 0)
   expect refused_lines(all, today) == lines_where(all, at => {
-    sent = all[at]
-    counted.has(sent)
-      and all.find(sent) == at
+    report = all[at]
+    counted.has(report)
+      and all.find(report) == at
       and counted.any(
-        other => other.shares_a_day(sent)
-          and (other.start(), other.end()) < (sent.start(), sent.end())
+        other => other.shares_a_day(report)
+          and (other.start(), other.end()) < (report.start(), report.end())
       )
   })
 }
 
 test "just the second versions of a revision are refused, even if they came after the day" (
-  drawn: List<Sent>,
+  drawn: List<ReportRow>,
   today: Today,
 ) {
   all = without_overlaps(drawn)
@@ -792,17 +830,22 @@ test "just the second versions of a revision are refused, even if they came afte
 test "with refunds, both statements match the model, unless more was sent back than paid" (
   terms: Terms,
   self_pay: SelfPay,
-  drawn: List<Sent>,
+  drawn: List<ReportRow>,
   habits: List<Habit>,
   returned: List<Returned>,
   today: Today,
 ) {
   plan = self_pay.plan(terms)
   all = without_conflicts(without_overlaps(drawn))
-  paid = with_refunds(payments_from(plan, habits, all), returned)
-  expect refused_lines(all, today, paid)
-    == lines_where(paid, at => paid[at].is_too_much(paid, today))
-  expect_model_statements(plan, all, today, paid.filter(each => not each.is_too_much(paid, today)))
+  payments = with_refunds(payments_from(plan, habits, all), returned)
+  expect refused_lines(all, today, payments)
+    == lines_where(payments, at => is_too_much(payments[at], payments, today))
+  expect_model_statements(
+    plan,
+    all,
+    today,
+    payments.filter(each => not is_too_much(each, payments, today)),
+  )
 }
 
 // The office runs a statement every so often, and mails each refund that it shows. Late reports
@@ -810,30 +853,35 @@ test "with refunds, both statements match the model, unless more was sent back t
 test "sending the refunds that are owed leaves none owed, and costs nobody a month" (
   terms: Terms,
   self_pay: SelfPay,
-  drawn: List<Sent>,
+  drawn: List<ReportRow>,
   habits: List<Habit>,
 ) {
   plan = self_pay.plan(terms)
-  all = without_conflicts(without_overlaps(drawn.map(sent => Sent { ..sent, name: :ann })))
-  var paid = payments_from(plan, habits.map(habit => Habit { ..habit, name: :ann }), all)
+  all = without_conflicts(without_overlaps(drawn.map(report => ReportRow { ..report, name: :ann })))
+  var payments = payments_from(plan, habits.map(habit => Habit { ..habit, name: :ann }), all)
   for today in 100..=600 by 100 {
-    before = run(plan, all, today, paid)
-    paid.append(refunds_owed(plan, all, today, paid))
-    expect refunds_owed(plan, all, today, paid).is_empty()
-    expect run(plan, all, today, paid)
+    before = run(plan, all, today, payments)
+    payments.append(refunds_owed(plan, all, today, payments))
+    expect refunds_owed(plan, all, today, payments).is_empty()
+    expect run(plan, all, today, payments)
         .map(worker => worker.coverage.entries.map(entry => entry.account))
       == before.map(worker => worker.coverage.entries.map(entry => entry.account))
   }
 
-  expect_model_statements(plan, all, 600, paid)
+  expect_model_statements(plan, all, 600, payments)
 }
 
 // Returns a row for each refund that the program says is owed to ann, as if it were sent today.
-fn refunds_owed(plan: Plan, all: [Sent], today: Int, paid: [Paid]) -> List<Paid> {
-  filed = read(plan, all, today, paid).payments
-  fund.payers(plan, run(plan, all, today, paid), filed, day(today))
+fn refunds_owed(
+  plan: Plan,
+  all: [ReportRow],
+  today: Int,
+  payments: [PaymentRow],
+) -> List<PaymentRow> {
+  filed = read(plan, all, today, payments).payments
+  fund.payers(plan, run(plan, all, today, payments), filed, day(today))
     .flat_map(payer => payer.settlements.filter(settlement => settlement.refund > 0))
-    .map(settlement => Paid {
+    .map(settlement => PaymentRow {
       name: :ann,
       month: settlement.month - months.of(first_day),
       cents: -settlement.refund.units,
@@ -860,8 +908,8 @@ data Dealings {
 
 fn mail_day(from: Int, wait: Int) -> Int { from.round_up(mail_days) + wait * mail_days }
 
-fn mailed_report(slot: Slot, revision: Small, tens: Tens, wait: Small) -> Sent {
-  sent = Sent {
+fn mailed_report(slot: Slot, revision: Small, tens: Tens, wait: Small) -> ReportRow {
+  report = ReportRow {
     name: :ann,
     slot,
     length: :touching,
@@ -872,32 +920,32 @@ fn mailed_report(slot: Slot, revision: Small, tens: Tens, wait: Small) -> Sent {
     delay: 0,
   }
 
-  Sent { ..sent, delay: mail_day(sent.end(), wait) - sent.end() }
+  ReportRow { ..report, delay: mail_day(report.end(), wait) - report.end() }
 }
 
 // Her first period is a busy one, so that she's soon covered, and then often a little short.
-fn mailed(plan: Plan, drawn: [Dealings; 11]) -> (List<Sent>, List<Paid>) {
-  var all: List<Sent> = [mailed_report(0, 0, 48, 0)], paid = List<Paid>()
+fn mailed(plan: Plan, drawn: [Dealings; 11]) -> (List<ReportRow>, List<PaymentRow>) {
+  var all: List<ReportRow> = [mailed_report(0, 0, 48, 0)], payments = List<PaymentRow>()
   for at, each in drawn {
-    sent = mailed_report(at + 1, 0, 4 * each.hours, each.report_wait)
-    all.append([sent, mailed_report(at + 1, 1, 4 * each.corrected_hours, each.correction_wait)])
+    report = mailed_report(at + 1, 0, 4 * each.hours, each.report_wait)
+    all.append([report, mailed_report(at + 1, 1, 4 * each.corrected_hours, each.correction_wait)])
 
-    payment = Paid {
+    payment = PaymentRow {
       name: :ann,
-      month: month_index(sent.start()) + 1 + plan.lag_months,
+      month: month_index(report.start()) + 1 + plan.lag_months,
       cents: 60 * Rate.usual.cents,
-      received: mail_day(sent.start(), 2 * each.payment_wait),
+      received: mail_day(report.start(), 2 * each.payment_wait),
       is_excused: each.is_excused,
     }
 
-    paid.push(payment)
+    payments.push(payment)
     if each.is_refunded {
       received = mail_day(payment.received, each.refund_wait)
-      paid.push(Paid { ..payment, cents: -payment.cents, received, is_excused: false })
+      payments.push(PaymentRow { ..payment, cents: -payment.cents, received, is_excused: false })
     }
   }
 
-  (all, paid)
+  (all, payments)
 }
 
 test "both statements match the model when reports, payments and refunds share their days" (
@@ -906,8 +954,8 @@ test "both statements match the model when reports, payments and refunds share t
   drawn: [Dealings; 11],
 ) {
   plan = SelfPay { rate: :usual, limit, due_day: 10 }.plan(terms)
-  (all, paid) = mailed(plan, drawn)
-  expect_model_statements(plan, all, 600, paid)
+  (all, payments) = mailed(plan, drawn)
+  expect_model_statements(plan, all, 600, payments)
 }
 
 // Whether a cell such as "2028-01 to 2028-03, 2028-07" has this month.
@@ -925,8 +973,8 @@ test "a month that has begun and is lost overnight is listed for that day, whate
   drawn: [Dealings; 11],
 ) {
   plan = SelfPay { rate: :usual, limit, due_day: 10 }.plan(terms)
-  (all, paid) = mailed(plan, drawn)
-  inputs = read(plan, all, 600, paid)
+  (all, payments) = mailed(plan, drawn)
+  inputs = read(plan, all, 600, payments)
   final = request.answer(inputs, none)
   for today in 2 * mail_days..=600 by mail_days {
     [before] =
