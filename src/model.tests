@@ -1,207 +1,20 @@
 // Compares what the program prints with a slow model of README.md's rules, from the CSV text on.
 // The model counts days one at a time, keeps hours as whole hundredths, finds the hours needed by
 // trying them, and calls none of the program's code.
-import time
 import ./csv_file { Source }
 import ./fund { Worker }
 import ./inputs { Inputs }
 import ./intake
 import ./months
-import ./plan { Dollars, DueDay, Hours, Plan }
+import ./plan { Hours, Plan }
 import ./request
 import ./samples
-
-type Small = Int where 0 <= it <= 3
-type Name = ann | bob | cy
-
-// Periods start on few days, so that reports often correct each other or overlap.
-type Slot = Int where 0 <= it < 12
-type Delay = Int where 0 <= it <= 250
-type Tens = Int where 0 <= it <= 60
-
-// Slots are 20 days apart, so one length just touches the next slot, and one shares a day with it.
-table Length | days: Int {
-  touching   | 20
-  one_day    | 1
-  week       | 7
-  sharing    | 21
-  two_months | 62
-  long       | 100
+import ./model/generators {
+  Dealings, Habit, Returned, SelfPay, Terms, Today, mail_days, mailed, payments_from,
+  with_overlaps_withdrawn, with_refunds, without_conflicts, without_overlaps,
 }
-
-data ReportRow {
-  name: Name,
-  slot: Slot,
-  length: Length,
-  is_acme: Bool,
-  revision: Small,
-  tens: Tens,
-  odd: Small,
-  delay: Delay,
-}
-
-data Terms { qualify: Small, wait: Small, cap: Small, reinstate: Small, window: Small, lag: Small }
-
-table Rate | cents: Int {
-  usual    | 975
-  least    | 1
-  whole    | 100
-}
-
-data SelfPay { rate: Rate, limit: Small, due_day: DueDay }
-
-// `month` is the index of the month to be covered, and `received` is the number of a day.
-// A refund's cents are below 0.
-data PaymentRow { name: Name, month: Int, cents: Int, received: Int, is_excused: Bool }
-
-type FirstMonth = Int where 0 <= it <= 20
-type Lateness = Int where -60 <= it <= 20
-
-// A worker pays the same for several months in a row, so that they often reach the plan's limit.
-data Habit {
-  name: Name,
-  first_month: FirstMonth,
-  more_months: Slot,
-  tens: Tens,
-  lateness: Lateness,
-  is_excused: Bool,
-}
-
-type Quarters = Int where 1 <= it <= 4
-type Wait = Int where -10 <= it <= 90
-
-// The fund sends back part of a payment, and the worker may pay as much again.
-data Returned { which: Size, quarters: Quarters, wait: Wait, repaid_after: Wait?, is_excused: Bool }
-
-const first_day = time.Date { year: 2027, month: 11, day: 20 }
-
-fn day(number: Int) -> time.Date { first_day.plus_days(number) else panic("that's in range") }
-
-fn month_index(number: Int) -> Int {
-  first_day.year_month().months_until(day(number).year_month())
-}
-
-fn month_name(index: Int) -> Text {
-  "{first_day.year_month().plus_months(index) else panic("that's in range")}"
-}
-
-fn ReportRow.start(self) -> Int { @slot * 20 }
-fn ReportRow.end(self) -> Int { @start() + @length.days - 1 }
-fn ReportRow.received(self) -> Int { @end() + @delay }
-
-fn ReportRow.employer(self) -> Text {
-  if @is_acme { "acme" } else { "bolt" }
-}
-
-// The program refuses more than 24 hours a day.
-fn ReportRow.hundredths(self) -> Int { min(@tens * 1000 + @odd, 2400 * @length.days) }
-
-fn ReportRow.shares_a_day(self, other: ReportRow) -> Bool {
-  @name == other.name
-    and @is_acme == other.is_acme
-    and max(@start(), other.start()) <= min(@end(), other.end())
-}
-
-fn ReportRow.is_about(self, other: ReportRow) -> Bool {
-  @shares_a_day(other) and @slot == other.slot and @length == other.length
-}
-
-// The program refuses periods that overlap, so a report that would takes the other one's dates.
-fn without_overlaps(all: [ReportRow]) -> List<ReportRow> {
-  var kept = List<ReportRow>()
-  for report in all {
-    first = kept.first_where(other => other.shares_a_day(report)) else report
-    kept.push(ReportRow { ..report, slot: first.slot, length: first.length })
-  }
-
-  kept
-}
-
-// Or the employer withdraws the report later, so that the periods overlap only for a time.
-// These have to leave revision 3 free for that.
-fn with_overlaps_withdrawn(all: [ReportRow]) -> List<ReportRow> {
-  var kept = List<ReportRow>(), withdrawals = List<ReportRow>()
-  for report in all {
-    if kept.all(other => other.is_about(report) or not other.shares_a_day(report)) {
-      kept.push(report)
-    } else {
-      delay = min(report.delay + 4 * report.tens, 250)
-      withdrawals.push(ReportRow { ..report, revision: 3, tens: 0, odd: 0, delay })
-    }
-  }
-
-  all + withdrawals
-}
-
-// The program refuses two versions of one revision, so a repeat gets the hours of the first.
-fn without_conflicts(all: [ReportRow]) -> List<ReportRow> {
-  all.map(report => {
-    first = all.first_where(other => other.is_about(report) and other.revision == report.revision)
-      else panic("it's in the list")
-    ReportRow { ..report, tens: first.tens, odd: first.odd }
-  })
-}
-
-fn Terms.plan(self) -> Plan {
-  Plan {
-    hours_per_month: 100,
-    hours_to_qualify: Hours(100 + 50 * (@reinstate + @qualify)),
-    waiting_months: @wait,
-    savings_cap: Hours(100 + 100 * @cap),
-    hours_to_reinstate: Hours(100 + 50 * @reinstate),
-    reinstatement_months: @window,
-    lag_months: @lag,
-  }
-}
-
-fn SelfPay.plan(self, terms: Terms) -> Plan {
-  Plan {
-    ..terms.plan(),
-    self_pay_rate: Dollars.units(@rate.cents),
-    self_pay_months: @limit + 1,
-    self_pay_day: @due_day,
-  }
-}
-
-fn due_day(plan: Plan, month: Int) -> Int {
-  date = first_day.plus_months(month) else panic("that's in range")
-  time.days_between(first_day, date.with_day(plan.self_pay_day else panic("it has self-pay")))
-}
-
-// The program refuses a payment from someone who is in no report.
-fn payments_from(plan: Plan, habits: [Habit], all: [ReportRow]) -> List<PaymentRow> {
-  habits.filter(habit => all.any(report => report.name == habit.name)).flat_map(habit => {
-    List.filled_by(habit.more_months + 1, later => PaymentRow {
-      name: habit.name,
-      month: habit.first_month + later,
-      cents: max(habit.tens * 1000, 1),
-      received: due_day(plan, habit.first_month + later) + habit.lateness,
-      is_excused: habit.is_excused,
-    })
-  })
-}
-
-// One payment may be picked more than once, so these may send back more than was paid.
-fn with_refunds(payments: [PaymentRow], drawn: [Returned]) -> List<PaymentRow> {
-  if payments.is_empty() { return [] }
-
-  var rows = List<PaymentRow>()
-  for returned in drawn {
-    payment = payments[returned.which % payments.size]
-    cents = (payment.cents * returned.quarters).ceil_div(4)
-    sent = payment.received + returned.wait
-    rows.push(PaymentRow { ..payment, cents: -cents, received: sent, is_excused: false })
-    if returned.repaid_after is some(days) {
-      rows.push(PaymentRow {
-        ..payment,
-        cents,
-        received: sent + days,
-        is_excused: returned.is_excused,
-      })
-    }
-  }
-
-  rows + payments
+import ./model/rows {
+  Name, PaymentRow, ReportRow, Small, amount, day, due_day, first_day, month_index, month_name,
 }
 
 // Whether this is a refund, by today, for a month that has had more sent back than paid.
@@ -416,8 +229,6 @@ fn counted_on(today: Int, known: [ReportRow], day_before: [ReportRow]) -> List<R
 }
 
 fn row(cells: [Text]) -> Text { cells.join(" | ") }
-
-fn amount(hundredths: Int) -> Text { "{hundredths / 100}.{(hundredths % 100).zero_pad(2)}" }
 
 fn month_list(months: [Int]) -> Text {
   firsts = months.filter(month => not months.has(month - 1))
@@ -669,8 +480,6 @@ fn expect_model_statements(
       + ending(all, all_payments, today)
 }
 
-type Today = Int where 0 <= it <= 600
-
 test "coverage, needs, warnings and replayed changes match the model" (
   terms: Terms,
   drawn: List<ReportRow>,
@@ -888,64 +697,6 @@ fn refunds_owed(
       received: today,
       is_excused: false,
     })
-}
-
-// The office opens its mail every 40 days, so reports, payments and refunds often share a day.
-const mail_days = 40
-
-// What comes of one of ann's pay periods. Hours are in forties, and each wait is in mail days.
-// She pays for the month that the period's first day pays for, and may be sent all of that back.
-data Dealings {
-  hours: Small,
-  report_wait: Small,
-  corrected_hours: Small,
-  correction_wait: Small,
-  payment_wait: Small,
-  is_excused: Bool,
-  is_refunded: Bool,
-  refund_wait: Small,
-}
-
-fn mail_day(from: Int, wait: Int) -> Int { from.round_up(mail_days) + wait * mail_days }
-
-fn mailed_report(slot: Slot, revision: Small, tens: Tens, wait: Small) -> ReportRow {
-  report = ReportRow {
-    name: :ann,
-    slot,
-    length: :touching,
-    is_acme: true,
-    revision,
-    tens,
-    odd: 0,
-    delay: 0,
-  }
-
-  ReportRow { ..report, delay: mail_day(report.end(), wait) - report.end() }
-}
-
-// Her first period is a busy one, so that she's soon covered, and then often a little short.
-fn mailed(plan: Plan, drawn: [Dealings; 11]) -> (List<ReportRow>, List<PaymentRow>) {
-  var all: List<ReportRow> = [mailed_report(0, 0, 48, 0)], payments = List<PaymentRow>()
-  for at, each in drawn {
-    report = mailed_report(at + 1, 0, 4 * each.hours, each.report_wait)
-    all.append([report, mailed_report(at + 1, 1, 4 * each.corrected_hours, each.correction_wait)])
-
-    payment = PaymentRow {
-      name: :ann,
-      month: month_index(report.start()) + 1 + plan.lag_months,
-      cents: 60 * Rate.usual.cents,
-      received: mail_day(report.start(), 2 * each.payment_wait),
-      is_excused: each.is_excused,
-    }
-
-    payments.push(payment)
-    if each.is_refunded {
-      received = mail_day(payment.received, each.refund_wait)
-      payments.push(PaymentRow { ..payment, cents: -payment.cents, received, is_excused: false })
-    }
-  }
-
-  (all, payments)
 }
 
 test "both statements match the model when reports, payments and refunds share their days" (
