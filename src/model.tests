@@ -9,20 +9,16 @@ import ./months
 import ./plan { Hours, Plan }
 import ./request
 import ./samples
+import ./model/cells {
+  bill_rows, ending, history_rows, month_rows, payment_rows, row, self_pay_sections, summary_row,
+  unless_empty, warning_rows, with_caution,
+}
 import ./model/generators {
   Dealings, Habit, Returned, SelfPay, Terms, Today, mail_days, mailed, payments_from,
   with_overlaps_withdrawn, with_refunds, without_conflicts, without_overlaps,
 }
-import ./model/rows {
-  Name, PaymentRow, ReportRow, Small, amount, day, due_day, first_day, month_index, month_name,
-}
-
-// Whether this is a refund, by today, for a month that has had more sent back than paid.
-fn is_too_much(row: PaymentRow, all: [PaymentRow], today: Int) -> Bool {
-  known =
-    all.filter(each => each.name == row.name and each.month == row.month and each.received <= today)
-  row.cents < 0 and row.received <= today and known.sum(each => each.cents) < 0
-}
+import ./model/rows { Name, PaymentRow, ReportRow, Small, amount, day, first_day, month_name }
+import ./model/rules { bill, in_force, is_too_much, monthly_hours }
 
 fn report_file(all: [ReportRow]) -> Source {
   samples.file_of(all.map(report => {
@@ -51,369 +47,6 @@ fn run(plan: Plan, all: [ReportRow], today: Int, payments: [PaymentRow] = []) ->
   fund.workers(plan, inputs.reports, inputs.payments, inputs.as_of)
 }
 
-// Returns the first copy of the highest revision of each report.
-fn in_force(known: [ReportRow]) -> List<ReportRow> {
-  var counted = List<ReportRow>()
-  for report in known {
-    is_replaced = known.any(other => other.is_about(report) and other.revision > report.revision)
-    if not is_replaced and not counted.any(other => other.is_about(report)) { counted.push(report) }
-  }
-
-  counted
-}
-
-fn monthly_hours(known: [ReportRow], today: Int) -> List<Int> {
-  var hours = List.filled(month_index(today) + 1, 0)
-  for report in in_force(known) {
-    // Each day adds its part to its month, in fractions of a hundredth.
-    var parts = List.filled(hours.size, 0), left = report.hundredths()
-    for number in report.start()..=report.end() {
-      parts[month_index(number)] += report.hundredths()
-    }
-
-    for month, edit part in parts {
-      hours[month] += part / report.length.days
-      left -= part / report.length.days
-      part %= report.length.days
-    }
-
-    // The odd hundredths go to the largest remainders, and in a tie to the earlier month.
-    for _ in 0..left {
-      month = parts.find(parts.max() else 0) else panic("there's a month")
-      hours[month] += 1
-      parts[month] = 0
-    }
-  }
-
-  hours
-}
-
-// What one month of work led to.
-data Outcome { standing: Text, spent: Int, bought: Int, saved: Int, forfeited: Int, price: Int? }
-
-// Payments in time add to this, but at the end of a day it's never more than the fund still has.
-fn cents_counted(plan: Plan, payments: [PaymentRow], month: Int) -> Int {
-  own = payments.filter(each => each.month == month)
-  var counted = 0
-  for today in Set.of(own.map(each => each.received)).keys().sorted() {
-    for each in own.filter(each => each.received == today and each.cents > 0) {
-      if each.is_excused or today <= due_day(plan, month) { counted += each.cents }
-    }
-
-    counted = min(counted, own.filter(each => each.received <= today).sum(each => each.cents))
-  }
-
-  counted
-}
-
-fn outcomes(plan: Plan, hours: [Int], payments: [PaymentRow]) -> List<Outcome> {
-  var all = List<Outcome>(), saved = 0, starts_in: Int? = none, last_paid: Int? = none
-  for month, worked in hours {
-    saved += worked
-    var pays = false, forfeited = 0, bought = 0, price: Int? = none
-    missing = plan.hours_per_month.units - saved
-    if (plan.self_pay_rate, plan.self_pay_months) is (some(rate), some(limit))
-        and last_paid == month - 1
-        and missing > 0
-        and all.last_items(limit).count(outcome => outcome.bought > 0) < limit {
-      cents = (missing * rate.units + 99) / 100
-      price = cents
-      if cents_counted(plan, payments, month + 1 + plan.lag_months) >= cents { bought = missing }
-    }
-
-    if last_paid is some(last) {
-      threshold = if last == month - 1 { plan.hours_per_month } else { plan.hours_to_reinstate }
-      pays = saved >= threshold.units or bought > 0
-      if not pays and month - last > plan.reinstatement_months {
-        forfeited += saved - worked
-        saved = worked
-        starts_in = none
-        last_paid = none
-      }
-    } else {
-      if starts_in is none and saved >= plan.hours_to_qualify.units {
-        starts_in = month + plan.waiting_months
-      }
-
-      pays = starts_in == month
-    }
-
-    spent = if pays { plan.hours_per_month.units - bought } else { 0 }
-    saved -= spent
-    if pays { last_paid = month }
-    if saved > plan.savings_cap.units {
-      forfeited += saved - plan.savings_cap.units
-      saved = plan.savings_cap.units
-    }
-
-    standing = if pays {
-      "covered"
-    } else if last_paid is not none {
-      "lapsed"
-    } else if starts_in is not none {
-      "waiting"
-    } else {
-      "qualifying"
-    }
-
-    all.push(Outcome { standing, spent, bought, saved, forfeited, price })
-  }
-
-  all
-}
-
-fn covered_months(plan: Plan, hours: [Int], payments: [PaymentRow]) -> List<Int> {
-  var covered = List<Int>()
-  for month, outcome in outcomes(plan, hours, payments) {
-    if outcome.standing == "covered" { covered.push(month + 1 + plan.lag_months) }
-  }
-
-  covered
-}
-
-// The fewest hundredths that, added to this month, leave the worker covered or waiting.
-// Unless the month was bought, that's without its payments.
-fn short_by(plan: Plan, hours: [Int], payments: [PaymentRow], month: Int) -> Int {
-  if outcomes(plan, hours, payments)[month].bought > 0 { return 0 }
-
-  others = payments.filter(each => each.month != month + 1 + plan.lag_months)
-  var low = 0, high = 100_000
-  while low < high {
-    middle = (low + high) / 2
-    var more = copy hours[..month + 1]
-    more[month] += middle
-    standing = outcomes(plan, more, others)[month].standing
-    if standing == "covered" or standing == "waiting" { high = middle } else { low = middle + 1 }
-  }
-
-  low
-}
-
-// The month of work that would first cost the worker a month that hasn't begun.
-fn shortfall(plan: Plan, hours: [Int], payments: [PaymentRow]) -> Int? {
-  covered = covered_months(plan, hours, payments)
-  this_month = hours.size - 1
-  last_covered = try covered.first_where(
-    month => this_month <= month <= this_month + plan.lag_months and not covered.has(month + 1)
-  )
-  last_covered - plan.lag_months
-}
-
-// The covered months that had begun by `today`, going by these reports, payments and refunds.
-fn begun_months(plan: Plan, counted: [ReportRow], payments: [PaymentRow], today: Int) -> List<Int> {
-  if counted.is_empty() { return [] }
-  covered_months(plan, monthly_hours(counted, today), payments)
-    .filter(month => month <= month_index(today))
-}
-
-// A day's reports come after its payments, and before its refunds.
-fn before_reports(payments: [PaymentRow], today: Int) -> List<PaymentRow> {
-  payments.filter(each => each.received < today or (each.received == today and each.cents > 0))
-}
-
-// The reports that count on a day. No two of those with hours share a day. A period that counted
-// the day before keeps its place, and the others get theirs in order of their dates.
-fn counted_on(today: Int, known: [ReportRow], day_before: [ReportRow]) -> List<ReportRow> {
-  var counted = List<ReportRow>()
-  current =
-    in_force(known.filter(report => report.received() <= today).sorted_by(ReportRow.received))
-  for report in current.sorted_by(report => {
-    is_new = not day_before.any(other => other.is_about(report) and other.hundredths() > 0)
-    (is_new, report.start(), report.end())
-  }) {
-    is_free = not counted.any(other => other.shares_a_day(report) and other.hundredths() > 0)
-    if is_free or report.hundredths() == 0 { counted.push(report) }
-  }
-
-  counted
-}
-
-fn row(cells: [Text]) -> Text { cells.join(" | ") }
-
-fn month_list(months: [Int]) -> Text {
-  firsts = months.filter(month => not months.has(month - 1))
-  lasts = months.filter(month => not months.has(month + 1))
-  var runs = List<Text>()
-  for at, first in firsts {
-    ending = if lasts[at] == first { "" } else { " to {month_name(lasts[at])}" }
-    runs.push("{month_name(first)}{ending}")
-  }
-
-  if runs.is_empty() { "none" } else { runs.join(", ") }
-}
-
-fn spent_cells(plan: Plan, all: [Outcome]) -> Text {
-  spent = amount(all.sum(outcome => outcome.spent))
-  if plan.self_pay_rate is none { return spent }
-  row([spent, amount(all.sum(outcome => outcome.bought))])
-}
-
-fn summary_row(plan: Plan, name: Name, hours: [Int], payments: [PaymentRow]) -> Text {
-  all = outcomes(plan, hours, payments)
-  this_month = hours.size - 1
-  needy_month = shortfall(plan, hours, payments) else this_month
-  row([
-    name.name,
-    all.get(this_month - 1 - plan.lag_months)?.standing else "qualifying",
-    amount(hours.sum()),
-    spent_cells(plan, all),
-    amount(all[this_month].saved),
-    amount(all.sum(outcome => outcome.forfeited)),
-    "{amount(short_by(plan, hours, payments, needy_month))} in {month_name(needy_month)}",
-    month_list(covered_months(plan, hours, payments)),
-  ])
-}
-
-fn month_rows(plan: Plan, known: [ReportRow], hours: [Int], payments: [PaymentRow]) -> List<Text> {
-  var rows = List<Text>()
-  for month, outcome in outcomes(plan, hours, payments) {
-    if known.all(report => month < month_index(report.start())) { continue }
-    rows.push(row([
-      month_name(month),
-      amount(hours[month]),
-      spent_cells(plan, [outcome]),
-      amount(outcome.forfeited),
-      amount(outcome.saved),
-      amount(short_by(plan, hours, payments, month)),
-      month_name(month + 1 + plan.lag_months),
-      outcome.standing,
-    ]))
-  }
-
-  rows
-}
-
-fn warning_rows(plan: Plan, name: Name, hours: [Int], payments: [PaymentRow]) -> List<Text> {
-  month = shortfall(plan, hours, payments) else return []
-  month_lost = month_name(month + 1 + plan.lag_months)
-  [row([name.name, amount(short_by(plan, hours, payments, month)), month_name(month), month_lost])]
-}
-
-fn with_caution(warnings: [Text]) -> List<Text> {
-  if warnings.is_empty() { return [] }
-  warnings
-    + ["A pay period that crosses the month's start or end counts only in part, by calendar days."]
-}
-
-// The bill that a worker has, as the payment that would settle it on its due day.
-fn bill(plan: Plan, name: Name, hours: [Int], payments: [PaymentRow], today: Int) -> PaymentRow? {
-  for worked_in, outcome in outcomes(plan, hours, payments)[..month_index(today)] {
-    price = outcome.price else continue
-    month = worked_in + 1 + plan.lag_months
-    if outcome.bought > 0 or today > due_day(plan, month) { continue }
-
-    cents = price - payments.filter(each => each.month == month).sum(each => each.cents)
-    return PaymentRow { name, month, cents, received: due_day(plan, month), is_excused: false }
-  }
-
-  none
-}
-
-fn bill_rows(
-  plan: Plan,
-  name: Name,
-  hours: [Int],
-  payments: [PaymentRow],
-  today: Int,
-) -> List<Text> {
-  owed = bill(plan, name, hours, payments, today) else return []
-  missing = short_by(plan, hours, payments, owed.month - 1 - plan.lag_months)
-  [
-    row([
-      name.name,
-      month_name(owed.month),
-      amount(missing),
-      amount(owed.cents),
-      "{day(owed.received)}",
-    ]),
-  ]
-}
-
-fn payment_rows(
-  plan: Plan,
-  name: Name,
-  hours: [Int],
-  payments: [PaymentRow],
-  today: Int,
-) -> List<Text> {
-  all = outcomes(plan, hours, payments)
-  Set.of(payments.map(each => each.month)).keys().sorted().map(month => {
-    outcome = all.get(month - 1 - plan.lag_months)
-    total = payments.filter(each => each.month == month and each.cents > 0).sum(each => each.cents)
-    sent = payments.filter(each => each.month == month and each.cents < 0).sum(each => -each.cents)
-    used = if outcome is some(it) and it.bought > 0 { it.price else panic("it had one") } else { 0 }
-    left = total - used - sent
-    rest = if today <= due_day(plan, month) { [left, 0] } else { [0, left] }
-    price = outcome?.price.map(amount) else "none"
-    row([
-      name.name,
-      month_name(month),
-      price,
-      amount(total),
-      amount(used),
-      row(rest.map(amount)),
-      amount(sent),
-    ])
-  })
-}
-
-// Returns the worker's rows in the list of changes, and under Lost by payments and refunds.
-fn history_rows(
-  plan: Plan,
-  name: Name,
-  known: [ReportRow],
-  payments: [PaymentRow],
-) -> (List<Text>, List<Text>) {
-  var changes = List<Text>(), losses = List<Text>(), counted = List<ReportRow>()
-  for received in Set.of(known.map(ReportRow.received) + payments.map(each => each.received))
-      .keys()
-      .sorted() {
-    day_before = counted
-    counted = counted_on(received, known, day_before)
-    at_start =
-      begun_months(plan, day_before, payments.filter(each => each.received < received), received)
-    before = begun_months(plan, day_before, before_reports(payments, received), received)
-    after = begun_months(plan, counted, before_reports(payments, received), received)
-    at_end =
-      begun_months(plan, counted, payments.filter(each => each.received <= received), received)
-    losses.append(loss_rows(name, received, "payment", at_start, before))
-    losses.append(loss_rows(name, received, "refund", after, at_end))
-    if before == after { continue }
-
-    late = counted.filter(
-      report => not day_before.has(report)
-        and month_index(report.start()) + plan.lag_months < month_index(received)
-    )
-    changes.push(row([
-      name.name,
-      "{day(received)}",
-      Set.of(late.map(report => report.employer())).keys().sorted().join(", "),
-      month_list(after.filter(month => not before.has(month))),
-      month_list(before.filter(month => not after.has(month))),
-    ]))
-  }
-
-  (changes, losses)
-}
-
-fn loss_rows(name: Name, today: Int, cause: Text, before: [Int], after: [Int]) -> List<Text> {
-  lost = before.filter(month => not after.has(month))
-  if lost.is_empty() { [] } else { [row([name.name, "{day(today)}", cause, month_list(lost)])] }
-}
-
-fn unless_empty(rows: List<Text>) -> List<List<Text>> {
-  if rows.is_empty() { [] } else { [rows] }
-}
-
-// Every row that isn't known by today is counted, in a section of its own.
-fn ending(all: [ReportRow], payments: [PaymentRow], today: Int) -> List<List<Text>> {
-  days = (all.map(ReportRow.received) + payments.map(each => each.received)).sorted()
-  known_count = days.count(received => received <= today)
-  if known_count == days.size { return [] }
-  latest = days[days.size - 1]
-  [["Rows left out: {days.size - known_count}, the latest received on {day(latest)}"]]
-}
-
 // Returns the rows of each of a statement's sections, without its tables' titles and headings.
 fn printed_rows(printed: Str) -> List<List<Text>> {
   var sections = List<List<Text>>()
@@ -428,10 +61,6 @@ fn printed_rows(printed: Str) -> List<List<Text>> {
   }
 
   sections
-}
-
-fn self_pay_sections(plan: Plan, bills: List<Text>, settled: List<Text>) -> List<List<Text>> {
-  if plan.self_pay_rate is none { [] } else { [bills, settled] }
 }
 
 fn expect_model_statements(
