@@ -45,7 +45,7 @@ These are the rules that neither SPEC.md nor README.md gives.
 - When a period is divided, an odd hundredth goes to the month with the largest remainder, or in a tie to the earlier.
 
 ### Payments and refunds
-- A payment or a refund is a bad row if no report spells its worker that way, even if it was received after `--as-of`. `excused` has to be just `yes` or blank, so "Yes" and "no" are refused.
+- A payment or a refund is a bad row if no report spells its worker that way, even if it was received after `--as-of`. So is one with "Yes" or "no" under `excused`.
 - A row is refused if it takes one worker's payments for a month past what the program can count, or their refunds.
 - If some reports are bad, bad payments are listed with them, but payments' names aren't judged until the reports are mended.
 - When a month's refunds come to more than was paid, each is named by file and line. That's judged once the other bad rows are mended. It holds even if the fund really sent that much.

@@ -130,22 +130,14 @@ test "one day's payment, report and refund are three steps, in that order" with 
   })
 }
 
-const bob_and_eve = """
-  {bobs_reports}acme,eve,2026-02-01,2026-02-28,390,2026-03-08,
-  acme,eve,2026-04-01,2026-04-30,120,2026-05-08,
-  acme,eve,2026-07-01,2026-07-31,80,2026-08-03,
-  acme,eve,2026-08-01,2026-08-31,60,2026-09-03,
-  """
-
 // bob's refund is entered twice. By buying August, eve spends the hours that had reinstated her.
-const costly_payments = """
-  worker,month,amount,received,excused
-  eve,2026-08,97.50,2026-10-20,yes
-  bob,2026-08,700,2026-08-07,
-  bob,2026-08,-17.50,2026-08-15,
-  bob,2026-08,-17.50,2026-08-15,
+const costly_payments: [u8] = embed "../../example/costly_payments.csv"
+const eves_reports: [u8] = embed "../../example/eves_reports.csv"
 
-  """
+fn run_for_bob_and_eve(more_payments: Str, options: Str) -> CommandResult {
+  write_file("eve.csv", eves_reports)
+  run_with_payments(bobs_reports, costly_payments.utf8_lossy() + more_payments, "eve.csv {options}")
+}
 
 test "months that a refund or a payment took away are listed" with scenarios {
   with_tool(() => {
@@ -176,15 +168,14 @@ test "months that a refund or a payment took away are listed" with scenarios {
       eve     2026-10-20  payment  2026-09 to 2026-10
 
       """
-    expect run_with_payments(bob_and_eve, costly_payments, "--as-of 2026-10-20")
-      == CommandResult { stdout }
+    expect run_for_bob_and_eve("", "--as-of 2026-10-20") == CommandResult { stdout }
   })
 }
 
 test "with --worker, just that worker's losses are listed, even if they were won back"
     with scenarios {
   with_tool(() => {
-    payments = "{costly_payments}bob,2026-08,17.50,2026-08-21,yes\nbob,2026-08,5,2026-11-02,\n"
+    more = "bob,2026-08,17.50,2026-08-21,yes\nbob,2026-08,5,2026-11-02,\n"
     stdout = """
       Coverage on 2026-10-25, if no more hours are reported
       Worked in  Reported   Spent  Bought  Forfeited   Saved  Short by  Pays for  Standing
@@ -220,7 +211,6 @@ test "with --worker, just that worker's losses are listed, even if they were won
       Rows left out: 1, the latest received on 2026-11-02
 
       """
-    expect run_with_payments(bob_and_eve, payments, "--as-of 2026-10-25 --worker bob")
-      == CommandResult { stdout }
+    expect run_for_bob_and_eve(more, "--as-of 2026-10-25 --worker bob") == CommandResult { stdout }
   })
 }
