@@ -238,6 +238,8 @@ pub proof fn only_kept_money_counts(plan: Plan, payments: [Payment], month: Int)
     >= paid_in_time(plan, payments, month) - sent_for(payments, month)
 
   late_money_covers_the_rest(plan, payments, month)
+
+  // The money in time and the late money, less the refunds, are all that the fund still has.
   prove paid_in_time(plan, payments, month) - all_sent_beyond_late(plan, payments, month)
     == paid_for(payments, month) - sent_for(payments, month)
 }
